@@ -1,0 +1,102 @@
+// Pictures, and the PAM format of Netpbm, in which they come and go. A file may hold several
+// pictures, one after another.
+import ./rect { Extent, Side }
+
+pub const bytes_per_pixel = 4
+
+// `pixels` has red, green, blue and alpha for each pixel, row by row.
+pub data Picture { extent: Extent, pixels: List<u8> }
+  where pixels.size == extent.width * extent.height * bytes_per_pixel
+
+pub table Problem | message: Str {
+  not_pam         | "it isn't a PAM picture"
+  bad_header      | "its header needs a valid WIDTH, HEIGHT, DEPTH and MAXVAL"
+  unsupported     | "only gray or RGB pictures with 8 bits a channel can be used"
+  cut_short       | "it ends partway through a picture"
+}
+
+// Each case's number of channels is its position, counting from 1.
+table Channels | tuple_type: Str {
+  gray         | "GRAYSCALE"
+  gray_alpha   | "GRAYSCALE_ALPHA"
+  rgb          | "RGB"
+  rgb_alpha    | "RGB_ALPHA"
+}
+
+fn Channels.depth(self) -> Int { Int(self) + 1 }
+
+data Header { extent: Extent, channels: Channels }
+
+pub fn Picture.header(self) -> Text {
+  "P7\nWIDTH {@extent.width}\nHEIGHT {@extent.height}\nDEPTH 4\nMAXVAL 255\n"
+    + "TUPLTYPE RGB_ALPHA\nENDHDR\n"
+}
+
+pub fn Picture.encode(self) -> List<u8> { concat([@header(), @pixels]) }
+
+// Returns the pictures in a file, of which there's at least one.
+pub fn decode(file: [u8]) -> List<Picture> {
+  var pictures = List<Picture>(), at: Size = 0
+  loop {
+    header = read_header(file, edit at)
+    size = header.extent.pixel_count() * header.channels.depth()
+    if size > file.size - at { fail Problem.cut_short }
+    pixels = to_rgba(file[at..at + size], header.channels)
+    pictures.push(Picture { extent: header.extent, pixels })
+    at += size
+    if at == file.size { return pictures }
+  }
+}
+
+fn read_header(file: [u8], edit at: Size) -> Header {
+  if not file[at..].starts_with("P7\n") { fail Problem.not_pam }
+  at += 3
+
+  var fields = Map<List<u8>, List<u8>>()
+  loop {
+    length = file[at..].find('\n') else fail Problem.cut_short
+    words = file[at..at + length].words().list()
+    at += length + 1
+
+    key = words.first() else continue
+    if key.starts_with("#") { continue }
+    if key == "ENDHDR".bytes { return header_of(fields) }
+    if words.size != 2 or fields.has(key) { fail Problem.bad_header }
+    fields[copy key] = copy words[1]
+  }
+}
+
+fn header_of(fields: Map<List<u8>, List<u8>>) -> Header {
+  width = Side.of(number(fields, "WIDTH")) else fail Problem.bad_header
+  height = Side.of(number(fields, "HEIGHT")) else fail Problem.bad_header
+  depth = number(fields, "DEPTH")
+  channels = Channels.all.first_where(kind => kind.depth() == depth) else fail Problem.unsupported
+  if number(fields, "MAXVAL") != 255 { fail Problem.unsupported }
+
+  // CMYK has four channels too, and would be saved in the wrong colors.
+  if fields.get("TUPLTYPE".bytes) is some(named) and named != channels.tuple_type.bytes {
+    fail Problem.unsupported
+  }
+
+  Header { extent: Extent { width, height }, channels }
+}
+
+fn number(fields: Map<List<u8>, List<u8>>, key: Str) -> Int {
+  digits = fields.get(key.bytes) else fail Problem.bad_header
+  digits.parse_digits(10) else fail Problem.bad_header
+}
+
+fn to_rgba(samples: [u8], channels: Channels) -> List<u8> {
+  if channels is :rgb_alpha { return copy samples }
+
+  var pixels = List<u8>()
+  for pixel in samples.chunks(channels.depth()) {
+    pixels.extend(match channels {
+      :gray => [pixel[0], pixel[0], pixel[0], 255]
+      :gray_alpha => [pixel[0], pixel[0], pixel[0], pixel[1]]
+      :rgb | :rgb_alpha => [pixel[0], pixel[1], pixel[2], 255]
+    })
+  }
+
+  pixels
+}
