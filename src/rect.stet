@@ -10,3 +10,25 @@ pub data Extent { width: Side, height: Side }
 
 pub fn Extent.pixel_count(self) -> Int { @width * @height }
 pub fn Extent.text(self) -> Text { "{@width}x{@height}" }
+
+pub data Rect { x: Coordinate, y: Coordinate, width: Side, height: Side }
+
+pub fn Rect.extent(self) -> Extent { Extent { width: @width, height: @height } }
+pub fn Rect.pixel_count(self) -> Int { @width * @height }
+
+// These are just past the last column and the last row.
+pub fn Rect.right(self) -> Int { @x + @width }
+pub fn Rect.bottom(self) -> Int { @y + @height }
+
+// Whether the pixel at (x, y) is in the rectangle, or at most `margin` pixels from it.
+pub spec fn covers(rect: Rect, margin: Int, x: Int, y: Int) -> Bool {
+  rect.x - margin <= x < rect.x + rect.width + margin
+    and rect.y - margin <= y < rect.y + rect.height + margin
+}
+
+pub fn Rect.overlaps(self, other: Rect) -> Bool {
+  @x < other.right() and other.x < @right() and @y < other.bottom() and other.y < @bottom()
+}
+
+// Writes it as ImageMagick does, as in 16x16+1+19.
+pub fn Rect.text(self) -> Text { "{@width}x{@height}+{@x}+{@y}" }

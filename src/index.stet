@@ -1,0 +1,126 @@
+// The index: which pictures each icon has, and where each picture is on the sheet.
+import json { Json }
+import ./rect { Extent, Rect, Side }
+
+// The SHA-256, in hex, of a picture as a PAM file. Identical pictures have the same one.
+pub type Digest = Text
+
+// The width of the transparent border around each picture.
+pub type Padding = Int where 0 <= it <= 255
+
+// `generation` goes up by one each time that the index is replaced.
+pub data Index {
+  generation: Size,
+  width: Side,
+  height: Side,
+  padding: Padding,
+  pictures: Map<Digest, Rect>,
+  icons: Map<Text, List<Digest>>,
+}
+
+pub Index is Json { is_saved = true }
+
+pub type Unreadable { reason: Text }
+
+pub Unreadable is Shown {
+  fn text(self) -> Text { @reason }
+}
+
+pub fn Index.new(sheet: Extent, padding: Padding) -> Index {
+  Index {
+    generation: 0,
+    width: sheet.width,
+    height: sheet.height,
+    padding,
+    pictures: Map(),
+    icons: Map(),
+  }
+}
+
+pub fn Index.extent(self) -> Extent { Extent { width: @width, height: @height } }
+
+pub fn decode(saved: [u8]) -> Index {
+  claim if succeeds { is_sound(result) }
+
+  index = json.decode_saved<Index>(saved) catch e { fail Unreadable { reason: "{e}" } }
+  if not index.passes_checks() {
+    fail Unreadable { reason: "its rectangles aren't a valid layout" }
+  }
+
+  index
+}
+
+pub fn Index.encode(self) -> Text {
+  proved require is_sound(self)
+
+  json.encode(self) + "\n"
+}
+
+// Every picture that an icon names has a place, and each place, with its padding, is on the sheet
+// and apart from all the others.
+pub spec fn is_sound(index: Index) -> Bool {
+  (every _, digests in index.icons {
+    every digest in digests { index.pictures.has(digest) }
+  })
+    and (every _, place in index.pictures { index.has_on_sheet(place) })
+    and every first, a in index.pictures {
+      every second, b in index.pictures { first == second or are_apart(a, b, index.padding) }
+    }
+}
+
+// Says what `is_sound` means for the pixels, without the arithmetic that the checks share with it.
+pub proof fn no_pixel_is_shared(index: Index, first: Digest, second: Digest, x: Int, y: Int) {
+  require is_sound(index)
+  claim if index.pictures.get(first) is some(a) and rect.covers(a, index.padding, x, y) {
+    0 <= x < index.width and 0 <= y < index.height
+  }
+
+  claim if first != second
+      and index.pictures.get(first) is some(a)
+      and index.pictures.get(second) is some(b) {
+    not (rect.covers(a, index.padding, x, y) and rect.covers(b, index.padding, x, y))
+  }
+}
+
+pub fn Index.passes_checks(self) -> Bool {
+  claim result == is_sound(self)
+
+  @icons.all((_, digests) => digests.all(digest => @pictures.has(digest)))
+    and @pictures.all((_, place) => @has_on_sheet(place))
+    and all_are_apart(@pictures.values().sorted_by(place => place.y), @padding)
+}
+
+fn Index.has_on_sheet(self, place: Rect) -> Bool {
+  @padding <= place.x
+    and place.right() + @padding <= @width
+    and @padding <= place.y
+    and place.bottom() + @padding <= @height
+}
+
+fn are_apart(a: Rect, b: Rect, padding: Padding) -> Bool {
+  gap = 2 * padding
+  a.right() + gap <= b.x
+    or b.right() + gap <= a.x
+    or a.bottom() + gap <= b.y
+    or b.bottom() + gap <= a.y
+}
+
+// Since the places are sorted by their tops, each is compared only with those beside it.
+fn all_are_apart(places: [Rect], padding: Padding) -> Bool {
+  proved require every i in 0..places.size {
+    every j in i..places.size { places[i].y <= places[j].y }
+  }
+
+  claim result == every i in 0..places.size {
+    every j in i + 1..places.size { are_apart(places[i], places[j], padding) }
+  }
+
+  for i, upper in places {
+    for j in i + 1..places.size {
+      if places[j].y >= upper.bottom() + 2 * padding { break }
+      if not are_apart(upper, places[j], padding) { return false }
+    }
+  }
+
+  true
+}
