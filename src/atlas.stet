@@ -1,0 +1,80 @@
+// An atlas's folder:
+// - index.json is the current index. It's replaced, and never edited.
+// - sheet-WIDTH.rgba is the sheet of each index with that width.
+import io
+import ./index { Index }
+import ./rect { Side }
+import ./sheet { Sheet }
+
+const index_name = "index.json"
+
+// While this is in a folder that has no index, what else is there was left by `create`.
+const first_draft_name = "first-index.json"
+
+pub type Atlas { pub readonly folder: Path }
+
+pub fn Atlas.new(folder: Path) -> Atlas { Atlas { folder } }
+
+pub fn Atlas.index_path(self) -> Path { "{@folder}/{index_name}" }
+pub fn Atlas.sheet_path(self, width: Side) -> Path { "{@folder}/{sheet_name(width)}" }
+
+pub fn sheet_name(width: Side) -> Text { "sheet-{width}.rgba" }
+
+pub fn is_sheet_name(name: Str) -> Bool { is_numbered(name, "sheet-", ".rgba") }
+
+fn is_numbered(name: Str, prefix: Str, suffix: Str) -> Bool {
+  name.strip_prefix(prefix)?.strip_suffix(suffix)?.parse_digits(10) is not none
+}
+
+pub type Problem = already_there | not_empty | no_atlas | damaged_index(name: Text, reason: Text)
+
+pub Problem is Shown {
+  fn text(self) -> Text {
+    match self {
+      :already_there => "there's an atlas in that folder already"
+      :not_empty => "a new atlas needs an empty folder"
+      :no_atlas => "there's no atlas in that folder; `init` makes one"
+      :damaged_index(name, reason) => "{name} is damaged: {reason}"
+    }
+  }
+}
+
+// Programs that change the atlas take turns. Previewers never wait for this lock.
+pub fn Atlas.take_turn(self) -> io.Lock {
+  io.lock("{@folder}/") catch io.Error { reason: :missing, .. } { fail Problem.no_atlas }
+}
+
+// The index gets its name last, so that an atlas appears whole or not at all.
+pub fn Atlas.create(self, first: Index) {
+  if not first.passes_checks() { panic("a first index has no pictures") }
+  io.make_folders(@folder)
+  _turn = @take_turn()
+  names = io.list_names(@folder)
+  if names.has(index_name) { fail Problem.already_there }
+
+  if names.has(first_draft_name) {
+    for name in names {
+      if is_sheet_name(name) { io.remove("{@folder}/{name}") }
+    }
+  } else if not names.is_empty() {
+    fail Problem.not_empty
+  }
+
+  draft: Path = "{@folder}/{first_draft_name}"
+  io.remove(draft)
+  io.stage(@index_path(), first.encode(), at: draft)
+  Sheet.create(@sheet_path(first.width), first.extent(), none).flush()
+  io.rename(draft, @index_path())
+}
+
+pub fn Atlas.open_index(self) -> io.File {
+  io.open(@index_path()) catch io.Error { reason: :missing, .. } { fail Problem.no_atlas }
+}
+
+pub fn read_index(file: io.File) -> Index {
+  claim if succeeds { index.is_sound(result) }
+
+  index.decode(file.read_all()) catch index.Unreadable(e) {
+    fail Problem.damaged_index(file.name, "{e}")
+  }
+}

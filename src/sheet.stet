@@ -1,0 +1,84 @@
+// The sheet's file: RGBA pixels, row by row, with no header. It's changed in place while
+// previewers read it, so every write says which areas have to be kept.
+import io
+import ./pam { Picture, bytes_per_pixel }
+import ./rect { Coordinate, Extent, Rect, Side }
+
+pub type Sheet { file: io.File, pub readonly width: Side }
+
+pub fn Sheet.open_to_read(path: Path, width: Side) -> Sheet { Sheet { file: io.open(path), width } }
+
+pub fn Sheet.open_to_draw(path: Path, width: Side) -> Sheet {
+  Sheet { file: io.open_to_write(path, create: false), width }
+}
+
+// Makes a transparent sheet, with the permissions of the one that it replaces. Its name is durable,
+// and the rest is after `flush`.
+pub fn Sheet.create(path: Path, extent: Extent, replacing: Path?) -> Sheet {
+  sheet = Sheet { file: io.create_new(path, replacing), width: extent.width }
+  sheet.set_height(extent.height)
+  io.sync_parent(path)
+  sheet
+}
+
+pub fn Sheet.set_height(self, height: Side) { @file.resize(@offset(0, height)) }
+pub fn Sheet.flush(self) { @file.sync() }
+
+fn Sheet.offset(self, x: Coordinate, y: Coordinate) -> Int { (y * @width + x) * bytes_per_pixel }
+
+// The file ends before a rectangle that an index names.
+pub type TooShort { name: Text }
+
+pub TooShort is Shown {
+  fn text(self) -> Text { "{@name} is shorter than its index says" }
+}
+
+pub fn Sheet.read(self, place: Rect) -> Picture {
+  var pixels = List<u8>()
+  for y in place.y..place.bottom() { pixels.append(@read_row(place, y)) }
+  Picture { extent: place.extent(), pixels }
+}
+
+fn Sheet.read_row(self, area: Rect, y: Coordinate) -> List<u8> {
+  row = @file.read_exact(@offset(area.x, y), area.width * bytes_per_pixel)
+  row else fail TooShort { name: @file.name }
+}
+
+// Whether a write of `size` bytes at offset `at` misses every pixel of the kept areas.
+spec fn spares(kept: [Rect], width: Int, at: Int, size: Int) -> Bool {
+  every area in kept {
+    every y in area.y..area.y + area.height {
+      every x in area.x..min(area.x + area.width, width) {
+        at + size <= (y * width + x) * 4 or (y * width + x) * 4 + 4 <= at
+      }
+    }
+  }
+}
+
+// Draws the picture in the middle of the area, and makes the rest of the area transparent.
+pub fn Sheet.draw(self, area: Rect, picture: Picture, kept: [Rect]) {
+  claim before io.File.write_at(_, at, data) { spares(kept, @width, at, data.size) }
+
+  @insist_on_vacancy(area, kept)
+  padding = (area.width - picture.extent.width) / 2
+  row_size = picture.extent.width * bytes_per_pixel
+  left = padding * bytes_per_pixel
+  var row = List.filled(area.width * bytes_per_pixel, u8(0))
+  for y in area.y..area.bottom() {
+    source_y = y - area.y - padding
+    if 0 <= source_y < picture.extent.height {
+      row[left..left + row_size].copy_from(picture.pixels.chunk(source_y, row_size))
+    } else {
+      row.fill(0)
+    }
+
+    @file.write_at(@offset(area.x, y), row)
+  }
+}
+
+// A mistake in planning has to stop the program here, before it costs anybody a picture.
+fn Sheet.insist_on_vacancy(self, area: Rect, kept: [Rect]) {
+  if area.right() > @width or kept.any(other => other.overlaps(area)) {
+    panic("an area that's about to be written isn't vacant")
+  }
+}
