@@ -1,5 +1,7 @@
 // An atlas's folder:
 // - index.json is the current index. It's replaced, and never edited.
+// - side-N.json is the draft of the index that's to follow generation N. The two then swap names,
+//   so the old index stays there for as long as a previewer holds it.
 // - sheet-WIDTH.rgba is the sheet of each index with that width.
 import io
 import ./index { Index }
@@ -16,10 +18,12 @@ pub type Atlas { pub readonly folder: Path }
 pub fn Atlas.new(folder: Path) -> Atlas { Atlas { folder } }
 
 pub fn Atlas.index_path(self) -> Path { "{@folder}/{index_name}" }
+pub fn Atlas.side_path(self, generation: Size) -> Path { "{@folder}/side-{generation}.json" }
 pub fn Atlas.sheet_path(self, width: Side) -> Path { "{@folder}/{sheet_name(width)}" }
 
 pub fn sheet_name(width: Side) -> Text { "sheet-{width}.rgba" }
 
+pub fn is_side_name(name: Str) -> Bool { is_numbered(name, "side-", ".json") }
 pub fn is_sheet_name(name: Str) -> Bool { is_numbered(name, "sheet-", ".rgba") }
 
 fn is_numbered(name: Str, prefix: Str, suffix: Str) -> Bool {

@@ -39,6 +39,43 @@ pub fn Index.new(sheet: Extent, padding: Padding) -> Index {
 
 pub fn Index.extent(self) -> Extent { Extent { width: @width, height: @height } }
 
+// Returns a picture's rectangle together with its padding.
+pub fn Index.area_of(self, place: Rect) -> Rect {
+  Rect {
+    x: place.x - @padding,
+    y: place.y - @padding,
+    width: place.width + 2 * @padding,
+    height: place.height + 2 * @padding,
+  }
+}
+
+// The reverse of `area_of`.
+pub fn Index.place_in(self, area: Rect) -> Rect {
+  Rect {
+    x: area.x + @padding,
+    y: area.y + @padding,
+    width: area.width - 2 * @padding,
+    height: area.height - 2 * @padding,
+  }
+}
+
+pub fn Index.areas(self) -> List<Rect> { @pictures.values().map(place => @area_of(place)) }
+
+// Each of these icons gets just the sizes that it's given here, and none that it had before.
+pub fn Index.set_icons(edit self, changed: Map<Text, List<Digest>>) {
+  claim every name: Text {
+    @icons.get(name) == if changed.has(name) { changed.get(name) } else { (old @icons).get(name) }
+  }
+
+  for name, digests in changed { @icons[name] = digests }
+  @forget_unused_pictures()
+}
+
+fn Index.forget_unused_pictures(edit self) {
+  used = Set.of(@icons.values().flatten())
+  @pictures.retain((digest, _) => used.has(digest))
+}
+
 pub fn decode(saved: [u8]) -> Index {
   claim if succeeds { is_sound(result) }
 

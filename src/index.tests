@@ -52,3 +52,11 @@ test "a damaged index is refused" {
   )
   expect decode(saved.replace(from, to)) fails Unreadable { .. }
 }
+
+test "setting an icon drops the pictures that no icon has any more" {
+  var index = decode(saved)
+  index.set_icons(Map.of_pairs([("ink", ["ab"])]))
+  expect index.pictures.keys() == ["ab", "cd"]
+  index.set_icons(Map.of_pairs([("pen", ["ab"])]))
+  expect index.pictures.keys() == ["ab"]
+}

@@ -1,5 +1,7 @@
 // Pictures, and the PAM format of Netpbm, in which they come and go. A file may hold several
 // pictures, one after another.
+import codec
+import sha256
 import ./rect { Extent, Side }
 
 pub const bytes_per_pixel = 4
@@ -27,12 +29,19 @@ fn Channels.depth(self) -> Int { Int(self) + 1 }
 
 data Header { extent: Extent, channels: Channels }
 
-pub fn Picture.header(self) -> Text {
+fn Picture.header(self) -> Text {
   "P7\nWIDTH {@extent.width}\nHEIGHT {@extent.height}\nDEPTH 4\nMAXVAL 255\n"
     + "TUPLTYPE RGB_ALPHA\nENDHDR\n"
 }
 
 pub fn Picture.encode(self) -> List<u8> { concat([@header(), @pixels]) }
+
+// The SHA-256 of what `encode` returns, in hex.
+pub fn Picture.digest(self) -> Text {
+  var hash = sha256.Sha256()
+  hash.add(@header())
+  codec.hex(hash.digest_with(@pixels))
+}
 
 // Returns the pictures in a file, of which there's at least one.
 pub fn decode(file: [u8]) -> List<Picture> {

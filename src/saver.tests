@@ -1,0 +1,50 @@
+import system { FakeDisk }
+import ./previewer
+import ./rect { Extent }
+
+with Fs, Disk, FileInfo, FileControl = FakeDisk.new()
+
+fn new_atlas() -> Atlas {
+  target = Atlas("a")
+  target.create(Index(Extent { width: 2, height: 1 }, 0))
+  target
+}
+
+fn dot_at(x: Int) -> Rect { Rect { x, y: 0, width: 1, height: 1 } }
+
+// Gives the icon "pen" one pixel of this shade, at this place.
+fn Saver.commit_dot(edit self, shade: u8, x: Int) {
+  picture = Picture { extent: Extent { width: 1, height: 1 }, pixels: List.filled(4, shade) }
+  var next = copy @current
+  next.set_icons(Map.of_pairs([("pen", [picture.digest()])]))
+  next.pictures[picture.digest()] = dot_at(x)
+  @commit(next, Map.of_pairs([(picture.digest(), picture)]))
+}
+
+test "a commit draws its pictures and switches the index" {
+  target = new_atlas()
+  var saver = Saver.open(target)
+  saver.commit_dot(7, x: 1)
+  expect io.read("a/sheet-2.rgba") == [0, 0, 0, 0, 7, 7, 7, 7]
+  expect io.list_names("a") == ["index.json", "sheet-2.rgba"]
+
+  hold = previewer.hold(target)
+  expect hold.index == saver.current and hold.index.generation == 1
+}
+
+test "an area is kept until the previewer that holds it lets go" {
+  target = new_atlas()
+  var saver = Saver.open(target)
+  saver.commit_dot(7, x: 0)
+  hold = previewer.hold(target)
+  saver.commit_dot(8, x: 1)
+  expect saver.kept_areas() == [dot_at(1), dot_at(0)]
+
+  _ = take saver
+  later = Saver.open(target)
+  expect later.kept_areas() == [dot_at(1), dot_at(0)]
+
+  _ = take later
+  _ = take hold
+  expect Saver.open(target).kept_areas() == [dot_at(1)]
+}
