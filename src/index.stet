@@ -49,6 +49,13 @@ pub fn Index.area_of(self, place: Rect) -> Rect {
   }
 }
 
+// Returns the size of the area that a picture needs, or none if no sheet could be that large.
+pub fn Index.with_padding(self, picture: Extent) -> Extent? {
+  width = try Side.of(picture.width + 2 * @padding)
+  height = try Side.of(picture.height + 2 * @padding)
+  Extent { width, height }
+}
+
 // The reverse of `area_of`.
 pub fn Index.place_in(self, area: Rect) -> Rect {
   Rect {

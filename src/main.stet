@@ -1,17 +1,25 @@
 import cli
+import error
 import io
 import system
 import ./atlas { Atlas }
+import ./icon
 import ./index { Index, Padding }
 import ./previewer
 import ./rect { Extent, Side }
+import ./saver { Saver }
+import ./saving
 
 // Keeps icons in one large sheet of pixels, which previewers can read while it's being changed.
 data Options { folder: cli.File, command: Command }
 
 type Command =
-  | init(InitOptions)  // make an empty atlas
-  | list               // print where each size of each icon is
+  | init(InitOptions)   // make an empty atlas
+  | save(files: Files)  // add or replace icons; each file NAME.pam has all the sizes of one
+  | export(name: Text)  // print all the sizes of an icon, as PAM
+  | list                // print where each size of each icon is
+
+type Files = List<cli.File> where it.size > 0
 
 data InitOptions {
   width: Side = 1024,    // the sheet's first width, in pixels
@@ -34,12 +42,34 @@ fn main() -> u8 {
 fn run(target: Atlas, command: Command) {
   match command {
     :init(options) => init(target, options)
+    :save(files) => save(target, files.map(file => file.path()))
+    :export(name) => export(target, name)
     :list => list(target)
   }
 }
 
 fn init(target: Atlas, options: InitOptions) {
   target.create(Index(Extent { width: options.width, height: options.height }, options.padding))
+}
+
+fn save(target: Atlas, files: [Path]) {
+  icons = icon.read_all(files)
+  var writer = Saver.open(target)
+  summary = saving.save(edit writer, icons)
+  Console.print(
+    "changed {summary.changed.with_noun("icon", "icons")}, "
+      + "drew {summary.drawn.with_noun("picture", "pictures")}"
+  )
+}
+
+fn export(from: Atlas, name: Str) {
+  hold = previewer.hold(from)
+  digests = hold.index.icons.get(name) else fail error.other("there's no icon named {name}")
+  sizes = digests.map(digest => {
+    hold.intact_picture(digest) else fail error.other("the icon {name} is damaged; save it again")
+  })
+
+  io.with_stdout(add => for picture in sizes { add(picture.encode()) })
 }
 
 fn list(from: Atlas) {

@@ -13,6 +13,18 @@ fn ok(arguments: Str) -> Text {
   result.stdout
 }
 
+// A square PAM picture whose bytes are all this letter, so that it's text too.
+fn square(side: Int, letter: Str) -> Text {
+  "P7\nWIDTH {side}\nHEIGHT {side}\nDEPTH 4\nMAXVAL 255\nTUPLTYPE RGB_ALPHA\nENDHDR\n"
+    + letter.repeat(side * side * 4)
+}
+
+// Writes an icon's file, and saves it.
+fn put(name: Str, sizes: Str) -> Text {
+  write_file("{name}.pam", sizes)
+  ok("save {name}.pam")
+}
+
 fn refusal(message: Str) -> CommandResult {
   CommandResult { exit_code: 1, stderr: "iconsheet: {message}\n" }
 }
@@ -52,4 +64,78 @@ test "whatever fails, init makes a whole atlas or none" with scenarios {
 
 test "of two inits at once, one is refused" with scenarios {
   with_tool(() => check_concurrent("a init --width 4 --height 2", "a init --width 2 --height 2"))
+}
+
+test "a changed icon is drawn beside its old self, whose place is then reused" with scenarios {
+  with_tool(() => {
+    _ = ok("init --width 16 --height 4")
+    expect put("pen", square(2, "a") + square(1, "a"))
+      .starts_with("changed 1 icon, drew 2 pictures")
+    expect ok("list") == "pen 1x1+5+1 2x2+1+1\n"
+    expect ok("export pen") == square(1, "a") + square(2, "a")
+
+    _ = put("pen", square(1, "b") + square(2, "b"))
+    expect ok("list") == "pen 1x1+12+1 2x2+8+1\n"
+    _ = put("pen", square(2, "c"))
+    expect ok("list") == "pen 2x2+1+1\n"
+    expect ok("export pen") == square(2, "c")
+  })
+}
+
+test "identical pictures share a rectangle until one of them changes" with scenarios {
+  with_tool(() => {
+    _ = ok("init --width 8 --height 4")
+    _ = put("pen", square(2, "a"))
+    expect put("ink", square(2, "a")).starts_with("changed 1 icon, drew 0 pictures")
+    expect ok("list") == "ink 2x2+1+1\npen 2x2+1+1\n"
+    _ = put("pen", square(2, "b"))
+    expect (ok("export ink"), ok("export pen")) == (square(2, "a"), square(2, "b"))
+  })
+}
+
+test "saving an unchanged icon leaves the index alone" with scenarios {
+  with_tool(() => {
+    _ = ok("init --width 8 --height 4")
+    _ = put("pen", square(2, "a"))
+    before = read_file("a/index.json")
+    expect put("pen", square(2, "a")).starts_with("changed 0 icons, drew 0 pictures")
+    expect read_file("a/index.json") == before
+  })
+}
+
+test "one bad file stops the whole save" with scenarios {
+  with_tool(() => {
+    _ = ok("init --width 8 --height 4")
+    write_file("pen.pam", square(1, "a"))
+    (file, contents, reason) = each(
+      ("ink.pam", "GIF89a", "it isn't a PAM picture"),
+      ("ink.pam", square(1, "a") + square(1, "b"), "it has two pictures of 1x1"),
+      ("old/pen.pam", square(1, "b"), "another file has the same icon's name"),
+      (".pam", square(1, "b"), "an icon needs a name that can be printed"),
+    )
+    write_file(file, contents)
+    expect run_command("a save pen.pam {file}") == refusal("{file}: {reason}")
+    expect run_command("a export pen") == refusal("there's no icon named pen")
+  })
+}
+
+test "damaged pixels are noticed, and saving the icon again mends them" with scenarios {
+  with_tool(() => {
+    _ = ok("init --width 2 --height 1 --padding 0")
+    _ = put("pen", square(1, "a"))
+    write_file("a/sheet-2.rgba", "aaaX....")
+    expect run_command("a export pen") == refusal("the icon pen is damaged; save it again")
+    _ = ok("save pen.pam")
+    expect ok("export pen") == square(1, "a")
+  })
+}
+
+test "whatever fails, every size of every icon in a save switches together" with scenarios {
+  with_tool(() => {
+    _ = ok("init --width 8 --height 2 --padding 0")
+    _ = put("pen", square(1, "a") + square(2, "a"))
+    write_file("pen.pam", square(1, "b") + square(2, "b"))
+    write_file("ink.pam", square(1, "c"))
+    check_all_or_nothing("a save pen.pam ink.pam", reads: ["a export pen", "a export ink"])
+  })
 }

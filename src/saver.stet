@@ -36,6 +36,11 @@ pub fn Saver.kept_areas(self) -> List<Rect> { @current.areas() + @held_areas() }
 
 pub fn Saver.held_areas(self) -> List<Rect> { @held.flat_map(earlier => earlier.areas()) }
 
+// Compares the pixels themselves, so that saving an icon again mends one that has been damaged.
+pub fn Saver.has_intact(self, digest: Digest, picture: Picture) -> Bool {
+  @current.pictures.get(digest) is some(place) and @canvas.read(place) == picture
+}
+
 // Makes `next` the current index. `fresh` has the pictures that aren't on the sheet yet.
 pub fn Saver.commit(edit self, take next: Index, fresh: Map<Digest, Picture>) {
   next.generation = @current.generation + 1
