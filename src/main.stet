@@ -7,6 +7,7 @@ import ./icon
 import ./index { Index, Padding }
 import ./previewer
 import ./rect { Extent, Side }
+import ./report
 import ./saver { Saver }
 import ./saving
 
@@ -14,10 +15,11 @@ import ./saving
 data Options { folder: cli.File, command: Command }
 
 type Command =
-  | init(InitOptions)   // make an empty atlas
+  | init(InitOptions)  // make an empty atlas
   | save(files: Files)  // add or replace icons; each file NAME.pam has all the sizes of one
+  | reclaim  // free the areas that no index names, and say how tightly the sheet is packed
   | export(name: Text)  // print all the sizes of an icon, as PAM
-  | list                // print where each size of each icon is
+  | list  // print where each size of each icon is
 
 type Files = List<cli.File> where it.size > 0
 
@@ -43,6 +45,7 @@ fn run(target: Atlas, command: Command) {
   match command {
     :init(options) => init(target, options)
     :save(files) => save(target, files.map(file => file.path()))
+    :reclaim => Console.print(report.describe(Saver.open(target)))
     :export(name) => export(target, name)
     :list => list(target)
   }
@@ -60,6 +63,7 @@ fn save(target: Atlas, files: [Path]) {
     "changed {summary.changed.with_noun("icon", "icons")}, "
       + "drew {summary.drawn.with_noun("picture", "pictures")}"
   )
+  Console.print(report.describe(writer))
 }
 
 fn export(from: Atlas, name: Str) {

@@ -139,3 +139,44 @@ test "whatever fails, every size of every icon in a save switches together" with
     check_all_or_nothing("a save pen.pam ink.pam", reads: ["a export pen", "a export ink"])
   })
 }
+
+test "a save reports what it reclaimed, and how tightly the sheet is packed" with scenarios {
+  with_tool(() => {
+    _ = ok("init --width 12 --height 4")
+    _ = put("pen", square(2, "a"))
+    expect put("pen", square(1, "b")).lines() == [
+      "changed 1 icon, drew 1 picture",
+      "reclaimed 1 area of 16 pixels",
+      "1 icon and 1 picture on a sheet of 12x4: 18.7% packed, 0.0% held, 81.2% vacant",
+    ]
+  })
+}
+
+// The bytes of a sheet that aren't zero.
+fn ink_on(sheet: Str) -> Text {
+  pixels = read_file_bytes("a/{sheet}") else panic("there's no {sheet}")
+  pixels.filter(byte => byte != 0).utf8_lossy()
+}
+
+test "after a kill or a power cut, reclaim leaves only what the index names" with scenarios {
+  with_tool(() => {
+    _ = ok("init --width 8 --height 4")
+    _ = put("pen", square(1, "a"))
+    write_file("pen.pam", square(2, "b"))
+    _ = simulate(only: [:crash, :power_loss], () => run_command("a save pen.pam"))
+
+    _ = ok("reclaim")
+    is_new = ok("export pen") == square(2, "b")
+    expect ink_on("sheet-8.rgba") == if is_new { "b".repeat(16) } else { "aaaa" }
+    expect read_file("a/side-1.json") is none
+    expect ok("reclaim").starts_with("reclaimed 0 areas")
+  })
+}
+
+test "a sheet that has been cut short isn't saved to" with scenarios {
+  with_tool(() => {
+    _ = ok("init --width 8 --height 4")
+    write_file("a/sheet-8.rgba", "")
+    expect run_command("a reclaim").stderr.contains("sheet-8.rgba is shorter than its index says")
+  })
+}

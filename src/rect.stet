@@ -30,5 +30,10 @@ pub fn Rect.overlaps(self, other: Rect) -> Bool {
   @x < other.right() and other.x < @right() and @y < other.bottom() and other.y < @bottom()
 }
 
+// Returns the part that's above row `y`, if there is one.
+pub fn Rect.above(self, y: Coordinate) -> Rect? {
+  Rect { ..self, height: try Side.of(min(@height, y - @y)) }
+}
+
 // Writes it as ImageMagick does, as in 16x16+1+19.
 pub fn Rect.text(self) -> Text { "{@width}x{@height}+{@x}+{@y}" }

@@ -8,9 +8,11 @@ import ./sheet { Sheet }
 
 // `held` has the earlier indexes that previewers held when that was last looked at. Nobody can
 // begin to hold one that isn't current, so the list may be too long but never too short.
+// `reclaimed` has the areas that this turn has wiped.
 pub type Saver {
   pub readonly current: Index,
   pub readonly held: List<Index> = [],
+  pub readonly reclaimed: List<Rect> = [],
   target: Atlas,
   canvas: Sheet,
   turn: io.Lock,
@@ -46,6 +48,7 @@ pub fn Saver.commit(edit self, take next: Index, fresh: Map<Digest, Picture>) {
   next.generation = @current.generation + 1
   if not next.passes_checks() { panic("a planned index isn't a valid layout") }
 
+  // The draft comes before the pixels, so that after a kill it says which areas to wipe.
   side = @target.side_path(@current.generation)
   io.stage(@target.index_path(), next.encode(), at: side)
   @draw(next, fresh)
@@ -63,17 +66,51 @@ fn Saver.draw(self, next: Index, fresh: Map<Digest, Picture>) {
   }
 }
 
-// Lets go of each side index that no previewer holds, and with it the areas that only it names.
+// Lets go of each side index that no previewer holds, and wipes the areas that only it names. That
+// covers an index that has been replaced, and the draft of a save that never finished. Its file is
+// removed last, so that the next saver does this again if this one is killed.
 fn Saver.reclaim(edit self) {
-  var held = List<Index>()
+  var held = List<Index>(), released = List<Path>(), leftovers = Set<Rect>()
   for name in io.list_names(@target.folder) {
     if not atlas.is_side_name(name) { continue }
     path: Path = "{@target.folder}/{name}"
     file = io.open_to_write(path, create: false)
-    if is_held(file) { held.push(atlas.read_index(file)) } else { io.remove(path) }
+    if is_held(file) {
+      held.push(atlas.read_index(file))
+      continue
+    }
+
+    released.push(path)
+
+    // Nothing is drawn until a draft is whole, so one that was cut short left no pixels.
+    side = index.decode(file.read_all()) catch index.Unreadable(_) { continue }
+    leftovers.extend(@areas_only_in(side))
   }
 
   @held = held
+  @canvas.trim_to(@current.height)
+  @wipe(leftovers.keys())
+  for path in released { io.remove(path) }
+}
+
+// Returns the areas of a side index that the current one doesn't share, as far as they're on the
+// current sheet.
+fn Saver.areas_only_in(self, side: Index) -> List<Rect> {
+  if side.width != @current.width { return [] }
+  side.pictures.filter_map((digest, place) => {
+    if @current.pictures.get(digest) == place { return none }
+    side.area_of(place).above(@current.height)
+  })
+}
+
+fn Saver.wipe(edit self, leftovers: [Rect]) {
+  kept = @kept_areas()
+  vacant = leftovers.filter(area => not kept.any(other => other.overlaps(area)))
+  if vacant.is_empty() { return }
+
+  for area in vacant { @canvas.wipe(area, kept) }
+  @canvas.flush()
+  @reclaimed.append(vacant)
 }
 
 fn is_held(file: io.File) -> Bool {

@@ -22,6 +22,14 @@ pub fn Sheet.create(path: Path, extent: Extent, replacing: Path?) -> Sheet {
 }
 
 pub fn Sheet.set_height(self, height: Side) { @file.resize(@offset(0, height)) }
+
+// Cuts off any rows that an interrupted save added.
+pub fn Sheet.trim_to(self, height: Side) {
+  size = @file.size()
+  if size < @offset(0, height) { fail TooShort { name: @file.name } }
+  if size > @offset(0, height) { @set_height(height) }
+}
+
 pub fn Sheet.flush(self) { @file.sync() }
 
 fn Sheet.offset(self, x: Coordinate, y: Coordinate) -> Int { (y * @width + x) * bytes_per_pixel }
@@ -73,6 +81,18 @@ pub fn Sheet.draw(self, area: Rect, picture: Picture, kept: [Rect]) {
     }
 
     @file.write_at(@offset(area.x, y), row)
+  }
+}
+
+// Makes the area transparent. A row that is already may be a hole in the file, and is skipped,
+// because filling it would fail when a full disk is what stopped the last save.
+pub fn Sheet.wipe(self, area: Rect, kept: [Rect]) {
+  claim before io.File.write_at(_, at, data) { spares(kept, @width, at, data.size) }
+
+  @insist_on_vacancy(area, kept)
+  blank = List.filled(area.width * bytes_per_pixel, u8(0))
+  for y in area.y..area.bottom() {
+    if @read_row(area, y) != blank { @file.write_at(@offset(area.x, y), blank) }
   }
 }
 
