@@ -180,3 +180,44 @@ test "a sheet that has been cut short isn't saved to" with scenarios {
     expect run_command("a reclaim").stderr.contains("sheet-8.rgba is shorter than its index says")
   })
 }
+
+// Makes a sheet of 2 by 2 pixels that one icon fills.
+fn fill_small_sheet() {
+  _ = ok("init --width 2 --height 2 --padding 0")
+  _ = put("pen", square(2, "a"))
+}
+
+test "a full sheet gets taller in place, and wider in a new file" with scenarios {
+  with_tool(() => {
+    fill_small_sheet()
+    expect put("ink", square(1, "b")).contains("on a sheet of 2x3")
+    expect ink_on("sheet-2.rgba") == "a".repeat(16) + "bbbb"
+
+    expect put("jar", square(3, "c")).contains("on a sheet of 3x7")
+    expect ok("list") == "ink 1x1+0+2\njar 3x3+0+3\npen 2x2+0+0\n"
+    expect (ok("export pen"), ok("export ink")) == (square(2, "a"), square(1, "b"))
+    expect read_file_bytes("a/sheet-2.rgba") is none
+  })
+}
+
+test "whatever fails while the sheet grows, the icons are the old ones or the new" with scenarios {
+  with_tool(() => {
+    fill_small_sheet()
+    write_file("ink.pam", square(each(1, 3), "b"))
+    check_all_or_nothing("a save ink.pam", reads: ["a export pen", "a export ink"])
+  })
+}
+
+test "reclaim gives back the rows or the file that an interrupted save added" with scenarios {
+  with_tool(() => {
+    fill_small_sheet()
+    write_file("ink.pam", square(each(1, 3), "b"))
+    _ = simulate(only: [:crash, :power_loss], () => run_command("a save ink.pam"))
+
+    _ = ok("reclaim")
+    if ok("list") == "pen 2x2+0+0\n" {
+      expect read_file("a/sheet-2.rgba") == "a".repeat(16)
+      expect read_file_bytes("a/sheet-3.rgba") is none
+    }
+  })
+}

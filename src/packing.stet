@@ -69,6 +69,18 @@ pub fn pack(sheet: Extent, taken: [Rect], wanted: [Extent]) -> List<Rect?> {
   found
 }
 
+// Like `pack`, but returns none unless every one fits.
+pub fn pack_all(sheet: Extent, taken: [Rect], wanted: [Extent]) -> List<Rect>? {
+  areas = pack(sheet, taken, wanted).filter_map(area => area)
+  if areas.size == wanted.size { areas } else { none }
+}
+
+// A quick test that any arrangement has to pass. No area may be in `taken` twice.
+pub fn has_enough_pixels(sheet: Extent, taken: [Rect], wanted: [Extent]) -> Bool {
+  taken.sum(area => i128(area.pixel_count())) + wanted.sum(extent => i128(extent.pixel_count()))
+    <= sheet.pixel_count()
+}
+
 // Fills the gaps in one pass down the sheet. `waiting` has positions in `wanted`, narrowest first.
 fn pack_one_height(
   sheet: Extent,

@@ -9,7 +9,7 @@ pub fn describe(writer: Saver) -> Text {
   packed = pixels_in(current.areas())
 
   // Two kept areas are either the same or apart, since each was vacant when it was drawn.
-  kept = pixels_in(Set.of(writer.kept_areas()).keys())
+  kept = pixels_in(writer.kept_areas())
 
   icons = current.icons.size.with_noun("icon", "icons")
   pictures = current.pictures.size.with_noun("picture", "pictures")

@@ -33,10 +33,13 @@ pub fn Saver.open(target: Atlas) -> Saver {
   saver
 }
 
-// Returns the areas of the current sheet that mustn't be written.
-pub fn Saver.kept_areas(self) -> List<Rect> { @current.areas() + @held_areas() }
+// Returns the areas of the current sheet that mustn't be written, each once.
+pub fn Saver.kept_areas(self) -> List<Rect> { Set.of(@current.areas() + @held_areas()).keys() }
 
-pub fn Saver.held_areas(self) -> List<Rect> { @held.flat_map(earlier => earlier.areas()) }
+// An index from before the sheet was widened has its pixels in another file.
+pub fn Saver.held_areas(self) -> List<Rect> {
+  @held.flat_map(earlier => if earlier.width == @current.width { earlier.areas() } else { [] })
+}
 
 // Compares the pixels themselves, so that saving an icon again mends one that has been damaged.
 pub fn Saver.has_intact(self, digest: Digest, picture: Picture) -> Bool {
@@ -44,6 +47,7 @@ pub fn Saver.has_intact(self, digest: Digest, picture: Picture) -> Bool {
 }
 
 // Makes `next` the current index. `fresh` has the pictures that aren't on the sheet yet.
+// After a failure, the saver has to be dropped, and the next one clears up.
 pub fn Saver.commit(edit self, take next: Index, fresh: Map<Digest, Picture>) {
   next.generation = @current.generation + 1
   if not next.passes_checks() { panic("a planned index isn't a valid layout") }
@@ -51,19 +55,34 @@ pub fn Saver.commit(edit self, take next: Index, fresh: Map<Digest, Picture>) {
   // The draft comes before the pixels, so that after a kill it says which areas to wipe.
   side = @target.side_path(@current.generation)
   io.stage(@target.index_path(), next.encode(), at: side)
-  @draw(next, fresh)
-  @canvas.flush()
+  if next.width == @current.width {
+    if next.height > @current.height { @canvas.set_height(next.height) }
+    @draw(@canvas, @kept_areas(), next, fresh)
+  } else {
+    // Wider rows would shift every pixel, so previewers keep the old file, and this one is new.
+    path = @target.sheet_path(next.width)
+    wider = Sheet.create(path, next.extent(), replacing: @target.sheet_path(@current.width))
+    @draw(wider, [], next, fresh)
+    @canvas = wider
+  }
+
   if not io.swap(side, @target.index_path()) { fail io.error(side, :unsupported) }
 
   @held.push(replace(edit @current, next))
   @reclaim()
 }
 
-fn Saver.draw(self, next: Index, fresh: Map<Digest, Picture>) {
-  kept = @kept_areas()
-  for digest, picture in fresh {
-    @canvas.draw(next.area_of(next.pictures[digest]), picture, kept)
+// Draws each picture of `next` that isn't in its place yet, and makes that durable.
+fn Saver.draw(self, onto: Sheet, kept: [Rect], next: Index, fresh: Map<Digest, Picture>) {
+  for digest, place in next.pictures {
+    if fresh.get(digest) is some(picture) {
+      onto.draw(next.area_of(place), picture, kept)
+    } else if next.width != @current.width or place != @current.pictures[digest] {
+      onto.draw(next.area_of(place), @canvas.read(@current.pictures[digest]), kept)
+    }
   }
+
+  onto.flush()
 }
 
 // Lets go of each side index that no previewer holds, and wipes the areas that only it names. That
@@ -71,7 +90,8 @@ fn Saver.draw(self, next: Index, fresh: Map<Digest, Picture>) {
 // removed last, so that the next saver does this again if this one is killed.
 fn Saver.reclaim(edit self) {
   var held = List<Index>(), released = List<Path>(), leftovers = Set<Rect>()
-  for name in io.list_names(@target.folder) {
+  names = io.list_names(@target.folder)
+  for name in names {
     if not atlas.is_side_name(name) { continue }
     path: Path = "{@target.folder}/{name}"
     file = io.open_to_write(path, create: false)
@@ -88,9 +108,18 @@ fn Saver.reclaim(edit self) {
   }
 
   @held = held
+  @remove_unused_sheets(names)
   @canvas.trim_to(@current.height)
   @wipe(leftovers.keys())
   for path in released { io.remove(path) }
+}
+
+fn Saver.remove_unused_sheets(self, names: [Text]) {
+  widths = [@current.width] + @held.map(earlier => earlier.width)
+  used = widths.map(width => atlas.sheet_name(width))
+  for name in names {
+    if atlas.is_sheet_name(name) and not used.has(name) { io.remove("{@target.folder}/{name}") }
+  }
 }
 
 // Returns the areas of a side index that the current one doesn't share, as far as they're on the

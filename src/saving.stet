@@ -1,9 +1,10 @@
 // Saving icons: working out which pictures are new, finding room for them, and committing.
 import error
+import ./growth { Room }
 import ./icon { Icon }
-import ./index { Digest }
-import ./packing
+import ./index { Digest, Index }
 import ./pam { Picture }
+import ./rect { Extent }
 import ./saver { Saver }
 
 // `changed` counts icons, and `drawn` counts pictures.
@@ -26,17 +27,17 @@ pub fn save(edit writer: Saver, take icons: List<Icon>) -> Summary {
 
   if changed.is_empty() and fresh.is_empty() { return Summary {} }
 
-  wanted =
-    fresh.map((_, picture) => writer.current.with_padding(picture.extent) else fail no_room())
-  found = packing.pack(writer.current.extent(), writer.kept_areas(), wanted)
-  var next = copy writer.current
-  for i, digest in fresh.keys() {
-    next.pictures[digest] = next.place_in(found[i] else fail no_room())
-  }
-
+  room = make_room(writer, fresh.map((_, picture) => picture.extent))
+  var next = Index { ..writer.current, width: room.sheet.width, height: room.sheet.height }
+  for i, digest in fresh.keys() { next.pictures[digest] = next.place_in(room.areas[i]) }
   next.set_icons(changed)
   writer.commit(next, fresh)
   Summary { changed: changed.size, drawn: fresh.size }
 }
 
-fn no_room() -> error.Error { error.other("the sheet has no room") }
+fn make_room(writer: Saver, pictures: [Extent]) -> Room {
+  wanted = pictures.map(picture => writer.current.with_padding(picture) else fail too_large())
+  growth.enlarge_to_fit(writer.current.extent(), writer.kept_areas(), wanted) else fail too_large()
+}
+
+fn too_large() -> error.Error { error.other("the sheet would be larger than a file can be") }

@@ -23,11 +23,13 @@ pub fn Sheet.create(path: Path, extent: Extent, replacing: Path?) -> Sheet {
 
 pub fn Sheet.set_height(self, height: Side) { @file.resize(@offset(0, height)) }
 
-// Cuts off any rows that an interrupted save added.
+// Cuts off any rows that an interrupted save added, durably.
 pub fn Sheet.trim_to(self, height: Side) {
   size = @file.size()
   if size < @offset(0, height) { fail TooShort { name: @file.name } }
-  if size > @offset(0, height) { @set_height(height) }
+  if size == @offset(0, height) { return }
+  @set_height(height)
+  @flush()
 }
 
 pub fn Sheet.flush(self) { @file.sync() }

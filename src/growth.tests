@@ -1,0 +1,32 @@
+type Small = Int where 1 <= it <= 40
+
+fn square(side: Side) -> Extent { Extent { width: side, height: side } }
+
+fn whole(sheet: Extent) -> Rect {
+  Rect { x: 0, y: 0, width: sheet.width, height: sheet.height }
+}
+
+// The size that a full sheet grows to, for one more area.
+fn grown(sheet: Extent, wanted: Extent) -> Extent? {
+  enlarge_to_fit(sheet, [whole(sheet)], [wanted])?.sheet
+}
+
+test "a sheet grows by a quarter, downward until it's twice as tall as it's wide" {
+  expect grown(square(16), square(4)) == Extent { width: 16, height: 20 }
+  expect grown(Extent { width: 16, height: 32 }, square(4)) == Extent { width: 20, height: 32 }
+  expect grown(square(16), Extent { width: 99, height: 1 }) == Extent { width: 99, height: 20 }
+}
+
+test "the largest sheet can't grow" { expect grown(square(max_side), square(1)) is none }
+
+test "there's always room in the end" (side: Small, sides: [(Small, Small)]) {
+  wanted = sides.map(((width, height)) => Extent { width, height })
+  var taken: List<Rect> = [whole(square(side))]
+  room = enlarge_to_fit(square(side), taken, wanted) else panic("no room")
+  expect room.areas.map(area => area.extent()) == wanted
+  for area in room.areas {
+    expect area.right() <= room.sheet.width and area.bottom() <= room.sheet.height
+    expect not taken.any(other => other.overlaps(area))
+    taken.push(area)
+  }
+}
