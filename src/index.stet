@@ -78,6 +78,15 @@ pub fn Index.set_icons(edit self, changed: Map<Text, List<Digest>>) {
   @forget_unused_pictures()
 }
 
+pub fn Index.remove_icons(edit self, names: Set<Text>) {
+  claim every name: Text {
+    @icons.get(name) == if names.has(name) { none } else { (old @icons).get(name) }
+  }
+
+  @icons.retain((name, _) => not names.has(name))
+  @forget_unused_pictures()
+}
+
 fn Index.forget_unused_pictures(edit self) {
   used = Set.of(@icons.values().flatten())
   @pictures.retain((digest, _) => used.has(digest))

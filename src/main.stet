@@ -17,10 +17,14 @@ data Options { folder: cli.File, command: Command }
 type Command =
   | init(InitOptions)  // make an empty atlas
   | save(files: Files)  // add or replace icons; each file NAME.pam has all the sizes of one
+  | remove(names: Names)  // remove icons
   | reclaim  // free the areas that no index names, and say how tightly the sheet is packed
   | export(name: Text)  // print all the sizes of an icon, as PAM
   | list  // print where each size of each icon is
+  | check  // compare every picture's pixels with its checksum
+  | hold  // print the index as JSON, and keep its pixels as they are until standard input ends
 
+type Names = List<Text> where it.size > 0
 type Files = List<cli.File> where it.size > 0
 
 data InitOptions {
@@ -45,9 +49,12 @@ fn run(target: Atlas, command: Command) {
   match command {
     :init(options) => init(target, options)
     :save(files) => save(target, files.map(file => file.path()))
+    :remove(names) => remove(target, names)
     :reclaim => Console.print(report.describe(Saver.open(target)))
     :export(name) => export(target, name)
     :list => list(target)
+    :check => check(target)
+    :hold => hold_until_input_ends(target)
   }
 }
 
@@ -63,6 +70,18 @@ fn save(target: Atlas, files: [Path]) {
     "changed {summary.changed.with_noun("icon", "icons")}, "
       + "drew {summary.drawn.with_noun("picture", "pictures")}"
   )
+  Console.print(report.describe(writer))
+}
+
+// A missing icon isn't a failure, so that a removal that was killed can be run again.
+fn remove(target: Atlas, names: [Text]) {
+  var writer = Saver.open(target)
+  for name in names {
+    if not writer.current.icons.has(name) { Log.line("iconsheet: there's no icon named {name}") }
+  }
+
+  removed = saving.remove(edit writer, names)
+  Console.print("removed {removed.with_noun("icon", "icons")}")
   Console.print(report.describe(writer))
 }
 
@@ -83,4 +102,22 @@ fn list(from: Atlas) {
     places = listed.icons[name].map(digest => listed.pictures[digest].text())
     Console.print("{name} {places.join(" ")}")
   }
+}
+
+fn check(from: Atlas) {
+  hold = previewer.hold(from)
+  digests = hold.index.pictures.keys()
+  damaged = Set.of(digests.filter(digest => hold.intact_picture(digest) is none))
+  for name, sizes in hold.index.icons {
+    if damaged.has_any(Set.of(sizes)) { Console.print("{name} is damaged") }
+  }
+
+  if not damaged.is_empty() { fail error.other("save the damaged icons again") }
+  Console.print("checked {digests.size.with_noun("picture", "pictures")}")
+}
+
+fn hold_until_input_ends(from: Atlas) {
+  hold = previewer.hold(from)
+  io.write_stdout(hold.index.encode())
+  while io.read_stdin_chunk() is not none {}
 }

@@ -1,7 +1,8 @@
 // These tests run the real main on a simulated machine.
+import sim
 import server/scenarios {
-  CommandResult, check_all_or_nothing, check_concurrent, read_file, read_file_bytes, run_command,
-  write_file,
+  CommandResult, HostProcess, becomes_true, check_all_or_nothing, check_concurrent, read_file,
+  read_file_bytes, run_command, start_command, write_file,
 }
 
 fn with_tool(scene: fn()) { scenarios.run(main, autostart: false, scene) }
@@ -125,7 +126,11 @@ test "damaged pixels are noticed, and saving the icon again mends them" with sce
     _ = put("pen", square(1, "a"))
     write_file("a/sheet-2.rgba", "aaaX....")
     expect run_command("a export pen") == refusal("the icon pen is damaged; save it again")
+    expect run_command("a check")
+      == CommandResult { ..refusal("save the damaged icons again"), stdout: "pen is damaged\n" }
+
     _ = ok("save pen.pam")
+    expect ok("check") == "checked 1 picture\n"
     expect ok("export pen") == square(1, "a")
   })
 }
@@ -219,5 +224,109 @@ test "reclaim gives back the rows or the file that an interrupted save added" wi
       expect read_file("a/sheet-2.rgba") == "a".repeat(16)
       expect read_file_bytes("a/sheet-3.rgba") is none
     }
+  })
+}
+
+test "a shared picture goes when its last icon is removed" with scenarios {
+  with_tool(() => {
+    fill_small_sheet()
+    _ = put("ink", square(2, "a"))
+    expect ok("remove pen").starts_with("removed 1 icon\nreclaimed 0 areas")
+    expect ok("export ink") == square(2, "a")
+
+    result = run_command("a remove pen ink")
+    expect (result.exit_code, result.stderr) == (0, "iconsheet: there's no icon named pen\n")
+    expect result.stdout.starts_with("removed 1 icon\nreclaimed 1 area")
+    expect ok("list") == "" and ink_on("sheet-2.rgba") == ""
+  })
+}
+
+test "whatever fails, a removal takes all of its icons or none" with scenarios {
+  with_tool(() => {
+    fill_small_sheet()
+    _ = put("ink", square(1, "b"))
+    check_all_or_nothing("a remove pen ink", reads: ["a export pen", "a export ink"])
+  })
+}
+
+fn start_previewer() -> HostProcess {
+  process = start_command("a hold")
+  expect becomes_true(1s, () => process.stdout().ends_with("\n"))
+  process
+}
+
+test "a held picture stays until its previewer ends or is killed" with scenarios {
+  with_tool(() => {
+    fill_small_sheet()
+    process = start_previewer()
+    expect process.stdout() == read_file("a/index.json")
+
+    _ = put("pen", square(1, "b"))
+    expect put("pen", square(1, "c")).contains("16.6% packed, 66.6% held, 16.6% vacant")
+    expect ink_on("sheet-2.rgba") == "a".repeat(16) + "cccc"
+
+    if each(true, false) { process.close_input() } else { process.signal(:kill) }
+    _ = process.wait_for_exit(1s)
+    expect ok("reclaim").starts_with("reclaimed 1 area of 4 pixels")
+    expect ink_on("sheet-2.rgba") == "cccc"
+  })
+}
+
+test "a narrower sheet stays for as long as it's held" with scenarios {
+  with_tool(() => {
+    fill_small_sheet()
+    process = start_previewer()
+    _ = put("pen", square(3, "b"))
+    expect read_file("a/sheet-2.rgba") == "a".repeat(16)
+
+    process.close_input()
+    expect process.wait_for_exit(1s) == 0
+    _ = ok("reclaim")
+    expect read_file_bytes("a/sheet-2.rgba") is none
+  })
+}
+
+table Concurrent | arguments: Str {
+  change         | "a save pen.pam"
+  widen          | "a save jar.pam"
+  remove         | "a remove pen"
+  reclaim        | "a reclaim"
+  export         | "a export pen"
+}
+
+test "two commands at once act as if one ran after the other" (
+  first: Concurrent,
+  second: Concurrent,
+) with scenarios {
+  with_tool(() => {
+    fill_small_sheet()
+    write_file("pen.pam", square(1, "b") + square(2, "b"))
+    write_file("jar.pam", square(3, "c"))
+    check_concurrent(first.arguments, second.arguments, reads: ["a export pen", "a export jar"])
+  })
+}
+
+test "wherever a reader pauses, it gets every size from one save" with scenarios {
+  with_tool(() => {
+    _ = ok("init --width 6 --height 2 --padding 0")
+    (first, last) = (square(1, "a") + square(2, "a"), square(1, "c") + square(2, "c"))
+    _ = put("pen", first)
+
+    // If nothing were held, the second save would be drawn over the first pictures.
+    operation = each(1..=20)
+    (exported, saved) = sim.pause_at_file_operation(
+      operation,
+      1m,
+      () => ok("export pen"),
+      _ => {
+        _ = put("pen", square(1, "b") + square(2, "b"))
+        put("pen", last)
+      },
+    )
+
+    if operation == 20 { expect saved is none }  // So no operation was left out.
+
+    // Until its third operation has shown that the index it locked is current, it starts again.
+    expect exported == if operation <= 3 { last } else { first }
   })
 }

@@ -7,6 +7,7 @@ import ./sheet { Sheet }
 
 // An index whose pixels no saver will touch until this is dropped, or the process ends.
 pub type Hold { pub readonly index: Index, canvas: Sheet, locked_file: io.File }
+  claim index.is_sound(@index)
 
 pub fn hold(from: Atlas) -> Hold {
   loop {

@@ -35,6 +35,15 @@ pub fn save(edit writer: Saver, take icons: List<Icon>) -> Summary {
   Summary { changed: changed.size, drawn: fresh.size }
 }
 
+// All the icons go in one commit. Returns how many of them were there.
+pub fn remove(edit writer: Saver, names: [Text]) -> Int {
+  var next = copy writer.current
+  next.remove_icons(Set.of(names))
+  removed = writer.current.icons.size - next.icons.size
+  if removed > 0 { writer.commit(next, Map()) }
+  removed
+}
+
 fn make_room(writer: Saver, pictures: [Extent]) -> Room {
   wanted = pictures.map(picture => writer.current.with_padding(picture) else fail too_large())
   growth.enlarge_to_fit(writer.current.extent(), writer.kept_areas(), wanted) else fail too_large()
