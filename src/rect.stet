@@ -11,6 +11,10 @@ pub data Extent { width: Side, height: Side }
 pub fn Extent.pixel_count(self) -> Int { @width * @height }
 pub fn Extent.text(self) -> Text { "{@width}x{@height}" }
 
+pub fn Extent.contains(self, other: Extent) -> Bool {
+  @width >= other.width and @height >= other.height
+}
+
 pub data Rect { x: Coordinate, y: Coordinate, width: Side, height: Side }
 
 pub fn Rect.extent(self) -> Extent { Extent { width: @width, height: @height } }

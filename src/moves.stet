@@ -1,0 +1,123 @@
+// Plans a few moves that open space on a fragmented sheet.
+//
+// A picture is only ever copied to an area that's vacant, so that its old pixels are there until
+// the move has been committed. The area that it leaves can be used from the next step on.
+import ./packing { Strip }
+import ./rect { Extent, Rect }
+
+// A save that would need more moves than this enlarges the sheet.
+const max_moves = 8
+
+// Each attempt at emptying a window costs a pass over the sheet.
+const max_attempts = 32
+
+pub data Move { from: Rect, to: Rect }
+
+// Each of `steps` is one commit. After them, `areas` has a vacant area for each that was wanted.
+pub data Plan { steps: List<List<Move>>, areas: List<Rect> }
+
+// A place for a wanted area, and the areas that would have to leave it.
+data Window { area: Rect, occupants: List<Rect> }
+
+// `held` has the areas that moving wouldn't free. Returns a plan with no steps if the gaps are
+// large enough already, and none if it finds no plan.
+pub fn plan(sheet: Extent, in_use: [Rect], held: [Rect], wanted: [Extent]) -> Plan? {
+  var fixed = Set.of(held), movable = Set.of(in_use).difference(fixed)
+  if not packing.has_enough_pixels(sheet, fixed.keys() + movable.keys(), wanted) { return none }
+
+  var steps = List<List<Move>>(), areas = Map<Int, Rect>()
+  loop {
+    waiting = List.filled_by(wanted.size, i => i).filter(i => not areas.has(i))
+    found = packing.pack(sheet, fixed.keys() + movable.keys(), waiting.map(i => wanted[i]))
+    left_out =
+      List.filled_by(waiting.size, k => k).filter(k => found[k] is none).map(k => waiting[k])
+    tallest = left_out.max_by(i => wanted[i].height)
+
+    // Shorter ones choose again after the step, so that they don't stand in its way.
+    for k, i in waiting {
+      area = found[k] else continue
+      if tallest is some(stuck) and area.height < wanted[stuck].height { continue }
+      areas[i] = area
+      fixed.add(area)
+    }
+
+    stuck = tallest else return Plan { steps, areas: List.filled_by(wanted.size, i => areas[i]) }
+    moves_left = max_moves - steps.sum(step => step.size)
+    (opened, step) = try open_space(sheet, movable, fixed, wanted[stuck], moves_left)
+    for move in step {
+      _ = movable.swap_remove(move.from)
+      movable.add(move.to)
+    }
+
+    areas[stuck] = opened
+    fixed.add(opened)
+    steps.push(step)
+  }
+}
+
+// Returns an area, and the moves that empty it. It tries the windows with the least to move first.
+fn open_space(
+  sheet: Extent,
+  movable: Set<Rect>,
+  fixed: Set<Rect>,
+  wanted: Extent,
+  moves_left: Int,
+) -> (Rect, List<Move>)? {
+  taken = (fixed.keys() + movable.keys()).sorted_by(area => area.y)
+  var candidates = windows(sheet, taken, fixed, wanted, moves_left)
+  candidates.sort_by_int(window => window.occupants.sum(area => area.pixel_count()))
+
+  var fits_no_gap: List<Extent> = [wanted], attempts = 0
+  for window in candidates {
+    sizes = window.occupants.map(area => area.extent())
+    if sizes.any(size => fits_no_gap.any(other => size.contains(other))) { continue }
+
+    if packing.pack_all(sheet, taken + [window.area], sizes) is some(targets) {
+      step = List.filled_by(sizes.size, i => Move { from: window.occupants[i], to: targets[i] })
+      return (window.area, step)
+    }
+
+    attempts += 1
+    if attempts == max_attempts { break }
+    if sizes.max_by(size => size.pixel_count()) is some(largest)
+        and packing.pack_all(sheet, taken, [largest]) is none {
+      fits_no_gap.push(largest)
+    }
+  }
+
+  none
+}
+
+// Returns the windows whose occupants may all move. It only tries those that start at the sheet's
+// edge or at an area's, since any other can slide up and left to one without gaining an occupant.
+fn windows(
+  sheet: Extent,
+  by_top: [Rect],
+  fixed: Set<Rect>,
+  wanted: Extent,
+  max_occupants: Int,
+) -> List<Window> {
+  var found = List<Window>(), strip = Strip(by_top, wanted.height)
+  while strip.top + wanted.height <= sheet.height {
+    var lefts = strip.crossing.map(area => area.right()), occupants = List<Rect>(), entered = 0
+    lefts.push(0)
+    lefts.sort()
+    lefts.dedup()
+    for x in lefts {
+      if x + wanted.width > sheet.width { break }
+      while strip.crossing.get(entered) is some(area) and area.x < x + wanted.width {
+        occupants.push(area)
+        entered += 1
+      }
+
+      occupants.retain(area => area.right() > x)
+      if occupants.size > max_occupants or occupants.any(area => fixed.has(area)) { continue }
+      area = Rect { x, y: strip.top, width: wanted.width, height: wanted.height }
+      found.push(Window { area, occupants })
+    }
+
+    if not strip.slide() { break }
+  }
+
+  found
+}

@@ -1,0 +1,78 @@
+type Spot = Int where 0 <= it <= 7
+type Small = Int where 1 <= it <= 3
+type Large = Int where 2 <= it <= 5
+
+// Most of these tests use a sheet that's one row of pixels.
+fn row(width: Int) -> Extent { Extent { width, height: 1 } }
+fn span(x: Int, width: Int) -> Rect { Rect { x, y: 0, width, height: 1 } }
+
+test "nothing moves if a gap is large enough" {
+  expect plan(row(4), [span(1, 1)], [], [row(2)]) == Plan { steps: [], areas: [span(2, 2)] }
+}
+
+test "the smallest picture that's in the way moves" {
+  // .AA.B.
+  expect plan(row(6), [span(1, 2), span(4, 1)], [], [row(3)])
+    == Plan { steps: [[Move { from: span(4, 1), to: span(0, 1) }]], areas: [span(3, 3)] }
+}
+
+test "a picture that a previewer holds stays where it is" {
+  // .A.B.
+  in_use = [span(1, 1), span(3, 1)]
+  expect plan(row(5), in_use, [span(1, 1)], [row(3)])?.areas == [span(2, 3)]
+  expect plan(row(5), in_use, in_use, [row(3)]) is none
+}
+
+test "a picture doesn't slide over its own pixels" {
+  // .AA.
+  expect plan(row(4), [span(1, 2)], [], [row(2)]) is none
+}
+
+test "a plan has at most eight moves" {
+  // Every other pixel is in use, so a window of 2n pixels has n occupants.
+  in_use = List.filled_by(40, i => span(2 * i + 1, 1))
+  expect plan(row(80), in_use, [], [row(17)])?.steps.map(step => step.size) == [8]
+  expect plan(row(80), in_use, [], [row(18)]) is none
+  expect plan(row(80), in_use, [], [row(9), row(9)])?.steps.map(step => step.size) == [4, 4]
+  expect plan(row(80), in_use, [], [row(9), row(9), row(3)]) is none
+}
+
+fn expect_vacant(area: Rect, taken: [Rect]) {
+  expect area.right() <= 10 and area.bottom() <= 10
+  expect not taken.any(other => other.overlaps(area))
+}
+
+test "every step of a plan writes only to vacant areas" (
+  drawn: [(Spot, Spot, Small, Small); 16],
+  held_count: Small,
+  first: (Large, Large),
+  more: [(Small, Small)],
+) {
+  var in_use = List<Rect>()
+  for (x, y, width, height) in drawn {
+    area = Rect { x, y, width, height }
+    if not in_use.any(other => other.overlaps(area)) { in_use.push(area) }
+  }
+
+  held = copy in_use.first_items(held_count - 1)
+  var wanted: List<Extent> = [Extent { width: first.0, height: first.1 }]
+  for (width, height) in more.first_items(3) { wanted.push(Extent { width, height }) }
+  planned = plan(Extent { width: 10, height: 10 }, in_use, held, wanted) else return
+
+  for step in planned.steps {
+    for move in step {
+      expect in_use.has(move.from) and not held.has(move.from)
+      expect move.to.extent() == move.from.extent()
+      expect_vacant(move.to, in_use)
+      in_use.push(move.to)
+    }
+
+    in_use.retain(area => not step.any(move => move.from == area))
+  }
+
+  expect planned.areas.map(area => area.extent()) == wanted
+  for area in planned.areas {
+    expect_vacant(area, in_use)
+    in_use.push(area)
+  }
+}
