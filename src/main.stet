@@ -16,7 +16,8 @@ data Options { folder: cli.File, command: Command }
 
 type Command =
   | init(InitOptions)  // make an empty atlas
-  | save(files: Files)  // add or replace icons; each file NAME.pam has all the sizes of one
+  // add or replace icons; each file NAME.pam has all the sizes of one
+  | save(files: Files, SaveOptions)
   | remove(names: Names)  // remove icons
   | reclaim  // free the areas that no index names, and say how tightly the sheet is packed
   | export(name: Text)  // print all the sizes of an icon, as PAM
@@ -33,8 +34,13 @@ data InitOptions {
   padding: Padding = 1,  // transparent pixels on each side of a picture
 }
 
+data SaveOptions {
+  wait: Duration = 1s,  // how long previewers get to follow a move, before the sheet is enlarged
+}
+
 Options is cli.Cli { folder as "ATLAS", command as "COMMAND" }
 InitOptions is cli.Cli
+SaveOptions is cli.Cli
 
 fn main() -> u8 {
   options = cli.read<Options>("iconsheet") catch e { return cli.report(e) }
@@ -48,7 +54,7 @@ fn main() -> u8 {
 fn run(target: Atlas, command: Command) {
   match command {
     :init(options) => init(target, options)
-    :save(files) => save(target, files.map(file => file.path()))
+    :save(files, options) => save(target, files.map(file => file.path()), options.wait)
     :remove(names) => remove(target, names)
     :reclaim => Console.print(report.describe(Saver.open(target)))
     :export(name) => export(target, name)
@@ -62,13 +68,13 @@ fn init(target: Atlas, options: InitOptions) {
   target.create(Index(Extent { width: options.width, height: options.height }, options.padding))
 }
 
-fn save(target: Atlas, files: [Path]) {
+fn save(target: Atlas, files: [Path], patience: Duration) {
   icons = icon.read_all(files)
   var writer = Saver.open(target)
-  summary = saving.save(edit writer, icons)
+  summary = saving.save(edit writer, icons, patience)
   Console.print(
     "changed {summary.changed.with_noun("icon", "icons")}, "
-      + "drew {summary.drawn.with_noun("picture", "pictures")}"
+      + "drew {summary.drawn.with_noun("picture", "pictures")}, moved {summary.moved}"
   )
   Console.print(report.describe(writer))
 }

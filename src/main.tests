@@ -150,7 +150,7 @@ test "a save reports what it reclaimed, and how tightly the sheet is packed" wit
     _ = ok("init --width 12 --height 4")
     _ = put("pen", square(2, "a"))
     expect put("pen", square(1, "b")).lines() == [
-      "changed 1 icon, drew 1 picture",
+      "changed 1 icon, drew 1 picture, moved 0",
       "reclaimed 1 area of 16 pixels",
       "1 icon and 1 picture on a sheet of 12x4: 18.7% packed, 0.0% held, 81.2% vacant",
     ]
@@ -328,5 +328,57 @@ test "wherever a reader pauses, it gets every size from one save" with scenarios
 
     // Until its third operation has shown that the index it locked is current, it starts again.
     expect exported == if operation <= 3 { last } else { first }
+  })
+}
+
+// Leaves one pixel in use in each half of a sheet of 4 by 2, and writes an icon that needs a half.
+fn fragment_sheet() {
+  _ = ok("init --width 4 --height 2 --padding 0")
+  for (name, letter) in [("pen", "a"), ("gap", "x"), ("ink", "b")] {
+    _ = put(name, square(1, letter))
+  }
+
+  _ = ok("remove gap")
+  expect ok("list") == "ink 1x1+2+0\npen 1x1+0+0\n"
+  write_file("jar.pam", square(2, "c"))
+}
+
+const fragmented_reads: List<Text> = ["a export pen", "a export ink", "a export jar"]
+
+test "a move opens space, so that the sheet needn't grow" with scenarios {
+  with_tool(() => {
+    fragment_sheet()
+    expect ok("save jar.pam").starts_with("changed 1 icon, drew 1 picture, moved 1\n")
+    expect ok("list") == "ink 1x1+2+0\njar 2x2+0+0\npen 1x1+3+0\n"
+    expect ok("export pen") == square(1, "a")
+  })
+}
+
+test "whatever fails during a move, every icon looks as it did" with scenarios {
+  with_tool(() => {
+    fragment_sheet()
+    check_all_or_nothing("a save jar.pam", reads: fragmented_reads)
+  })
+}
+
+test "a save waits for a previewer to follow a move" with scenarios {
+  with_tool(() => {
+    fragment_sheet()
+    process = start_previewer()
+    saving = start_command("a save --wait 1m jar.pam")
+    expect becomes_true(5s, () => ok("list") == "ink 1x1+2+0\npen 1x1+3+0\n")
+
+    process.close_input()
+    expect saving.wait_for_exit(5s) == 0
+    expect saving.stdout().contains("on a sheet of 4x2")
+  })
+}
+
+test "the sheet grows if a previewer doesn't follow a move" with scenarios {
+  with_tool(() => {
+    fragment_sheet()
+    _ = start_previewer()
+    expect ok("save jar.pam").contains("on a sheet of 4x3")
+    expect ink_on("sheet-4.rgba").starts_with("aaaabbbbaaaa")
   })
 }

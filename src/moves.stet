@@ -72,7 +72,7 @@ fn open_space(
     sizes = window.occupants.map(area => area.extent())
     if sizes.any(size => fits_no_gap.any(other => size.contains(other))) { continue }
 
-    if packing.pack_all(sheet, taken + [window.area], sizes) is some(targets) {
+    if packing.pack_all(sheet, (copy taken) + [window.area], sizes) is some(targets) {
       step = List.filled_by(sizes.size, i => Move { from: window.occupants[i], to: targets[i] })
       return (window.area, step)
     }

@@ -1,5 +1,6 @@
 // One program's turn at changing an atlas. Every change goes through `commit`.
 import io
+import tasks
 import ./atlas { Atlas }
 import ./index { Digest, Index }
 import ./pam { Picture }
@@ -83,6 +84,16 @@ fn Saver.draw(self, onto: Sheet, kept: [Rect], next: Index, fresh: Map<Digest, P
   }
 
   onto.flush()
+}
+
+// Returns true once no previewer holds any of these areas, or false at the deadline.
+pub fn Saver.wait_for_release(edit self, areas: [Rect], deadline: MonotonicTime) -> Bool {
+  while @held_areas().any(area => areas.has(area)) {
+    if Clock.monotonic() >= deadline or tasks.sleep(20ms) is not :woke { return false }
+    @reclaim()
+  }
+
+  true
 }
 
 // Lets go of each side index that no previewer holds, and wipes the areas that only it names. That

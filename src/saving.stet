@@ -3,15 +3,17 @@ import error
 import ./growth { Room }
 import ./icon { Icon }
 import ./index { Digest, Index }
+import ./moves { Move, Plan }
 import ./pam { Picture }
 import ./rect { Extent }
 import ./saver { Saver }
 
-// `changed` counts icons, and `drawn` counts pictures.
-pub data Summary { changed: Size = 0, drawn: Size = 0 }
+// `changed` counts icons, and the others count pictures.
+pub data Summary { changed: Size = 0, drawn: Size = 0, moved: Size = 0 }
 
-// All the icons switch in one commit.
-pub fn save(edit writer: Saver, take icons: List<Icon>) -> Summary {
+// All the icons switch in one commit, which comes after those of any moves. `patience` is how long
+// previewers get to let go of the areas that the moves leave.
+pub fn save(edit writer: Saver, take icons: List<Icon>, patience: Duration) -> Summary {
   var changed = Map<Text, List<Digest>>(), fresh = Map<Digest, Picture>()
   for icon in take icons {
     Icon { name, sizes } = take icon
@@ -27,12 +29,13 @@ pub fn save(edit writer: Saver, take icons: List<Icon>) -> Summary {
 
   if changed.is_empty() and fresh.is_empty() { return Summary {} }
 
-  room = make_room(writer, fresh.map((_, picture) => picture.extent))
+  var moved: Size = 0
+  room = make_room(edit writer, fresh.map((_, picture) => picture.extent), patience, edit moved)
   var next = Index { ..writer.current, width: room.sheet.width, height: room.sheet.height }
   for i, digest in fresh.keys() { next.pictures[digest] = next.place_in(room.areas[i]) }
   next.set_icons(changed)
   writer.commit(next, fresh)
-  Summary { changed: changed.size, drawn: fresh.size }
+  Summary { changed: changed.size, drawn: fresh.size, moved }
 }
 
 // All the icons go in one commit. Returns how many of them were there.
@@ -44,9 +47,39 @@ pub fn remove(edit writer: Saver, names: [Text]) -> Int {
   removed
 }
 
-fn make_room(writer: Saver, pictures: [Extent]) -> Room {
+// Uses the gaps if it can, then moves pictures, and enlarges the sheet as a last resort.
+fn make_room(edit writer: Saver, pictures: [Extent], patience: Duration, edit moved: Size) -> Room {
+  sheet = writer.current.extent()
   wanted = pictures.map(picture => writer.current.with_padding(picture) else fail too_large())
-  growth.enlarge_to_fit(writer.current.extent(), writer.kept_areas(), wanted) else fail too_large()
+  if moves.plan(sheet, writer.current.areas(), writer.held_areas(), wanted) is some(plan)
+      and follow(edit writer, plan, Clock.monotonic() + patience, edit moved) {
+    return Room { sheet, areas: plan.areas }
+  }
+
+  growth.enlarge_to_fit(sheet, writer.kept_areas(), wanted) else fail too_large()
+}
+
+// Commits each step. Returns false if a previewer still holds an area that a step was to free.
+fn follow(edit writer: Saver, plan: Plan, deadline: MonotonicTime, edit moved: Size) -> Bool {
+  for step in plan.steps {
+    writer.commit(after_moves(writer.current, step), Map())
+    moved += step.size
+    if not writer.wait_for_release(step.map(move => move.from), deadline) { return false }
+  }
+
+  true
+}
+
+fn after_moves(before: Index, step: [Move]) -> Index {
+  claim identical(result.icons, before.icons)
+
+  var after = copy before
+  for digest, place in before.pictures {
+    move = step.first_where(each_move => each_move.from == before.area_of(place)) else continue
+    after.pictures[digest] = before.place_in(move.to)
+  }
+
+  after
 }
 
 fn too_large() -> error.Error { error.other("the sheet would be larger than a file can be") }
