@@ -66,7 +66,23 @@ pub fn Index.place_in(self, area: Rect) -> Rect {
   }
 }
 
-pub fn Index.areas(self) -> List<Rect> { @pictures.values().map(place => @area_of(place)) }
+pub fn Index.areas(self) -> List<Rect> {
+  claim has_areas_of(result, self)
+
+  @pictures.values().map(place => @area_of(place))
+}
+
+// Whether the list has the area of each picture in the index.
+pub spec fn has_areas_of(areas: [Rect], index: Index) -> Bool {
+  every _, place in index.pictures {
+    any area in areas {
+      area.x == place.x - index.padding
+        and area.width == place.width + 2 * index.padding
+        and area.y == place.y - index.padding
+        and area.height == place.height + 2 * index.padding
+    }
+  }
+}
 
 // Each of these icons gets just the sizes that it's given here, and none that it had before.
 pub fn Index.set_icons(edit self, changed: Map<Text, List<Digest>>) {

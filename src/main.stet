@@ -10,6 +10,11 @@ import ./rect { Extent, Side }
 import ./report
 import ./saver { Saver }
 import ./saving
+import ./sheet { Sheet }
+
+// Pixels are only written by the functions that are proved to spare what's named, or to a new file.
+claim never uses Sheet.draw except [Saver.draw_in_place, Saver.widen]
+claim never uses Sheet.wipe except [Saver.wipe]
 
 // Keeps icons in one large sheet of pixels, which previewers can read while it's being changed.
 data Options { folder: cli.File, command: Command }

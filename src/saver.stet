@@ -18,6 +18,7 @@ pub type Saver {
   canvas: Sheet,
   turn: io.Lock,
 }
+  claim @canvas.width == @current.width
 
 // Waits for other savers, and then clears up after them.
 pub fn Saver.open(target: Atlas) -> Saver {
@@ -35,11 +36,27 @@ pub fn Saver.open(target: Atlas) -> Saver {
 }
 
 // Returns the areas of the current sheet that mustn't be written, each once.
-pub fn Saver.kept_areas(self) -> List<Rect> { Set.of(@current.areas() + @held_areas()).keys() }
+pub fn Saver.kept_areas(self) -> List<Rect> {
+  claim index.has_areas_of(result, @current)
+  claim every earlier in @held {
+    earlier.width != @current.width or index.has_areas_of(result, earlier)
+  }
+
+  Set.of(@current.areas() + @held_areas()).keys()
+}
 
 // An index from before the sheet was widened has its pixels in another file.
 pub fn Saver.held_areas(self) -> List<Rect> {
-  @held.flat_map(earlier => if earlier.width == @current.width { earlier.areas() } else { [] })
+  claim every earlier in @held {
+    earlier.width != @current.width or index.has_areas_of(result, earlier)
+  }
+
+  var areas = List<Rect>()
+  for earlier in @held {
+    if earlier.width == @current.width { areas.append(earlier.areas()) }
+  }
+
+  areas
 }
 
 // Compares the pixels themselves, so that saving an icon again mends one that has been damaged.
@@ -50,27 +67,61 @@ pub fn Saver.has_intact(self, digest: Digest, picture: Picture) -> Bool {
 // Makes `next` the current index. `fresh` has the pictures that aren't on the sheet yet.
 // After a failure, the saver has to be dropped, and the next one clears up.
 pub fn Saver.commit(edit self, take next: Index, fresh: Map<Digest, Picture>) {
+  // The index is switched only after a flush, and nothing is drawn after that flush.
+  claim before io.swap(_, _, _) { Sheet.flush returned _ }
+  claim before Sheet.draw(_, _, _, _) { not Sheet.flush called }
+  claim if succeeds { io.swap.calls.size == 1 and io.swap returned true }
+
   next.generation = @current.generation + 1
   if not next.passes_checks() { panic("a planned index isn't a valid layout") }
 
   // The draft comes before the pixels, so that after a kill it says which areas to wipe.
   side = @target.side_path(@current.generation)
   io.stage(@target.index_path(), next.encode(), at: side)
+  var wider: Sheet? = none
   if next.width == @current.width {
-    if next.height > @current.height { @canvas.set_height(next.height) }
-    @draw(@canvas, @kept_areas(), next, fresh)
+    @draw_in_place(next, fresh)
   } else {
-    // Wider rows would shift every pixel, so previewers keep the old file, and this one is new.
-    path = @target.sheet_path(next.width)
-    wider = Sheet.create(path, next.extent(), replacing: @target.sheet_path(@current.width))
-    @draw(wider, [], next, fresh)
-    @canvas = wider
+    wider = @widen(next, fresh)
   }
 
   if not io.swap(side, @target.index_path()) { fail io.error(side, :unsupported) }
 
   @held.push(replace(edit @current, next))
+  if take wider is some(sheet) { @canvas = sheet }
   @reclaim()
+}
+
+// Whether a write of `size` bytes at offset `at` of the current sheet misses every pixel, and all
+// the padding, that the current index or a held one names.
+spec fn is_harmless(current: Index, held: [Index], at: Int, size: Int) -> Bool {
+  misses(current, at, size)
+    and every earlier in held { earlier.width != current.width or misses(earlier, at, size) }
+}
+
+spec fn misses(named: Index, at: Int, size: Int) -> Bool {
+  every _, place in named.pictures {
+    every y in place.y - named.padding..place.y + place.height + named.padding {
+      every x in place.x - named.padding..min(place.x + place.width + named.padding, named.width) {
+        at + size <= (y * named.width + x) * 4 or (y * named.width + x) * 4 + 4 <= at
+      }
+    }
+  }
+}
+
+fn Saver.draw_in_place(self, next: Index, fresh: Map<Digest, Picture>) {
+  claim before io.File.write_at(_, at, data) { is_harmless(@current, @held, at, data.size) }
+
+  if next.height > @current.height { @canvas.set_height(next.height) }
+  @draw(@canvas, @kept_areas(), next, fresh)
+}
+
+// Wider rows would shift every pixel, so previewers keep the old file, and this makes a new one.
+fn Saver.widen(self, next: Index, fresh: Map<Digest, Picture>) -> Sheet {
+  path = @target.sheet_path(next.width)
+  wider = Sheet.create(path, next.extent(), replacing: @target.sheet_path(@current.width))
+  @draw(wider, [], next, fresh)
+  wider
 }
 
 // Draws each picture of `next` that isn't in its place yet, and makes that durable.
@@ -121,7 +172,8 @@ fn Saver.reclaim(edit self) {
   @held = held
   @remove_unused_sheets(names)
   @canvas.trim_to(@current.height)
-  @wipe(leftovers.keys())
+  wiped = @wipe(leftovers.keys())
+  @reclaimed.append(wiped)
   for path in released { io.remove(path) }
 }
 
@@ -143,14 +195,15 @@ fn Saver.areas_only_in(self, side: Index) -> List<Rect> {
   })
 }
 
-fn Saver.wipe(edit self, leftovers: [Rect]) {
+// Wipes those of the leftovers that nothing else names, and returns them.
+fn Saver.wipe(self, leftovers: [Rect]) -> List<Rect> {
+  claim before io.File.write_at(_, at, data) { is_harmless(@current, @held, at, data.size) }
+
   kept = @kept_areas()
   vacant = leftovers.filter(area => not kept.any(other => other.overlaps(area)))
-  if vacant.is_empty() { return }
-
   for area in vacant { @canvas.wipe(area, kept) }
-  @canvas.flush()
-  @reclaimed.append(vacant)
+  if not vacant.is_empty() { @canvas.flush() }
+  vacant
 }
 
 fn is_held(file: io.File) -> Bool {

@@ -32,7 +32,11 @@ pub fn Sheet.trim_to(self, height: Side) {
   @flush()
 }
 
-pub fn Sheet.flush(self) { @file.sync() }
+pub fn Sheet.flush(self) {
+  claim if succeeds { io.File.sync returned _ }
+
+  @file.sync()
+}
 
 fn Sheet.offset(self, x: Coordinate, y: Coordinate) -> Int { (y * @width + x) * bytes_per_pixel }
 
@@ -55,7 +59,7 @@ fn Sheet.read_row(self, area: Rect, y: Coordinate) -> List<u8> {
 }
 
 // Whether a write of `size` bytes at offset `at` misses every pixel of the kept areas.
-spec fn spares(kept: [Rect], width: Int, at: Int, size: Int) -> Bool {
+pub spec fn spares(kept: [Rect], width: Int, at: Int, size: Int) -> Bool {
   every area in kept {
     every y in area.y..area.y + area.height {
       every x in area.x..min(area.x + area.width, width) {
