@@ -2,7 +2,37 @@
 # Tries each command of the built program, $PROGRAM, in an empty folder.
 set -eu
 
+square() {
+  printf 'P7\nWIDTH %s\nHEIGHT %s\nDEPTH 4\nMAXVAL 255\nTUPLTYPE RGB_ALPHA\nENDHDR\n' "$1" "$1"
+  head -c $(($1 * $1 * 4)) /dev/urandom
+}
+
 "$PROGRAM" --help | grep -q usage
 "$PROGRAM" atlas init --width 8 --height 4
 test "$(wc -c < atlas/sheet-8.rgba)" = 128
 test "$("$PROGRAM" atlas list)" = ""
+
+# A wider sheet and a new index keep the permissions of those that they replace.
+chmod 640 atlas/*
+{ square 16; square 32; } > pen.pam
+"$PROGRAM" atlas save pen.pam > /dev/null
+test "$(stat -c %a atlas/* | sort -u)" = 640
+"$PROGRAM" atlas export pen | cmp - pen.pam
+"$PROGRAM" atlas hold < /dev/null | cmp - atlas/index.json
+
+# A picture's key in the index is the SHA-256 of its file. Names needn't be plain.
+for name in 'two words' 'café'; do
+  square 4 > "$name.pam"
+  "$PROGRAM" atlas save "$name.pam" > /dev/null
+  grep -q "$(sha256sum < "$name.pam" | cut -c 1-64)" atlas/index.json
+  "$PROGRAM" atlas export "$name" | cmp - "$name.pam"
+  "$PROGRAM" atlas remove "$name" | grep -q 'removed 1 icon'
+done
+
+# The index is JSON, so it can't have a name that isn't UTF-8.
+latin1=$(printf 'caf\351.pam')
+square 4 > "$latin1"
+"$PROGRAM" atlas save "$latin1" 2>&1 | grep -q 'needs a name that can be printed'
+
+"$PROGRAM" atlas reclaim | grep -q '1 icon and 2 pictures'
+test "$("$PROGRAM" atlas check)" = "checked 2 pictures"
