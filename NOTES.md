@@ -16,3 +16,20 @@
    from after it. If the save said that it worked, I have the ones from after.
 6. Moving pictures or enlarging the sheet never changes how any icon looks.
 7. Space that no current or held index names comes back, even after a kill.
+
+## Other rules
+- A save makes at most eight moves, and none if it finds no plan that fits all of its pictures. The
+  search tries the windows with the least to move first, and may miss a plan.
+- The sheet grows by a quarter at a time, downward until it's twice as tall as it's wide, and then
+  sideways. It never shrinks, and a side can't pass 2^30 pixels, where file offsets would overflow.
+- Padding is transparent, from 0 to 255 pixels, and fixed by `init`. Neighbors don't share it, and
+  the report counts it as packed. Percentages are rounded down.
+- An icon's name is its file's name without `.pam`, and has to be printable UTF-8.
+- One bad file, two files with one name, or two pictures of one size in a file stop the whole save.
+- Gray and RGB pictures are saved as RGBA. Any MAXVAL other than 255 is refused.
+- A save that changes nothing doesn't replace the index.
+- Removing an icon that isn't there prints a warning and succeeds, so a removal can be run again.
+- Savers wait for each other with no time limit. Previewers never wait for a save to finish.
+- A save that fails may still have switched, as when the wiping afterward fails. It's safe to repeat.
+- Files in the atlas that are named `side-N.json` or `sheet-N.rgba` belong to the saver, which
+  removes those that aren't in use. It leaves other files alone.
