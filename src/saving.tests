@@ -60,15 +60,33 @@ fn save_in_both(edit model: Looks, icons: [Icon]) {
   for icon in icons { model[icon.name] = icon.sizes }
 }
 
+fn remove_in_both(edit model: Looks, name: Str) {
+  var writer = Saver.open(Atlas("a"))
+  expect remove(edit writer, [name]) == if model.has(name) { 1 } else { 0 }
+  _ = model.swap_remove(name)
+}
+
+fn current_looks() -> Looks { looks_of(index.decode(io.read("a/index.json"))) }
+
+// With nothing held, the next saver leaves each distinct picture once, and nothing else.
+fn expect_tidy(model: Looks) {
+  writer = Saver.open(Atlas("a"))
+  expect current_looks() == model
+
+  sheet_name = "sheet-{writer.current.width}.rgba"
+  expect io.list_names("a") == ["index.json", sheet_name]
+
+  sheet = io.read("a/{sheet_name}")
+  distinct = Set.of(model.values().flatten().map(picture => (picture.extent.width, picture.pixels)))
+  expect sheet.size == writer.current.width * writer.current.height * 4
+  expect sheet.count(byte => byte != 0) == distinct.keys().sum(key => key.1.size)
+}
+
 fn take_step(step: Step, edit model: Looks, edit holds: List<(Hold, Looks)>) {
   match step {
     :save_one(drawing) => save_in_both(edit model, [icon_of(drawing)])
     :save_two(a, b) => if a.0 != b.0 { save_in_both(edit model, [icon_of(a), icon_of(b)]) }
-    :remove(name) => {
-      var writer = Saver.open(Atlas("a"))
-      expect remove(edit writer, [name.name]) == if model.has(name.name) { 1 } else { 0 }
-      _ = model.swap_remove(name.name)
-    }
+    :remove(name) => remove_in_both(edit model, name.name)
     :hold => holds.push((previewer.hold(Atlas("a")), copy model))
     :release_oldest => if not holds.is_empty() { _ = holds.remove(0) }
   }
@@ -82,16 +100,60 @@ test "every index, current or held, shows the icons as they were saved" (
   var model: Looks = Map(), holds = List<(Hold, Looks)>()
   for step in steps {
     take_step(step, edit model, edit holds)
-    expect looks_of(index.decode(io.read("a/index.json"))) == model
+    expect current_looks() == model
     for (hold, looks) in holds { expect looks_of(hold.index) == looks }
   }
 
-  // Once nothing is held, the sheet has each distinct picture once, and nothing else.
   holds.clear()
-  writer = Saver.open(Atlas("a"))
-  sheet_name = "sheet-{writer.current.width}.rgba"
-  distinct = Set.of(model.values().flatten().map(picture => (picture.extent.width, picture.pixels)))
-  expect io.list_names("a") == ["index.json", sheet_name]
-  expect io.read("a/{sheet_name}").count(byte => byte != 0)
-    == distinct.keys().sum(key => key.1.size)
+  expect_tidy(model)
+}
+
+// Each way that a save finds room, and a picture that needs it on the sheet of `fragmented_atlas`.
+table Way | width: Int | height: Int | moved: Int | sheet: Str {
+  gap     | 1          | 2           | 0          | "4x2"
+  move    | 2          | 2           | 1          | "4x2"
+  taller  | 4          | 2           | 0          | "4x3"
+  wider   | 5          | 1           | 0          | "5x2"
+}
+
+fn Way.icon(self) -> Icon {
+  Icon { name: "jar", sizes: [picture_of(@width, @height, 3)] }
+}
+
+// Leaves one pixel in use in each half of a sheet of 4 by 2. The rest is a hole in the file.
+fn fragmented_atlas() -> Looks {
+  Atlas("a").create(Index(Extent { width: 4, height: 2 }, 0))
+  var model: Looks = Map()
+  save_in_both(edit model, [icon_of((:pen, 1, 1, 1, false))])
+  save_in_both(edit model, [icon_of((:cup, 1, 1, 3, false))])
+  save_in_both(edit model, [icon_of((:ink, 1, 1, 2, false))])
+  remove_in_both(edit model, "cup")
+  model
+}
+
+test "each way of finding room is taken" {
+  _ = fragmented_atlas()
+  way = each(Way.all)
+  var writer = Saver.open(Atlas("a"))
+  expect save(edit writer, [way.icon()], 0s).moved == way.moved
+  expect writer.current.extent().text() == way.sheet
+}
+
+test "a save that a full disk stopped is cleared up while the disk is still full" {
+  var model = fragmented_atlas()
+  way = each(Way.all)
+
+  // The disk fills at every few bytes of the draft, and of each row of pixels.
+  room = 3 * each(0..=250)
+  Fs.free_bytes = room
+  save_in_both(edit model, [way.icon()]) catch io.Error { reason: :full, .. } {
+    expect room < 750  // So no write was left out.
+  }
+
+  Fs.free_bytes = 0
+  expect_tidy(model)
+
+  Fs.free_bytes = 1000
+  save_in_both(edit model, [way.icon()])
+  expect_tidy(model)
 }

@@ -90,15 +90,18 @@ pub fn Sheet.draw(self, area: Rect, picture: Picture, kept: [Rect]) {
   }
 }
 
-// Makes the area transparent. A row that is already may be a hole in the file, and is skipped,
-// because filling it would fail when a full disk is what stopped the last save.
+// Makes the area transparent. A blank row, or a blank end of one, may be a hole in the file. It's
+// skipped, because filling it would fail when a full disk is what stopped the last save.
 pub fn Sheet.wipe(self, area: Rect, kept: [Rect]) {
   claim before io.File.write_at(_, at, data) { spares(kept, @width, at, data.size) }
 
   @insist_on_vacancy(area, kept)
   blank = List.filled(area.width * bytes_per_pixel, u8(0))
   for y in area.y..area.bottom() {
-    if @read_row(area, y) != blank { @file.write_at(@offset(area.x, y), blank) }
+    row = @read_row(area, y)
+    first = row.find_where(byte => byte != 0) else continue
+    last = row.find_last_where(byte => byte != 0) else first
+    @file.write_at(@offset(area.x, y) + first, blank[first..=last])
   }
 }
 
