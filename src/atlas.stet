@@ -50,6 +50,10 @@ pub fn Atlas.take_turn(self) -> io.Lock {
 
 // The index gets its name last, so that an atlas appears whole or not at all.
 pub fn Atlas.create(self, first: Index) {
+  // A power cut could otherwise keep the index's name, and lose the sheet's.
+  claim before io.rename(_, _, _) { sheet.has_durable_name(@sheet_path(first.width)) }
+  claim before io.rename(_, _, _) { io.File.sync returned _ }
+
   if not first.passes_checks() { panic("a first index has no pictures") }
   io.make_folders(@folder)
   _turn = @take_turn()

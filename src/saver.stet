@@ -72,6 +72,11 @@ pub fn Saver.commit(edit self, take next: Index, fresh: Map<Digest, Picture>) {
   claim before Sheet.draw(_, _, _, _) { not Sheet.flush called }
   claim if succeeds { io.swap.calls.size == 1 and io.swap returned true }
 
+  // A power cut can't keep an index that names a wider sheet, and lose that sheet's name.
+  claim before io.swap(_, _, _) {
+    next.width == old @current.width or sheet.has_durable_name((old @target).sheet_path(next.width))
+  }
+
   next.generation = @current.generation + 1
   if not next.passes_checks() { panic("a planned index isn't a valid layout") }
 

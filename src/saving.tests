@@ -157,3 +157,19 @@ test "a save that a full disk stopped is cleared up while the disk is still full
   save_in_both(edit model, [way.icon()])
   expect_tidy(model)
 }
+
+// `check_all_or_nothing` tries too few ways of losing changes to keep a folder's later change and
+// lose its earlier one, as when the index names a sheet whose own name wasn't synced.
+test "whichever unsynced changes a power cut loses, a save is whole or hasn't happened" {
+  var model = fragmented_atlas()
+  icon = each(Way.all).icon()
+  changes = each(0..=40)
+  Disk.power_loss_after = changes
+  save_in_both(edit model, [icon]) catch io.Error(_) {
+    expect changes < 40  // So no change was left out.
+  }
+
+  Disk.restart(each(0..32))
+  if current_looks().has(icon.name) { model[icon.name] = icon.sizes }
+  expect_tidy(model)
+}

@@ -12,6 +12,14 @@ pub fn Sheet.open_to_draw(path: Path, width: Side) -> Sheet {
   Sheet { file: io.open_to_write(path, create: false), width }
 }
 
+// Whether a file was made at this path, and its folder was then synced.
+pub spec fn has_durable_name(path: Path) -> Bool {
+  (any io.create_new(made, _) returned _ { made == path })
+    and after io.create_new(made, _) returned _ {
+      any io.sync_parent(synced) returned _ { synced == made }
+    }
+}
+
 // Makes a transparent sheet, with the permissions of the one that it replaces. Its name is durable,
 // and the rest is after `flush`.
 pub fn Sheet.create(path: Path, extent: Extent, replacing: Path?) -> Sheet {
