@@ -8,7 +8,7 @@ import ./index { Index }
 import ./rect { Side }
 import ./sheet { Sheet }
 
-const index_name = "index.json"
+pub const index_name = "index.json"
 
 // While this is in a folder that has no index, what else is there was left by `create`.
 const first_draft_name = "first-index.json"
@@ -17,9 +17,17 @@ pub type Atlas { pub readonly folder: Path }
 
 pub fn Atlas.new(folder: Path) -> Atlas { Atlas { folder } }
 
-pub fn Atlas.index_path(self) -> Path { "{@folder}/{index_name}" }
-pub fn Atlas.side_path(self, generation: Size) -> Path { "{@folder}/side-{generation}.json" }
-pub fn Atlas.sheet_path(self, width: Side) -> Path { "{@folder}/{sheet_name(width)}" }
+pub fn Atlas.path_of(self, name: Str) -> Path { "{@folder}/{name}" }
+pub fn Atlas.index_path(self) -> Path { @path_of(index_name) }
+pub fn Atlas.side_path(self, generation: Size) -> Path { @path_of("side-{generation}.json") }
+pub fn Atlas.sheet_path(self, width: Side) -> Path { @path_of(sheet_name(width)) }
+
+// Every removal comes here, so that claims can speak of the file's name.
+pub fn Atlas.remove(self, name: Str) {
+  claim before io.remove(path, _) { path == @path_of(name) }
+
+  io.remove(@path_of(name))
+}
 
 pub fn sheet_name(width: Side) -> Text { "sheet-{width}.rgba" }
 
@@ -50,6 +58,11 @@ pub fn Atlas.take_turn(self) -> io.Lock {
 
 // The index gets its name last, so that an atlas appears whole or not at all.
 pub fn Atlas.create(self, first: Index) {
+  // A folder that has an index is left alone.
+  claim before Atlas.remove(_, _) { has_seen_no_index(@folder) }
+  claim before io.create_new(_, _) { has_seen_no_index(@folder) }
+  claim before io.rename(_, _, _) { has_seen_no_index(@folder) }
+
   // A power cut could otherwise keep the index's name, and lose the sheet's.
   claim before io.rename(_, _, _) { sheet.has_durable_name(@sheet_path(first.width)) }
   claim before io.rename(_, _, _) { io.File.sync returned _ }
@@ -62,17 +75,21 @@ pub fn Atlas.create(self, first: Index) {
 
   if names.has(first_draft_name) {
     for name in names {
-      if is_sheet_name(name) { io.remove("{@folder}/{name}") }
+      if is_sheet_name(name) { @remove(name) }
     }
   } else if not names.is_empty() {
     fail Problem.not_empty
   }
 
-  draft: Path = "{@folder}/{first_draft_name}"
-  io.remove(draft)
+  draft = @path_of(first_draft_name)
+  @remove(first_draft_name)
   io.stage(@index_path(), first.encode(), at: draft)
   Sheet.create(@sheet_path(first.width), first.extent(), none).flush()
   io.rename(draft, @index_path())
+}
+
+spec fn has_seen_no_index(folder: Path) -> Bool {
+  any io.list_names(listed) returned names { listed == folder and not names.has(index_name) }
 }
 
 pub fn Atlas.open_index(self) -> io.File {

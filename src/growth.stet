@@ -7,6 +7,8 @@ pub data Room { sheet: Extent, areas: List<Rect> }
 
 // Enlarges the sheet until all of `wanted` fit, or returns none if no sheet is large enough.
 pub fn enlarge_to_fit(sheet: Extent, taken: [Rect], wanted: [Extent]) -> Room? {
+  claim if result is some(room) { room.sheet.contains(sheet) }
+
   var larger = Extent {
     width: max(sheet.width, wanted.map(extent => extent.width).max() else 1),
     height: max(sheet.height, wanted.map(extent => extent.height).max() else 1),

@@ -12,9 +12,33 @@ import ./saver { Saver }
 import ./saving
 import ./sheet { Sheet }
 
-// Pixels are only written by the functions that are proved to spare what's named, or to a new file.
-claim never uses Sheet.draw except [Saver.draw_in_place, Saver.widen]
-claim never uses Sheet.wipe except [Saver.wipe]
+// These are all the ways in which a file can lose a picture. Each function that's listed has claims
+// about what it spares. The other calls in the first list change no file that's there already.
+claim never uses files except [
+  files.read,
+  io.lock,
+  io.File.lock,
+  io.sync,
+  io.sync_parent,
+  io.File.sync,
+  io.make_folders,
+  io.open_to_write,
+  io.create_new,
+  io.stage,
+  io.File.write_at,
+  io.File.resize,
+  io.remove,
+  io.rename,
+  io.swap,
+]
+
+claim never uses io.File.write_at except [Saver.draw_in_place, Saver.wipe, Saver.widen]
+claim never uses io.File.resize except [Saver.draw_in_place, Saver.trim, Sheet.create]
+claim never uses io.remove except [Atlas.remove]
+claim never uses Atlas.remove except [Saver.remove_unused, Atlas.create]
+claim never uses Saver.remove_unused except [Saver.reclaim]
+claim never uses io.rename except [Atlas.create]
+claim never uses io.swap except [Saver.commit]
 
 // Keeps icons in one large sheet of pixels, which previewers can read while it's being changed.
 data Options { folder: cli.File, command: Command }

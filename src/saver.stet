@@ -19,6 +19,10 @@ pub type Saver {
   turn: io.Lock,
 }
   claim @canvas.width == @current.width
+  claim index.is_sound(@current)
+  claim every earlier in @held {
+    index.is_sound(earlier) and earlier.height <= @current.height
+  }
 
 // Waits for other savers, and then clears up after them.
 pub fn Saver.open(target: Atlas) -> Saver {
@@ -67,6 +71,12 @@ pub fn Saver.has_intact(self, digest: Digest, picture: Picture) -> Bool {
 // Makes `next` the current index. `fresh` has the pictures that aren't on the sheet yet.
 // After a failure, the saver has to be dropped, and the next one clears up.
 pub fn Saver.commit(edit self, take next: Index, fresh: Map<Digest, Picture>) {
+  proved require next.width >= @current.width and next.height >= @current.height
+
+  claim if succeeds {
+    identical(@current, Index { ..next, generation: @current.generation })
+  }
+
   // The index is switched only after a flush, and nothing is drawn after that flush.
   claim before io.swap(_, _, _) { Sheet.flush returned _ }
   claim before Sheet.draw(_, _, _, _) { not Sheet.flush called }
@@ -114,8 +124,22 @@ spec fn misses(named: Index, at: Int, size: Int) -> Bool {
   }
 }
 
+// Whether the current sheet, at `size` bytes, still has every pixel and all the padding that the
+// current index or a held one names.
+spec fn is_long_enough(current: Index, held: [Index], size: Int) -> Bool {
+  ends_by(current, size)
+    and every earlier in held { earlier.width != current.width or ends_by(earlier, size) }
+}
+
+spec fn ends_by(named: Index, size: Int) -> Bool {
+  every _, place in named.pictures {
+    (place.y + place.height + named.padding) * named.width * 4 <= size
+  }
+}
+
 fn Saver.draw_in_place(self, next: Index, fresh: Map<Digest, Picture>) {
   claim before io.File.write_at(_, at, data) { is_harmless(@current, @held, at, data.size) }
+  claim before io.File.resize(_, size) { is_long_enough(@current, @held, size) }
 
   if next.height > @current.height { @canvas.set_height(next.height) }
   @draw(@canvas, @kept_areas(), next, fresh)
@@ -123,6 +147,8 @@ fn Saver.draw_in_place(self, next: Index, fresh: Map<Digest, Picture>) {
 
 // Wider rows would shift every pixel, so previewers keep the old file, and this makes a new one.
 fn Saver.widen(self, next: Index, fresh: Map<Digest, Picture>) -> Sheet {
+  claim before io.File.write_at(file, _, _) { sheet.is_new(file) }
+
   path = @target.sheet_path(next.width)
   wider = Sheet.create(path, next.extent(), replacing: @target.sheet_path(@current.width))
   @draw(wider, [], next, fresh)
@@ -156,18 +182,26 @@ pub fn Saver.wait_for_release(edit self, areas: [Rect], deadline: MonotonicTime)
 // covers an index that has been replaced, and the draft of a save that never finished. Its file is
 // removed last, so that the next saver does this again if this one is killed.
 fn Saver.reclaim(edit self) {
-  var held = List<Index>(), released = List<Path>(), leftovers = Set<Rect>()
+  claim before Atlas.remove(_, name) { name != atlas.index_name }
+
+  var held = List<Index>(), released = List<Text>(), leftovers = Set<Rect>()
   names = io.list_names(@target.folder)
   for name in names {
     if not atlas.is_side_name(name) { continue }
-    path: Path = "{@target.folder}/{name}"
-    file = io.open_to_write(path, create: false)
+    file = io.open_to_write(@target.path_of(name), create: false)
     if is_held(file) {
-      held.push(atlas.read_index(file))
+      earlier = atlas.read_index(file)
+
+      // A sheet never shrinks, so trimming it to the current height spares every held index.
+      if earlier.height > @current.height {
+        fail atlas.Problem.damaged_index(file.name, "it's taller than the current index")
+      }
+
+      held.push(earlier)
       continue
     }
 
-    released.push(path)
+    released.push(name)
 
     // Nothing is drawn until a draft is whole, so one that was cut short left no pixels.
     side = index.decode(file.read_all()) catch index.Unreadable(_) { continue }
@@ -175,19 +209,31 @@ fn Saver.reclaim(edit self) {
   }
 
   @held = held
-  @remove_unused_sheets(names)
-  @canvas.trim_to(@current.height)
+  @remove_unused(names.filter(name => atlas.is_sheet_name(name)))
+  @trim()
   wiped = @wipe(leftovers.keys())
   @reclaimed.append(wiped)
-  for path in released { io.remove(path) }
+  @remove_unused(released)
 }
 
-fn Saver.remove_unused_sheets(self, names: [Text]) {
+// Removes these files, apart from those that the current index or a held one needs.
+fn Saver.remove_unused(self, names: [Text]) {
+  claim before Atlas.remove(_, name) {
+    name != atlas.sheet_name(@current.width)
+      and every earlier in @held { name != atlas.sheet_name(earlier.width) }
+  }
+
   widths = [@current.width] + @held.map(earlier => earlier.width)
   used = widths.map(width => atlas.sheet_name(width))
   for name in names {
-    if atlas.is_sheet_name(name) and not used.has(name) { io.remove("{@target.folder}/{name}") }
+    if not used.has(name) { @target.remove(name) }
   }
+}
+
+fn Saver.trim(self) {
+  claim before io.File.resize(_, size) { is_long_enough(@current, @held, size) }
+
+  @canvas.trim_to(@current.height)
 }
 
 // Returns the areas of a side index that the current one doesn't share, as far as they're on the

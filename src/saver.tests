@@ -1,3 +1,4 @@
+import json
 import system { FakeDisk }
 import ./previewer
 import ./rect { Extent }
@@ -47,4 +48,26 @@ test "an area is kept until the previewer that holds it lets go" {
   _ = take later
   _ = take hold
   expect Saver.open(target).kept_areas() == [dot_at(1)]
+}
+
+test "a held index that's taller than the current one isn't trimmed" {
+  target = new_atlas()
+  var taller = Index(Extent { width: 2, height: 2 }, 0)
+  taller.pictures["ab"] = Rect { ..dot_at(0), y: 1 }
+  io.save("a/side-7.json", json.encode(taller))
+  io.save("a/sheet-2.rgba", List.filled(16, u8(7)))
+  _hold = io.lock("a/side-7.json", shared: true)
+
+  expect Saver.open(target) fails atlas.Problem.damaged_index(_, _)
+  expect io.read("a/sheet-2.rgba") == List.filled(16, u8(7))
+}
+
+test "files that aren't the saver's are left alone" {
+  target = new_atlas()
+  others: List<Text> = ["sheet-.rgba", "sheet-9.rgba.bak", "side-a.json"]
+  for name in others { io.save("a/{name}", "mine") }
+  for name in ["sheet-9.rgba", "side-9.json"] { io.save("a/{name}", "") }
+
+  _ = Saver.open(target)
+  expect io.list_names("a") == (others + ["index.json", "sheet-2.rgba"]).sorted()
 }

@@ -49,6 +49,8 @@ pub fn remove(edit writer: Saver, names: [Text]) -> Int {
 
 // Uses the gaps if it can, then moves pictures, and enlarges the sheet as a last resort.
 fn make_room(edit writer: Saver, pictures: [Extent], patience: Duration, edit moved: Size) -> Room {
+  claim if succeeds { result.sheet.contains(writer.current.extent()) }
+
   sheet = writer.current.extent()
   wanted = pictures.map(picture => writer.current.with_padding(picture) else fail too_large())
   if moves.plan(sheet, writer.current.areas(), writer.held_areas(), wanted) is some(plan)
@@ -61,6 +63,8 @@ fn make_room(edit writer: Saver, pictures: [Extent], patience: Duration, edit mo
 
 // Commits each step. Returns false if a previewer still holds an area that a step was to free.
 fn follow(edit writer: Saver, plan: Plan, deadline: MonotonicTime, edit moved: Size) -> Bool {
+  claim if succeeds { writer.current.extent() == (old writer.current).extent() }
+
   for step in plan.steps {
     writer.commit(after_moves(writer.current, step), Map())
     moved += step.size

@@ -4,12 +4,17 @@ import io
 import ./pam { Picture, bytes_per_pixel }
 import ./rect { Coordinate, Extent, Rect, Side }
 
-pub type Sheet { file: io.File, pub readonly width: Side }
+pub type Sheet { pub readonly file: io.File, pub readonly width: Side }
 
 pub fn Sheet.open_to_read(path: Path, width: Side) -> Sheet { Sheet { file: io.open(path), width } }
 
 pub fn Sheet.open_to_draw(path: Path, width: Side) -> Sheet {
   Sheet { file: io.open_to_write(path, create: false), width }
+}
+
+// Whether this file was made here, under a name that was free.
+pub spec fn is_new(file: io.File) -> Bool {
+  any io.create_new(_, _) returned made { made == file }
 }
 
 // Whether a file was made at this path, and its folder was then synced.
@@ -23,6 +28,8 @@ pub spec fn has_durable_name(path: Path) -> Bool {
 // Makes a transparent sheet, with the permissions of the one that it replaces. Its name is durable,
 // and the rest is after `flush`.
 pub fn Sheet.create(path: Path, extent: Extent, replacing: Path?) -> Sheet {
+  claim before io.File.resize(file, _) { is_new(file) }
+
   sheet = Sheet { file: io.create_new(path, replacing), width: extent.width }
   sheet.set_height(extent.height)
   io.sync_parent(path)
