@@ -19,7 +19,7 @@ pub fn Atlas.new(folder: Path) -> Atlas { Atlas { folder } }
 
 pub fn Atlas.path_of(self, name: Str) -> Path { "{@folder}/{name}" }
 pub fn Atlas.index_path(self) -> Path { @path_of(index_name) }
-pub fn Atlas.side_path(self, generation: Size) -> Path { @path_of("side-{generation}.json") }
+pub fn Atlas.side_path(self, generation: Size) -> Path { @path_of(side_name(generation)) }
 pub fn Atlas.sheet_path(self, width: Side) -> Path { @path_of(sheet_name(width)) }
 
 // Every removal comes here, so that claims can speak of the file's name.
@@ -27,6 +27,13 @@ pub fn Atlas.remove(self, name: Str) {
   claim before io.remove(path, _) { path == @path_of(name) }
 
   io.remove(@path_of(name))
+}
+
+fn side_name(generation: Size) -> Text {
+  // So the next saver looks for a hold on the index that's put there.
+  claim is_side_name(result)
+
+  "side-{generation}.json"
 }
 
 pub fn sheet_name(width: Side) -> Text { "sheet-{width}.rgba" }
@@ -51,14 +58,21 @@ pub Problem is Shown {
   }
 }
 
+pub spec fn has_turn(target: Atlas) -> Bool {
+  any io.lock(path, _, is_shared) returned _ { path == target.lock_path() and not is_shared }
+}
+
+fn Atlas.lock_path(self) -> Path { "{@folder}/" }
+
 // Programs that change the atlas take turns. Previewers never wait for this lock.
 pub fn Atlas.take_turn(self) -> io.Lock {
-  io.lock("{@folder}/") catch io.Error { reason: :missing, .. } { fail Problem.no_atlas }
+  io.lock(@lock_path()) catch io.Error { reason: :missing, .. } { fail Problem.no_atlas }
 }
 
 // The index gets its name last, so that an atlas appears whole or not at all.
 pub fn Atlas.create(self, first: Index) {
   // A folder that has an index is left alone.
+  claim before io.list_names(_) { has_turn(self) }
   claim before Atlas.remove(_, _) { has_seen_no_index(@folder) }
   claim before io.create_new(_, _) { has_seen_no_index(@folder) }
   claim before io.rename(_, _, _) { has_seen_no_index(@folder) }
@@ -94,6 +108,10 @@ spec fn has_seen_no_index(folder: Path) -> Bool {
 
 pub fn Atlas.open_index(self) -> io.File {
   io.open(@index_path()) catch io.Error { reason: :missing, .. } { fail Problem.no_atlas }
+}
+
+pub spec fn was_read_from(path: Path, found: Index) -> Bool {
+  any read_index(file) returned got { file.name == path.display() and identical(got, found) }
 }
 
 pub fn read_index(file: io.File) -> Index {

@@ -36,9 +36,13 @@ claim never uses io.File.write_at except [Saver.draw_in_place, Saver.wipe, Saver
 claim never uses io.File.resize except [Saver.draw_in_place, Saver.trim, Sheet.create]
 claim never uses io.remove except [Atlas.remove]
 claim never uses Atlas.remove except [Saver.remove_unused, Atlas.create]
-claim never uses Saver.remove_unused except [Saver.reclaim]
 claim never uses io.rename except [Atlas.create]
 claim never uses io.swap except [Saver.commit]
+
+// These look for holds first.
+claim never uses Saver.wipe except [Saver.reclaim]
+claim never uses Saver.trim except [Saver.reclaim]
+claim never uses Saver.remove_unused except [Saver.reclaim]
 
 // Keeps icons in one large sheet of pixels, which previewers can read while it's being changed.
 data Options { folder: cli.File, command: Command }

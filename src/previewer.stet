@@ -11,15 +11,42 @@ pub type Hold { pub readonly index: Index, canvas: Sheet, locked_file: io.File }
 
 pub fn hold(from: Atlas) -> Hold {
   loop {
-    file = from.open_index()
-    file.lock(shared: true)
+    if take try_to_hold(from) is some(held) { return held }
+  }
+}
 
-    // If it was replaced before the lock was taken, a saver may have reclaimed its areas already.
-    if io.stat(from.index_path()) is some(current) and current.is_same_file(file.stat()) {
-      held = atlas.read_index(file)
-      canvas = Sheet.open_to_read(from.sheet_path(held.width), held.width)
-      return Hold { index: held, canvas, locked_file: file }
-    }
+// Returns none if the index was replaced before the lock was taken, since a saver may then have
+// reclaimed its areas already.
+fn try_to_hold(from: Atlas) -> Hold? {
+  // The index is read from the file that stays locked, and that was still current once it was.
+  claim before io.stat(_) { io.File.lock returned _ }
+  claim io.File.lock.calls.size <= 1 and io.File.unlock never called
+  claim if succeeds and result is some(held) {
+    is_locked(held.locked_file)
+      and is_current(from, held.locked_file)
+      and any atlas.read_index(file) returned found {
+        file == held.locked_file and identical(found, held.index)
+      }
+  }
+
+  file = from.open_index()
+  file.lock(shared: true)
+  current = try io.stat(from.index_path())
+  if not current.is_same_file(file.stat()) { return none }
+
+  held = atlas.read_index(file)
+  canvas = Sheet.open_to_read(from.sheet_path(held.width), held.width)
+  Hold { index: held, canvas, locked_file: file }
+}
+
+spec fn is_locked(file: io.File) -> Bool {
+  any io.File.lock(locked, _, _) returned _ { locked == file }
+}
+
+spec fn is_current(from: Atlas, file: io.File) -> Bool {
+  any io.stat(path) returned some(named) {
+    path == from.index_path()
+      and any io.File.stat(opened) returned found { opened == file and named.is_same_file(found) }
   }
 }
 

@@ -23,9 +23,39 @@ pub type Saver {
   claim every earlier in @held {
     index.is_sound(earlier) and earlier.height <= @current.height
   }
+  // Whatever changes the current index or the list of held ones looks for every hold again.
+  claim every method {
+    if succeeds {
+      (identical(@current, old @current) and identical(@held, old @held))
+        or has_every_hold(@target, @held)
+    }
+  }
+
+// Whether the folder was listed, and each side index in it was either found free or is in `held`.
+spec fn has_every_hold(target: Atlas, held: [Index]) -> Bool {
+  any io.list_names(folder) returned names {
+    folder == target.folder and every name in names { is_accounted_for(target, name, held) }
+  }
+}
+
+spec fn is_accounted_for(target: Atlas, name: Str, held: [Index]) -> Bool {
+  if atlas.is_side_name(name) and target.path_of(name) returns path {
+    was_free(path) or any earlier in held { atlas.was_read_from(path, earlier) }
+  }
+}
+
+// A previewer's shared lock would have kept out this exclusive one.
+spec fn was_free(path: Path) -> Bool {
+  any io.File.lock(file, _, is_shared) returned _ { file.name == path.display() and not is_shared }
+}
 
 // Waits for other savers, and then clears up after them.
 pub fn Saver.open(target: Atlas) -> Saver {
+  claim before io.open(_) { atlas.has_turn(target) }
+  claim before Saver.reclaim(saver) { atlas.was_read_from(target.index_path(), saver.current) }
+  claim before Saver.reclaim(_) { io.sync(target.folder) returned _ }
+  claim if succeeds { has_every_hold(target, result.held) }
+
   turn = target.take_turn()
   current = atlas.read_index(target.open_index())
 
@@ -73,14 +103,25 @@ pub fn Saver.has_intact(self, digest: Digest, picture: Picture) -> Bool {
 pub fn Saver.commit(edit self, take next: Index, fresh: Map<Digest, Picture>) {
   proved require next.width >= @current.width and next.height >= @current.height
 
-  claim if succeeds {
-    identical(@current, Index { ..next, generation: @current.generation })
-  }
+  claim if succeeds { is_committed(@current, next) }
 
   // The index is switched only after a flush, and nothing is drawn after that flush.
   claim before io.swap(_, _, _) { Sheet.flush returned _ }
   claim before Sheet.draw(_, _, _, _) { not Sheet.flush called }
   claim if succeeds { io.swap.calls.size == 1 and io.swap returned true }
+
+  // The old index goes where holds are looked for, and they're looked for again once it's there.
+  claim before io.swap(from, to, is_durable) {
+    from == (old @target).side_path(old @current.generation)
+      and to == (old @target).index_path()
+      and is_durable
+  }
+
+  claim before io.list_names(_) { io.swap returned true }
+  claim before Saver.reclaim(saver) { is_committed(saver.current, next) }
+  claim before Saver.draw_in_place(saver, _, _) {
+    identical(saver, old self) and io.swap never called
+  }
 
   // A power cut can't keep an index that names a wider sheet, and lose that sheet's name.
   claim before io.swap(_, _, _) {
@@ -105,6 +146,11 @@ pub fn Saver.commit(edit self, take next: Index, fresh: Map<Digest, Picture>) {
   @held.push(replace(edit @current, next))
   if take wider is some(sheet) { @canvas = sheet }
   @reclaim()
+}
+
+// Whether the two differ only in their generations.
+pub spec fn is_committed(current: Index, next: Index) -> Bool {
+  identical(current, Index { ..next, generation: current.generation })
 }
 
 // Whether a write of `size` bytes at offset `at` of the current sheet misses every pixel, and all
@@ -182,11 +228,26 @@ pub fn Saver.wait_for_release(edit self, areas: [Rect], deadline: MonotonicTime)
 // covers an index that has been replaced, and the draft of a save that never finished. Its file is
 // removed last, so that the next saver does this again if this one is killed.
 fn Saver.reclaim(edit self) {
+  // Nothing is wiped, cut off or removed until every hold has been found.
+  claim before Saver.wipe(saver, _) { has_every_hold(saver.target, saver.held) }
+  claim before Saver.trim(saver) { has_every_hold(saver.target, saver.held) }
+  claim before Saver.remove_unused(saver, _) { has_every_hold(saver.target, saver.held) }
+  claim if succeeds { has_every_hold(@target, @held) }
+
+  // The only indexes that it removes are side ones that nobody holds.
   claim before Atlas.remove(_, name) { name != atlas.index_name }
+  claim before Atlas.remove(target, name) {
+    not atlas.is_side_name(name) or was_free(target.path_of(name))
+  }
 
   var held = List<Index>(), released = List<Text>(), leftovers = Set<Rect>()
   names = io.list_names(@target.folder)
-  for name in names {
+  for done, name in names {
+    invariant every i in 0..done { is_accounted_for(@target, names[i], held) }
+    invariant every free in released {
+      atlas.is_side_name(free) and was_free(@target.path_of(free))
+    }
+
     if not atlas.is_side_name(name) { continue }
     file = io.open_to_write(@target.path_of(name), create: false)
     if is_held(file) {
