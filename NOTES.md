@@ -22,6 +22,8 @@
   search tries the windows with the least to move first, and may miss a plan.
 - The sheet grows by a quarter at a time, downward until it's twice as tall as it's wide, and then
   sideways. It never shrinks, and a side can't pass 2^30 pixels, where file offsets would overflow.
+- A sheet takes up its whole size on the disk, vacant areas included, so `init` or an enlargement
+  fails if there's no room for that.
 - Padding is transparent, from 0 to 255 pixels, and fixed by `init`. Neighbors don't share it, and
   the report counts it as packed. Percentages are rounded down.
 - An icon's name is its file's name without `.pam`, and has to be printable UTF-8.
@@ -31,5 +33,6 @@
 - Removing an icon that isn't there prints a warning and succeeds, so a removal can be run again.
 - Savers wait for each other with no time limit. Previewers never wait for a save to finish.
 - A save that fails may still have switched, as when the wiping afterward fails. It's safe to repeat.
+- If an index that's held is taller than the current one, savers refuse the atlas as damaged.
 - Files in the atlas that are named `side-N.json` or `sheet-N.rgba` belong to the saver, which
   removes those that aren't in use. It leaves other files alone.

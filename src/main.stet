@@ -32,7 +32,13 @@ claim never uses files except [
   io.swap,
 ]
 
-claim never uses io.File.write_at except [Saver.draw_in_place, Saver.wipe, Saver.widen]
+claim never uses io.File.write_at except [
+  Saver.draw_in_place,
+  Saver.wipe,
+  Saver.widen,
+  Sheet.create,
+]
+
 claim never uses io.File.resize except [Saver.draw_in_place, Saver.trim, Sheet.create]
 claim never uses io.remove except [Atlas.remove]
 claim never uses Atlas.remove except [Saver.remove_unused, Atlas.create]

@@ -187,7 +187,7 @@ fn Saver.draw_in_place(self, next: Index, fresh: Map<Digest, Picture>) {
   claim before io.File.write_at(_, at, data) { is_harmless(@current, @held, at, data.size) }
   claim before io.File.resize(_, size) { is_long_enough(@current, @held, size) }
 
-  if next.height > @current.height { @canvas.set_height(next.height) }
+  if next.height > @current.height { @canvas.add_rows(@current.height, next.height) }
   @draw(@canvas, @kept_areas(), next, fresh)
 }
 

@@ -120,9 +120,15 @@ fn Way.icon(self) -> Icon {
   Icon { name: "jar", sizes: [picture_of(@width, @height, 3)] }
 }
 
-// Leaves one pixel in use in each half of a sheet of 4 by 2. The rest is a hole in the file.
-fn fragmented_atlas() -> Looks {
+// Leaves one pixel in use in each half of a sheet of 4 by 2.
+fn fragmented_atlas(has_holes: Bool = false) -> Looks {
   Atlas("a").create(Index(Extent { width: 4, height: 2 }, 0))
+  if has_holes {
+    file = io.open_to_write("a/sheet-4.rgba")
+    file.resize(0)
+    file.resize(32)
+  }
+
   var model: Looks = Map()
   save_in_both(edit model, [icon_of((:pen, 1, 1, 1, false))])
   save_in_both(edit model, [icon_of((:cup, 1, 1, 3, false))])
@@ -140,7 +146,7 @@ test "each way of finding room is taken" {
 }
 
 test "a save that a full disk stopped is cleared up while the disk is still full" {
-  var model = fragmented_atlas()
+  var model = fragmented_atlas(has_holes: each(true, false))
   way = each(Way.all)
 
   // The disk fills at every few bytes of the draft, and of each row of pixels.
@@ -172,4 +178,27 @@ test "whichever unsynced changes a power cut loses, a save is whole or hasn't ha
   Disk.restart(each(0..32))
   if current_looks().has(icon.name) { model[icon.name] = icon.sizes }
   expect_tidy(model)
+}
+
+test "a save that works after a failed one survives a power cut" {
+  // The picture covers several blocks of the disk that nothing has been drawn in. It goes on a new
+  // sheet, in rows that an earlier save added, in rows of its own, or on a wider sheet.
+  (width, height) = each((64, 64), (64, 20), (64, 1), (8, 8))
+  Atlas("a").create(Index(Extent { width, height }, 0))
+  var model: Looks = Map()
+  if height == 20 {
+    save_in_both(edit model, [Icon { name: "ink", sizes: [picture_of(1, 64, 1)] }])
+  }
+
+  icon = Icon { name: "pen", sizes: [picture_of(60, 40, 2)] }
+  changes = each(0..=70)
+  Fs.failing_changes = [changes]
+  save_in_both(edit model, [icon]) catch io.Error(_) {
+    expect changes < 70  // So no change was left out.
+  }
+
+  Fs.failing_changes = []
+  save_in_both(edit model, [icon])
+  Disk.restart(0)
+  expect current_looks() == model
 }

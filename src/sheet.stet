@@ -4,6 +4,9 @@ import io
 import ./pam { Picture, bytes_per_pixel }
 import ./rect { Coordinate, Extent, Rect, Side }
 
+// On ext4, drawing was about 40% slower in rows that had been written a megabyte at a time.
+const max_write_size = 1 << 16
+
 pub type Sheet { pub readonly file: io.File, pub readonly width: Side }
 
 pub fn Sheet.open_to_read(path: Path, width: Side) -> Sheet { Sheet { file: io.open(path), width } }
@@ -29,21 +32,32 @@ pub spec fn has_durable_name(path: Path) -> Bool {
 // and the rest is after `flush`.
 pub fn Sheet.create(path: Path, extent: Extent, replacing: Path?) -> Sheet {
   claim before io.File.resize(file, _) { is_new(file) }
+  claim before io.File.write_at(file, _, _) { is_new(file) }
 
   sheet = Sheet { file: io.create_new(path, replacing), width: extent.width }
-  sheet.set_height(extent.height)
+  sheet.add_rows(0, extent.height)
   io.sync_parent(path)
   sheet
 }
 
-pub fn Sheet.set_height(self, height: Side) { @file.resize(@offset(0, height)) }
+// Makes the sheet taller. The new rows are written out, so that the file has no holes. If a flush
+// fails for a block that was a hole, the disk may never save that block, though later flushes work.
+// Only cutting it off mends that, which `trim_to` does for new rows.
+pub fn Sheet.add_rows(self, old_height: Coordinate, height: Side) {
+  claim before io.File.write_at(_, at, _) { at >= old_height * @width * 4 }
+
+  (start, end) = (@offset(0, old_height), @offset(0, height))
+  @file.resize(end)
+  blank = List.filled(min(end - start, max_write_size), u8(0))
+  for at in start..end by max_write_size { @file.write_at(at, blank.first_items(end - at)) }
+}
 
 // Cuts off any rows that an interrupted save added, durably.
 pub fn Sheet.trim_to(self, height: Side) {
   size = @file.size()
   if size < @offset(0, height) { fail TooShort { name: @file.name } }
   if size == @offset(0, height) { return }
-  @set_height(height)
+  @file.resize(@offset(0, height))
   @flush()
 }
 
@@ -105,8 +119,8 @@ pub fn Sheet.draw(self, area: Rect, picture: Picture, kept: [Rect]) {
   }
 }
 
-// Makes the area transparent. A blank row, or a blank end of one, may be a hole in the file. It's
-// skipped, because filling it would fail when a full disk is what stopped the last save.
+// Makes the area transparent. A blank row, or a blank end of one, is skipped. It may be a hole, as
+// in a sparse copy, and filling it would fail when a full disk is what stopped the last save.
 pub fn Sheet.wipe(self, area: Rect, kept: [Rect]) {
   claim before io.File.write_at(_, at, data) { spares(kept, @width, at, data.size) }
 

@@ -41,3 +41,12 @@ test "nothing is drawn on a kept area, or past the right edge" {
   ) fails tasks.StopReport { .. }
   expect reds().all(red => red == 9)
 }
+
+test "new rows are transparent and take up their space, however many writes that takes" {
+  sheet = used_sheet()
+  height = each(4, 4099, 4100, 9000)
+  room = Fs.free_bytes
+  sheet.add_rows(3, height)
+  expect io.read("sheet") == List.filled(48, u8(9)) + List.filled(16 * height - 48, u8(0))
+  expect room - Fs.free_bytes == 16 * height - 48
+}
