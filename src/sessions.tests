@@ -1,0 +1,119 @@
+// Random sessions of saves, removals and holds, compared with a model.
+import sim
+import system { FakeDisk }
+import ./atlas { Atlas }
+import ./icon { Icon }
+import ./index { Index }
+import ./model { Drawing, Looks, Name, current_looks, expect_tidy, icon_of, looks_of }
+import ./previewer { Hold }
+import ./rect { Extent }
+import ./saver { Saver }
+import ./saving
+
+type Thin = Int where 0 <= it <= 1
+type Step = save_one(Drawing) | save_two(Drawing, Drawing) | remove(Name) | hold | release_any
+type Session = List<Step> where it.size <= 30
+
+type Mishap = nothing | failed_call | failed_change | full_disk | power_cut
+type RoughSession = List<(Step, Mishap)> where it.size <= 30
+
+// Each hold, and how the icons looked when it began.
+type Holds = List<(Hold, Looks)>
+
+fn Step.icons(self) -> List<Icon> {
+  match self {
+    :save_one(drawing) => [icon_of(drawing)]
+    :save_two(a, b) => if a.0 == b.0 { [icon_of(a)] } else { [icon_of(a), icon_of(b)] }
+    :remove(_) | :hold | :release_any => []
+  }
+}
+
+fn Step.applied_to(self, before: Looks) -> Looks {
+  var after = copy before
+  for icon in @icons() { after[icon.name] = icon.sizes }
+  if self is :remove(name) { _ = after.swap_remove(name.name) }
+  after
+}
+
+fn take_step(step: Step, before: Looks, edit holds: Holds) {
+  match step {
+    :save_one(_) | :save_two(_, _) => {
+      var writer = Saver.open(Atlas("a"))
+      _ = saving.save(edit writer, step.icons(), 0s)
+    }
+    :remove(name) => {
+      var writer = Saver.open(Atlas("a"))
+      removed = saving.remove(edit writer, [name.name])
+      expect removed == if before.has(name.name) { 1 } else { 0 }
+    }
+    :hold => holds.push((previewer.hold(Atlas("a")), copy before))
+    :release_any => if not holds.is_empty() { _ = holds.remove(Sim.below(holds.size)) }
+  }
+}
+
+test "every index, current or held, shows the icons as they were saved" (
+  steps: Session,
+  padding: Thin,
+) with Fs, Disk, FileInfo, FileControl = FakeDisk.new() {
+  Atlas("a").create(Index(Extent { width: 6, height: 6 }, padding))
+  var expected: Looks = Map(), holds: Holds = []
+  for step in steps {
+    take_step(step, expected, edit holds)
+    expected = step.applied_to(expected)
+    expect current_looks() == expected
+    for (hold, looks) in holds { expect looks_of(hold.index) == looks }
+  }
+
+  holds.clear()
+  expect_tidy(expected)
+}
+
+test "failures and power cuts leave the old icons or the new, and spare every hold" (
+  steps: RoughSession,
+  padding: Thin,
+) with Fs, Disk, FileInfo, FileControl = FakeDisk.new() {
+  Atlas("a").create(Index(Extent { width: 6, height: 6 }, padding))
+  var shown: Looks = Map(), holds: Holds = []
+
+  // What a power cut may leave: the icons of the last change that worked, or of one that failed
+  // since.
+  var allowed: List<Looks> = [shown]
+
+  // If a wipe's flush failed, a power cut brings those pixels back, in an area that stays vacant.
+  var may_have_old_ink = false
+  for (step, mishap) in steps {
+    match mishap {
+      :nothing => {}
+      :failed_call => Fs.failing_calls = [Sim.below(150)]
+      :failed_change => Fs.failing_changes = [Sim.below(40)]
+      :full_disk => Fs.free_bytes = Sim.below(2000)
+      :power_cut => Disk.power_loss_after = Sim.below(40)
+    }
+
+    wanted = step.applied_to(shown)
+    var has_failed = false
+    take_step(step, shown, edit holds) catch _ { has_failed = true }
+    expect mishap is not :nothing or not has_failed
+    if has_failed {
+      allowed.push(wanted)
+    } else if step is not :hold | :release_any {
+      allowed = [wanted]
+    }
+
+    (Fs.failing_calls, Fs.failing_changes, Fs.free_bytes) = ([], [], 1_000_000)
+    if mishap is :power_cut {
+      holds.clear()
+      if Fs.has_lost_writes() { may_have_old_ink = true }
+      Disk.restart(Sim.below(1000))
+      expect allowed.has(current_looks())
+    } else {
+      expect current_looks() == wanted or (has_failed and current_looks() == shown)
+    }
+
+    shown = current_looks()
+    for (hold, looks) in holds { expect looks_of(hold.index) == looks }
+  }
+
+  holds.clear()
+  expect_tidy(shown, may_have_old_ink)
+}
