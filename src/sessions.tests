@@ -1,9 +1,13 @@
 // Random sessions of saves, removals and holds, compared with a model.
 import sim
 import system { FakeDisk }
+import server/scenarios {
+  HostProcess, becomes_true, main_host, run_command, start_command, write_file,
+}
 import ./atlas { Atlas }
 import ./icon { Icon }
 import ./index { Index }
+import ./main as tool
 import ./model { Drawing, Looks, Name, current_looks, expect_tidy, icon_of, looks_of }
 import ./previewer { Hold }
 import ./rect { Extent }
@@ -116,4 +120,77 @@ test "failures and power cuts leave the old icons or the new, and spare every ho
 
   holds.clear()
   expect_tidy(shown, may_have_old_ink)
+}
+
+// A process of `hold`, the index that it printed, and how the icons looked then.
+data Previewer { process: HostProcess, seen: Index, looks: Looks }
+
+// Each step says whether its process is killed.
+type KillSession = List<(Step, Bool)> where it.size <= 16
+
+fn on_disk<R, E: Shown>(look: fn() -> R fails E) -> R {
+  main_host().run_function(() => look() catch e { panic("the atlas can't be read: {e}") })
+}
+
+fn start_previewer(looks: Looks) -> Previewer {
+  process = start_command("a hold")
+  expect becomes_true(1s, () => process.stdout().ends_with("\n"))
+  Previewer { process, seen: index.decode(process.stdout()), looks }
+}
+
+// Runs a save or a removal, and may kill it before one of its file operations. Returns whether it
+// got to its end.
+fn run_change(step: Step, is_killed: Bool) -> Bool {
+  var command = if step is :remove(name) { "a remove {name.name}" } else { "a save --wait 50ms" }
+  for icon in step.icons() {
+    write_file("{icon.name}.pam", icon.sizes.flat_map(picture => picture.encode()))
+    command.add(" {icon.name}.pam")
+  }
+
+  // A save that moves pictures or widens the sheet makes many more operations than most.
+  operation = if is_killed { 1 + Sim.below(sim.one_of([100, 300])) } else { 100_000 }
+  (result, killed) = sim.pause_at_file_operation(
+    operation,
+    1m,
+    () => run_command(command),
+    caller => sim.kill(caller),
+  )
+  expect killed is not none or result.exit_code == 0
+  killed is none
+}
+
+test "killed savers leave the old icons or the new, and spare every previewer" (
+  steps: KillSession,
+  padding: Thin,
+) with scenarios {
+  scenarios.run(tool.main, autostart: false, () => {
+    expect run_command("a init --width 6 --height 6 --padding {padding}").exit_code == 0
+    var shown: Looks = Map(), previewers = List<Previewer>()
+    for (step, is_killed) in steps {
+      var has_finished = true
+      match step {
+        :hold => previewers.push(start_previewer(shown))
+        :release_any => if not previewers.is_empty() {
+          process = previewers.remove(Sim.below(previewers.size)).process
+          if is_killed { process.signal(:kill) } else { process.close_input() }
+          expect process.wait_for_exit(1s) is not none
+        }
+        :save_one(_) | :save_two(_, _) | :remove(_) => has_finished = run_change(step, is_killed)
+      }
+
+      now = on_disk(current_looks)
+      expect now == step.applied_to(shown) or (not has_finished and now == shown)
+      shown = now
+      for each_one in previewers {
+        expect on_disk(() => looks_of(each_one.seen)) == each_one.looks
+      }
+    }
+
+    for each_one in previewers {
+      each_one.process.close_input()
+      expect each_one.process.wait_for_exit(1s) == 0
+    }
+
+    on_disk(() => expect_tidy(shown))
+  })
 }
