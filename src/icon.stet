@@ -11,10 +11,32 @@ pub Refused is Shown {
   fn text(self) -> Text { "{@file}: {@reason}" }
 }
 
+pub spec fn have_distinct_names(icons: [Icon]) -> Bool {
+  every j in 0..icons.size {
+    every i in 0..j { icons[i].name != icons[j].name }
+  }
+}
+
+// Whether the icon has each picture that was decoded from the file, and no other.
+spec fn was_read_from(file: Path, icon: Icon) -> Bool {
+  any io.read(path, _) returned contents {
+    path == file and any pam.decode(decoded) returned pictures {
+      decoded == contents and is_permutation(icon.sizes, pictures)
+    }
+  }
+}
+
 // Reads every file before anything is saved, so that one bad file stops the whole save.
 pub fn read_all(files: [Path]) -> List<Icon> {
+  claim if succeeds { have_distinct_names(result) }
+  claim if succeeds {
+    result.size == files.size and every i, file in files { was_read_from(file, result[i]) }
+  }
+
   var icons = List<Icon>(), names = Set<Text>()
-  for file in files {
+  for done, file in files {
+    invariant icons.size == done and every i in 0..done { was_read_from(files[i], icons[i]) }
+
     icon = parse(file.display(), io.read(file))
     if not names.add(icon.name) {
       fail Refused { file: file.display(), reason: "another file has the same icon's name" }

@@ -50,6 +50,9 @@ claim never uses Saver.wipe except [Saver.reclaim]
 claim never uses Saver.trim except [Saver.reclaim]
 claim never uses Saver.remove_unused except [Saver.reclaim]
 
+// These have claims about which icons each commit has.
+claim never uses Saver.commit except [saving.save, saving.remove]
+
 // Keeps icons in one large sheet of pixels, which previewers can read while it's being changed.
 data Options { folder: cli.File, command: Command }
 
@@ -91,6 +94,14 @@ fn main() -> u8 {
 }
 
 fn run(target: Atlas, command: Command) {
+  // All the icons that a command names go in one save, or one removal.
+  claim saving.save.calls.size + saving.remove.calls.size <= 1
+  claim before icon.read_all(paths) {
+    command is :save(files, _) and paths == files.map(file => file.path())
+  }
+
+  claim before saving.remove(_, names) { command is :remove(given) and names == given }
+
   match command {
     :init(options) => init(target, options)
     :save(files, options) => save(target, files.map(file => file.path()), options.wait)
@@ -108,6 +119,12 @@ fn init(target: Atlas, options: InitOptions) {
 }
 
 fn save(target: Atlas, files: [Path], patience: Duration) {
+  claim before saving.save(_, icons, _) {
+    any icon.read_all(paths) returned found { paths == files and found == icons }
+  }
+
+  claim if succeeds { saving.save returned _ }
+
   icons = icon.read_all(files)
   var writer = Saver.open(target)
   summary = saving.save(edit writer, icons, patience)

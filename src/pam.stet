@@ -43,6 +43,10 @@ pub fn Picture.digest(self) -> Text {
   codec.hex(hash.digest_with(@pixels))
 }
 
+pub spec fn has_digest(picture: Picture, digest: Str) -> Bool {
+  if picture.digest() returns found { found == digest }
+}
+
 // Returns the pictures in a file, of which there's at least one.
 pub fn decode(file: [u8]) -> List<Picture> {
   var pictures = List<Picture>(), at: Size = 0

@@ -11,22 +11,41 @@ import ./saver { Saver }
 // `changed` counts icons, and the others count pictures.
 pub data Summary { changed: Size = 0, drawn: Size = 0, moved: Size = 0 }
 
+// The icons whose lists of pictures change, and the pictures that have to be drawn.
+data Changes { icons: Map<Text, List<Digest>>, fresh: Map<Digest, Picture> }
+
+// Whether each of the icons has just its own pictures, in order, and every other is as it was.
+pub spec fn has_saved(before: Index, icons: [Icon], after: Index) -> Bool {
+  (every given in icons {
+    after.icons.get(given.name) is some(digests) and are_digests_of(digests, given.sizes)
+  })
+    and every name: Text {
+      (any given in icons { given.name == name }) or after.icons.get(name) == before.icons.get(name)
+    }
+}
+
+spec fn are_digests_of(digests: [Digest], sizes: [Picture]) -> Bool {
+  digests.size == sizes.size and every i, picture in sizes { pam.has_digest(picture, digests[i]) }
+}
+
 // All the icons switch in one commit, which comes after those of any moves. `patience` is how long
 // previewers get to let go of the areas that the moves leave.
 pub fn save(edit writer: Saver, take icons: List<Icon>, patience: Duration) -> Summary {
-  var changed = Map<Text, List<Digest>>(), fresh = Map<Digest, Picture>()
-  for icon in take icons {
-    Icon { name, sizes } = take icon
-    var digests = List<Digest>()
-    for picture in take sizes {
-      digest = picture.digest()
-      digests.push(digest)
-      if not writer.has_intact(digest, picture) { fresh[digest] = picture }
-    }
+  proved require icon.have_distinct_names(icons)
 
-    if writer.current.icons.get(name) != digests { changed[name] = digests }
+  spec before = old writer.current
+  claim if succeeds { has_saved(before, icons, writer.current) }
+
+  // Each commit starts from the old icons, and either changes none of them or makes the whole save.
+  claim before Saver.commit(saver, next, _) {
+    identical(saver.current.icons, before.icons)
+      and (identical(next.icons, before.icons) or has_saved(before, icons, next))
   }
 
+  claim before Saver.commit(_, _, _) { Saver.commit never failed }
+  claim if succeeds { Saver.commit never failed }
+
+  Changes { icons: changed, fresh } = changes_for(writer, icons)
   if changed.is_empty() and fresh.is_empty() { return Summary {} }
 
   var moved: Size = 0
@@ -38,8 +57,73 @@ pub fn save(edit writer: Saver, take icons: List<Icon>, patience: Duration) -> S
   Summary { changed: changed.size, drawn: fresh.size, moved }
 }
 
+fn changes_for(writer: Saver, take icons: List<Icon>) -> Changes {
+  proved require icon.have_distinct_names(icons)
+  claim if succeeds {
+    every given in icons {
+      (result.icons.get(given.name) else writer.current.icons.get(given.name)) is some(digests)
+        and are_digests_of(digests, given.sizes)
+    }
+  }
+
+  claim if succeeds {
+    every name, _ in result.icons {
+      any given in icons { given.name == name }
+    }
+  }
+
+  var changed = Map<Text, List<Digest>>(), fresh = Map<Digest, Picture>()
+  for done, given in take icons {
+    invariant every i in 0..done {
+      (changed.get((old icons)[i].name) else writer.current.icons.get((old icons)[i].name))
+          is some(digests)
+        and are_digests_of(digests, (old icons)[i].sizes)
+    }
+
+    invariant every name, _ in changed {
+      any i in 0..done { (old icons)[i].name == name }
+    }
+
+    Icon { name, sizes } = take given
+    digests = note_fresh(writer, sizes, edit fresh)
+    if writer.current.icons.get(name) != digests { changed[name] = digests }
+  }
+
+  Changes { icons: changed, fresh }
+}
+
+// Returns the pictures' digests, and adds those that aren't intact on the sheet to `fresh`.
+fn note_fresh(
+  writer: Saver,
+  take sizes: List<Picture>,
+  edit fresh: Map<Digest, Picture>,
+) -> List<Digest> {
+  claim if succeeds { are_digests_of(result, sizes) }
+
+  var digests = List<Digest>()
+  for done, picture in take sizes {
+    invariant are_digests_of(digests, (old sizes)[..done])
+
+    digest = picture.digest()
+    digests.push(digest)
+    if not writer.has_intact(digest, picture) { fresh[digest] = picture }
+  }
+
+  digests
+}
+
+spec fn has_removed(before: Index, names: [Text], after: Index) -> Bool {
+  every name: Text {
+    after.icons.get(name) == if names.has(name) { none } else { before.icons.get(name) }
+  }
+}
+
 // All the icons go in one commit. Returns how many of them were there.
 pub fn remove(edit writer: Saver, names: [Text]) -> Int {
+  claim Saver.commit.calls.size <= 1
+  claim before Saver.commit(_, next, _) { has_removed(old writer.current, names, next) }
+  claim if succeeds { has_removed(old writer.current, names, writer.current) }
+
   var next = copy writer.current
   next.remove_icons(Set.of(names))
   removed = writer.current.icons.size - next.icons.size
@@ -50,6 +134,8 @@ pub fn remove(edit writer: Saver, names: [Text]) -> Int {
 // Uses the gaps if it can, then moves pictures, and enlarges the sheet as a last resort.
 fn make_room(edit writer: Saver, pictures: [Extent], patience: Duration, edit moved: Size) -> Room {
   claim if succeeds { result.sheet.contains(writer.current.extent()) }
+  claim if succeeds { identical(writer.current.icons, old writer.current.icons) }
+  claim if succeeds { Saver.commit never failed }
 
   sheet = writer.current.extent()
   wanted = pictures.map(picture => writer.current.with_padding(picture) else fail too_large())
@@ -64,8 +150,11 @@ fn make_room(edit writer: Saver, pictures: [Extent], patience: Duration, edit mo
 // Commits each step. Returns false if a previewer still holds an area that a step was to free.
 fn follow(edit writer: Saver, plan: Plan, deadline: MonotonicTime, edit moved: Size) -> Bool {
   claim if succeeds { writer.current.extent() == (old writer.current).extent() }
+  claim if succeeds { identical(writer.current.icons, old writer.current.icons) }
 
   for step in plan.steps {
+    invariant identical(writer.current.icons, old writer.current.icons)
+
     writer.commit(after_moves(writer.current, step), Map())
     moved += step.size
     if not writer.wait_for_release(step.map(move => move.from), deadline) { return false }
