@@ -56,14 +56,9 @@ pub fn Index.with_padding(self, picture: Extent) -> Extent? {
   Extent { width, height }
 }
 
-// The reverse of `area_of`.
-pub fn Index.place_in(self, area: Rect) -> Rect {
-  Rect {
-    x: area.x + @padding,
-    y: area.y + @padding,
-    width: area.width - 2 * @padding,
-    height: area.height - 2 * @padding,
-  }
+// The reverse of `area_of`. The picture keeps its size, whatever area was planned for it.
+pub fn Index.place_in(self, area: Rect, picture: Extent) -> Rect {
+  Rect { x: area.x + @padding, y: area.y + @padding, width: picture.width, height: picture.height }
 }
 
 pub fn Index.areas(self) -> List<Rect> {

@@ -102,6 +102,8 @@ pub fn Saver.has_intact(self, digest: Digest, picture: Picture) -> Bool {
 // After a failure, the saver has to be dropped, and the next one clears up.
 pub fn Saver.commit(edit self, take next: Index, fresh: Map<Digest, Picture>) {
   proved require next.width >= @current.width and next.height >= @current.height
+  proved require next.padding == @current.padding
+  proved require are_keyed_by_digest(fresh) and keeps_sizes(@current, next, fresh)
 
   claim if succeeds { is_committed(@current, next) }
 
@@ -146,6 +148,21 @@ pub fn Saver.commit(edit self, take next: Index, fresh: Map<Digest, Picture>) {
   @held.push(replace(edit @current, next))
   if take wider is some(sheet) { @canvas = sheet }
   @reclaim()
+}
+
+pub spec fn are_keyed_by_digest(fresh: Map<Digest, Picture>) -> Bool {
+  every digest, picture in fresh { pam.has_digest(picture, digest) }
+}
+
+// Whether each place in `next` is the size of its fresh picture, or else of its current place.
+spec fn keeps_sizes(current: Index, next: Index, fresh: Map<Digest, Picture>) -> Bool {
+  every digest, place in next.pictures {
+    if fresh.get(digest) is some(picture) {
+      place.extent() == picture.extent
+    } else {
+      current.pictures.get(digest) is some(before) and place.extent() == before.extent()
+    }
+  }
 }
 
 // Whether the two differ only in their generations.

@@ -5,7 +5,7 @@ import ./icon { Icon }
 import ./index { Digest, Index }
 import ./moves { Move, Plan }
 import ./pam { Picture }
-import ./rect { Extent }
+import ./rect { Extent, Rect }
 import ./saver { Saver }
 
 // `changed` counts icons, and the others count pictures.
@@ -51,7 +51,7 @@ pub fn save(edit writer: Saver, take icons: List<Icon>, patience: Duration) -> S
   var moved: Size = 0
   room = make_room(edit writer, fresh.map((_, picture) => picture.extent), patience, edit moved)
   var next = Index { ..writer.current, width: room.sheet.width, height: room.sheet.height }
-  for i, digest in fresh.keys() { next.pictures[digest] = next.place_in(room.areas[i]) }
+  place_fresh(edit next, fresh, room.areas)
   next.set_icons(changed)
   writer.commit(next, fresh)
   Summary { changed: changed.size, drawn: fresh.size, moved }
@@ -71,6 +71,8 @@ fn changes_for(writer: Saver, take icons: List<Icon>) -> Changes {
       any given in icons { given.name == name }
     }
   }
+
+  claim if succeeds { saver.are_keyed_by_digest(result.fresh) }
 
   var changed = Map<Text, List<Digest>>(), fresh = Map<Digest, Picture>()
   for done, given in take icons {
@@ -98,7 +100,10 @@ fn note_fresh(
   take sizes: List<Picture>,
   edit fresh: Map<Digest, Picture>,
 ) -> List<Digest> {
-  claim if succeeds { are_digests_of(result, sizes) }
+  proved require saver.are_keyed_by_digest(fresh)
+  claim if succeeds {
+    are_digests_of(result, sizes) and saver.are_keyed_by_digest(fresh)
+  }
 
   var digests = List<Digest>()
   for done, picture in take sizes {
@@ -110,6 +115,22 @@ fn note_fresh(
   }
 
   digests
+}
+
+fn place_fresh(edit next: Index, fresh: Map<Digest, Picture>, areas: [Rect]) {
+  claim every digest: Digest {
+    if fresh.get(digest) is some(picture) {
+      next.pictures.get(digest) is some(place) and place.extent() == picture.extent
+    } else {
+      next.pictures.get(digest) == (old next.pictures).get(digest)
+    }
+  }
+
+  var placed = 0
+  for digest, picture in fresh {
+    next.pictures[digest] = next.place_in(areas[placed], picture.extent)
+    placed += 1
+  }
 }
 
 spec fn has_removed(before: Index, names: [Text], after: Index) -> Bool {
@@ -165,11 +186,14 @@ fn follow(edit writer: Saver, plan: Plan, deadline: MonotonicTime, edit moved: S
 
 fn after_moves(before: Index, step: [Move]) -> Index {
   claim identical(result.icons, before.icons)
+  claim every digest: Digest {
+    result.pictures.get(digest)?.extent() == before.pictures.get(digest)?.extent()
+  }
 
   var after = copy before
   for digest, place in before.pictures {
     move = step.first_where(each_move => each_move.from == before.area_of(place)) else continue
-    after.pictures[digest] = before.place_in(move.to)
+    after.pictures[digest] = before.place_in(move.to, place.extent())
   }
 
   after
