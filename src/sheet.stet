@@ -76,9 +76,32 @@ pub TooShort is Shown {
   fn text(self) -> Text { "{@name} is shorter than its index says" }
 }
 
+// The first `count` rows of a rectangle, in the file of a sheet that's `width` pixels wide.
+spec fn rows_in(contents: [u8], width: Int, place: Rect, count: Int) -> [u8] {
+  start = ((place.y + count - 1) * width + place.x) * 4
+  end = start + place.width * 4
+  if count <= 0 or start < 0 or end > contents.size { return [] }
+  rows_in(contents, width, place, count - 1) + contents[start..end]
+}
+
 pub fn Sheet.read(self, place: Rect) -> Picture {
+  claim never uses files except [files.read]
+  claim if succeeds { result.extent == place.extent() }
+  claim every contents: List<u8> {
+    if succeeds and io.holds(@file.name, contents) {
+      result.pixels == rows_in(contents, @width, place, place.height)
+    }
+  }
+
   var pixels = List<u8>()
-  for y in place.y..place.bottom() { pixels.append(@read_row(place, y)) }
+  for y in place.y..place.bottom() {
+    invariant every contents: List<u8> {
+      if io.holds(@file.name, contents) { pixels == rows_in(contents, @width, place, y - place.y) }
+    }
+
+    pixels.append(@read_row(place, y))
+  }
+
   Picture { extent: place.extent(), pixels }
 }
 
@@ -98,9 +121,36 @@ pub spec fn spares(kept: [Rect], width: Int, at: Int, size: Int) -> Bool {
   }
 }
 
+// Whether this write is row `y` of the area, with the picture in the middle and zeros around it.
+spec fn is_row(width: Int, area: Rect, picture: Picture, y: Int, at: Int, data: [u8]) -> Bool {
+  padding = (area.width - picture.extent.width) / 2
+  row_size = picture.extent.width * 4
+  source_y = y - area.y - padding
+  at == (y * width + area.x) * 4 and data.size == area.width * 4 and every i, byte in data {
+    if 0 <= source_y < picture.extent.height and 0 <= i - padding * 4 < row_size {
+      picture.pixels.get(source_y * row_size + i - padding * 4) == byte
+    } else {
+      byte == 0
+    }
+  }
+}
+
+spec fn has_written_row(onto: Sheet, area: Rect, picture: Picture, y: Int) -> Bool {
+  any io.File.write_at(file, at, data) returned _ {
+    file == onto.file and is_row(onto.width, area, picture, y, at, data)
+  }
+}
+
 // Draws the picture in the middle of the area, and makes the rest of the area transparent.
 pub fn Sheet.draw(self, area: Rect, picture: Picture, kept: [Rect]) {
   claim before io.File.write_at(_, at, data) { spares(kept, @width, at, data.size) }
+
+  // It writes every row of the area, and nothing else.
+  claim if succeeds {
+    every y in area.y..area.y + area.height { has_written_row(self, area, picture, y) }
+  }
+
+  claim io.File.write_at.calls.size <= area.height
 
   @insist_on_vacancy(area, kept)
   padding = (area.width - picture.extent.width) / 2
@@ -108,6 +158,10 @@ pub fn Sheet.draw(self, area: Rect, picture: Picture, kept: [Rect]) {
   left = padding * bytes_per_pixel
   var row = List.filled(area.width * bytes_per_pixel, u8(0))
   for y in area.y..area.bottom() {
+    invariant every done in area.y..y { has_written_row(self, area, picture, done) }
+    invariant row.size == area.width * 4
+    invariant every i, byte in row { left <= i < left + row_size or byte == 0 }
+
     source_y = y - area.y - padding
     if 0 <= source_y < picture.extent.height {
       row[left..left + row_size].copy_from(picture.pixels.chunk(source_y, row_size))
