@@ -70,13 +70,15 @@ pub fn Index.areas(self) -> List<Rect> {
 // Whether the list has the area of each picture in the index.
 pub spec fn has_areas_of(areas: [Rect], index: Index) -> Bool {
   every _, place in index.pictures {
-    any area in areas {
-      area.x == place.x - index.padding
-        and area.width == place.width + 2 * index.padding
-        and area.y == place.y - index.padding
-        and area.height == place.height + 2 * index.padding
-    }
+    any area in areas { is_area_of(area, place, index.padding) }
   }
+}
+
+pub spec fn is_area_of(area: Rect, place: Rect, padding: Padding) -> Bool {
+  area.x == place.x - padding
+    and area.width == place.width + 2 * padding
+    and area.y == place.y - padding
+    and area.height == place.height + 2 * padding
 }
 
 // Each of these icons gets just the sizes that it's given here, and none that it had before.

@@ -18,7 +18,7 @@ pub type Saver {
   canvas: Sheet,
   turn: io.Lock,
 }
-  claim @canvas.width == @current.width
+  claim is_sheet_of(@target, @current, @canvas)
   claim index.is_sound(@current)
   claim every earlier in @held {
     index.is_sound(earlier) and earlier.height <= @current.height
@@ -30,6 +30,11 @@ pub type Saver {
         or has_every_hold(@target, @held)
     }
   }
+
+spec fn is_sheet_of(target: Atlas, named: Index, onto: Sheet) -> Bool {
+  onto.width == named.width
+    and if target.sheet_path(named.width) returns path { onto.file.name == path.display() }
+}
 
 // Whether the folder was listed, and each side index in it was either found free or is in `held`.
 spec fn has_every_hold(target: Atlas, held: [Index]) -> Bool {
@@ -107,10 +112,24 @@ pub fn Saver.commit(edit self, take next: Index, fresh: Map<Digest, Picture>) {
 
   claim if succeeds { is_committed(@current, next) }
 
-  // The index is switched only after a flush, and nothing is drawn after that flush.
-  claim before io.swap(_, _, _) { Sheet.flush returned _ }
-  claim before Sheet.draw(_, _, _, _) { not Sheet.flush called }
+  // Before the switch, the draft holds `next`, and each picture is in its place on a flushed sheet.
+  claim before io.swap(draft, _, _) { is_staged(draft, next) }
+  claim before io.swap(_, _, _) { has_drawn_all(old self, next, fresh) }
+  claim before io.swap(_, _, _) {
+    any Sheet.flush(flushed) returned _ { is_sheet_of(old @target, next, flushed) }
+  }
+
   claim if succeeds { io.swap.calls.size == 1 and io.swap returned true }
+
+  // Nothing else is drawn, and nothing is drawn after that flush.
+  claim before Sheet.draw(onto, area, picture, _) {
+    any digest, _ in next.pictures {
+      is_right_draw(old self, next, fresh, digest, onto, area, picture)
+    }
+  }
+
+  claim before Sheet.draw(_, _, _, _) { not Sheet.flush called }
+  claim before Sheet.add_rows(_, _, _) { not Sheet.draw called and not Sheet.flush called }
 
   // The old index goes where holds are looked for, and they're looked for again once it's there.
   claim before io.swap(from, to, is_durable) {
@@ -165,6 +184,60 @@ spec fn keeps_sizes(current: Index, next: Index, fresh: Map<Digest, Picture>) ->
   }
 }
 
+spec fn is_staged(draft: Path, next: Index) -> Bool {
+  any io.stage(_, data, at, is_durable) returned _ {
+    at == draft
+      and is_durable
+      and any Index.encode(encoded) returned text {
+        data == text.bytes and is_committed(encoded, next)
+      }
+  }
+}
+
+// Whether each picture of `next` has been drawn, unless it stays where it is on the same sheet.
+spec fn has_drawn_all(saver: Saver, next: Index, fresh: Map<Digest, Picture>) -> Bool {
+  every digest, _ in next.pictures { is_in_place(saver, next, fresh, digest) }
+}
+
+spec fn is_in_place(
+  saver: Saver,
+  next: Index,
+  fresh: Map<Digest, Picture>,
+  digest: Digest,
+) -> Bool {
+  stays = not fresh.has(digest)
+    and next.width == saver.current.width
+    and next.pictures.get(digest) == saver.current.pictures.get(digest)
+  stays
+    or any Sheet.draw(onto, area, picture, _) returned _ {
+      is_right_draw(saver, next, fresh, digest, onto, area, picture)
+    }
+}
+
+// Whether this draws the digest's place in `next`, with its fresh picture, or else with what was
+// read from its current place.
+spec fn is_right_draw(
+  saver: Saver,
+  next: Index,
+  fresh: Map<Digest, Picture>,
+  digest: Digest,
+  onto: Sheet,
+  area: Rect,
+  picture: Picture,
+) -> Bool {
+  is_sheet_of(saver.target, next, onto)
+    and next.pictures.get(digest) is some(place)
+    and index.is_area_of(area, place, next.padding)
+    and picture.extent == place.extent()
+    and if fresh.has(digest) {
+      fresh.get(digest) == picture
+    } else {
+      any Sheet.read(from, source) returned found {
+        from == saver.canvas and saver.current.pictures.get(digest) == source and found == picture
+      }
+    }
+}
+
 // Whether the two differ only in their generations.
 pub spec fn is_committed(current: Index, next: Index) -> Bool {
   identical(current, Index { ..next, generation: current.generation })
@@ -201,8 +274,16 @@ spec fn ends_by(named: Index, size: Int) -> Bool {
 }
 
 fn Saver.draw_in_place(self, next: Index, fresh: Map<Digest, Picture>) {
-  claim before io.File.write_at(_, at, data) { is_harmless(@current, @held, at, data.size) }
-  claim before io.File.resize(_, size) { is_long_enough(@current, @held, size) }
+  proved require next.width == @current.width and keeps_sizes(@current, next, fresh)
+  claim before io.File.write_at(file, at, data) {
+    file == @canvas.file and is_harmless(@current, @held, at, data.size)
+  }
+
+  claim before io.File.resize(file, size) {
+    file == @canvas.file and is_long_enough(@current, @held, size)
+  }
+
+  claim if succeeds { has_drawn_all(self, next, fresh) }
 
   if next.height > @current.height { @canvas.add_rows(@current.height, next.height) }
   @draw(@canvas, @kept_areas(), next, fresh)
@@ -210,7 +291,9 @@ fn Saver.draw_in_place(self, next: Index, fresh: Map<Digest, Picture>) {
 
 // Wider rows would shift every pixel, so previewers keep the old file, and this makes a new one.
 fn Saver.widen(self, next: Index, fresh: Map<Digest, Picture>) -> Sheet {
+  proved require keeps_sizes(@current, next, fresh)
   claim before io.File.write_at(file, _, _) { sheet.is_new(file) }
+  claim if succeeds { has_drawn_all(self, next, fresh) }
 
   path = @target.sheet_path(next.width)
   wider = Sheet.create(path, next.extent(), replacing: @target.sheet_path(@current.width))
@@ -220,7 +303,14 @@ fn Saver.widen(self, next: Index, fresh: Map<Digest, Picture>) -> Sheet {
 
 // Draws each picture of `next` that isn't in its place yet, and makes that durable.
 fn Saver.draw(self, onto: Sheet, kept: [Rect], next: Index, fresh: Map<Digest, Picture>) {
+  proved require is_sheet_of(@target, next, onto) and keeps_sizes(@current, next, fresh)
+  claim if succeeds { has_drawn_all(self, next, fresh) }
+
   for digest, place in next.pictures {
+    invariant every done, _ in next.pictures {
+      _rest.has(done) or is_in_place(self, next, fresh, done)
+    }
+
     if fresh.get(digest) is some(picture) {
       onto.draw(next.area_of(place), picture, kept)
     } else if next.width != @current.width or place != @current.pictures[digest] {
@@ -309,7 +399,9 @@ fn Saver.remove_unused(self, names: [Text]) {
 }
 
 fn Saver.trim(self) {
-  claim before io.File.resize(_, size) { is_long_enough(@current, @held, size) }
+  claim before io.File.resize(file, size) {
+    file == @canvas.file and is_long_enough(@current, @held, size)
+  }
 
   @canvas.trim_to(@current.height)
 }
@@ -326,7 +418,9 @@ fn Saver.areas_only_in(self, side: Index) -> List<Rect> {
 
 // Wipes those of the leftovers that nothing else names, and returns them.
 fn Saver.wipe(self, leftovers: [Rect]) -> List<Rect> {
-  claim before io.File.write_at(_, at, data) { is_harmless(@current, @held, at, data.size) }
+  claim before io.File.write_at(file, at, data) {
+    file == @canvas.file and is_harmless(@current, @held, at, data.size)
+  }
 
   kept = @kept_areas()
   vacant = leftovers.filter(area => not kept.any(other => other.overlaps(area)))

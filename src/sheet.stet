@@ -62,7 +62,9 @@ pub fn Sheet.trim_to(self, height: Side) {
 }
 
 pub fn Sheet.flush(self) {
-  claim if succeeds { io.File.sync returned _ }
+  claim if succeeds {
+    any io.File.sync(file) returned _ { file == @file }
+  }
 
   @file.sync()
 }
