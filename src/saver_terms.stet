@@ -1,0 +1,129 @@
+// The terms in which the saver's claims are written. None of this runs.
+part of saver
+
+// Whether a write of `size` bytes at offset `at` of the current sheet misses every pixel, and all
+// the padding, that the current index or a held one names.
+spec fn is_harmless(current: Index, held: [Index], at: Int, size: Int) -> Bool {
+  misses(current, at, size)
+    and every earlier in held { earlier.width != current.width or misses(earlier, at, size) }
+}
+
+spec fn misses(named: Index, at: Int, size: Int) -> Bool {
+  every _, place in named.pictures {
+    every y in place.y - named.padding..place.y + place.height + named.padding {
+      every x in place.x - named.padding..min(place.x + place.width + named.padding, named.width) {
+        at + size <= (y * named.width + x) * 4 or (y * named.width + x) * 4 + 4 <= at
+      }
+    }
+  }
+}
+
+// Whether the current sheet, at `size` bytes, still has every pixel and all the padding that the
+// current index or a held one names.
+spec fn is_long_enough(current: Index, held: [Index], size: Int) -> Bool {
+  ends_by(current, size)
+    and every earlier in held { earlier.width != current.width or ends_by(earlier, size) }
+}
+
+spec fn ends_by(named: Index, size: Int) -> Bool {
+  every _, place in named.pictures {
+    (place.y + place.height + named.padding) * named.width * 4 <= size
+  }
+}
+
+// Whether the folder was listed, and each side index in it was either found free or is in `held`.
+spec fn has_every_hold(target: Atlas, held: [Index]) -> Bool {
+  any io.list_names(folder) returned names {
+    folder == target.folder and every name in names { is_accounted_for(target, name, held) }
+  }
+}
+
+spec fn is_accounted_for(target: Atlas, name: Str, held: [Index]) -> Bool {
+  if atlas.is_side_name(name) and target.path_of(name) returns path {
+    was_free(path) or any earlier in held { atlas.was_read_from(path, earlier) }
+  }
+}
+
+// A previewer's shared lock would have kept out this exclusive one.
+spec fn was_free(path: Path) -> Bool {
+  any io.File.lock(file, _, is_shared) returned _ { file.name == path.display() and not is_shared }
+}
+
+spec fn is_sheet_of(target: Atlas, named: Index, onto: Sheet) -> Bool {
+  onto.width == named.width
+    and if target.sheet_path(named.width) returns path { onto.file.name == path.display() }
+}
+
+// Whether the two differ only in their generations.
+pub spec fn is_committed(current: Index, next: Index) -> Bool {
+  identical(current, Index { ..next, generation: current.generation })
+}
+
+spec fn is_staged(draft: Path, next: Index) -> Bool {
+  any io.stage(_, data, at, is_durable) returned _ {
+    at == draft
+      and is_durable
+      and any Index.encode(encoded) returned text {
+        data == text.bytes and is_committed(encoded, next)
+      }
+  }
+}
+
+pub spec fn are_keyed_by_digest(fresh: Map<Digest, Picture>) -> Bool {
+  every digest, picture in fresh { pam.has_digest(picture, digest) }
+}
+
+// Whether each place in `next` is the size of its fresh picture, or else of its current place.
+spec fn keeps_sizes(current: Index, next: Index, fresh: Map<Digest, Picture>) -> Bool {
+  every digest, place in next.pictures {
+    if fresh.get(digest) is some(picture) {
+      place.extent() == picture.extent
+    } else {
+      current.pictures.get(digest) is some(before) and place.extent() == before.extent()
+    }
+  }
+}
+
+// Whether each picture of `next` has been drawn, unless it stays where it is on the same sheet.
+spec fn has_drawn_all(saver: Saver, next: Index, fresh: Map<Digest, Picture>) -> Bool {
+  every digest, _ in next.pictures { is_in_place(saver, next, fresh, digest) }
+}
+
+spec fn is_in_place(
+  saver: Saver,
+  next: Index,
+  fresh: Map<Digest, Picture>,
+  digest: Digest,
+) -> Bool {
+  stays = not fresh.has(digest)
+    and next.width == saver.current.width
+    and next.pictures.get(digest) == saver.current.pictures.get(digest)
+  stays
+    or any Sheet.draw(onto, area, picture, _) returned _ {
+      is_right_draw(saver, next, fresh, digest, onto, area, picture)
+    }
+}
+
+// Whether this draws the digest's place in `next`, with its fresh picture, or else with what was
+// read from its current place.
+spec fn is_right_draw(
+  saver: Saver,
+  next: Index,
+  fresh: Map<Digest, Picture>,
+  digest: Digest,
+  onto: Sheet,
+  area: Rect,
+  picture: Picture,
+) -> Bool {
+  is_sheet_of(saver.target, next, onto)
+    and next.pictures.get(digest) is some(place)
+    and index.is_area_of(area, place, next.padding)
+    and picture.extent == place.extent()
+    and if fresh.has(digest) {
+      fresh.get(digest) == picture
+    } else {
+      any Sheet.read(from, source) returned found {
+        from == saver.canvas and saver.current.pictures.get(digest) == source and found == picture
+      }
+    }
+}
