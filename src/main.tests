@@ -1,8 +1,8 @@
 // These tests run the real main on a simulated machine.
 import sim
 import server/scenarios {
-  CommandResult, HostProcess, becomes_true, check_all_or_nothing, check_concurrent, read_file,
-  read_file_bytes, run_command, start_command, write_file,
+  CommandResult, HostProcess, becomes_true, check_all_or_nothing, check_concurrent, main_host,
+  read_file, read_file_bytes, run_command, start_command, write_file,
 }
 
 fn with_tool(scene: fn()) { scenarios.run(main, autostart: false, scene) }
@@ -380,5 +380,62 @@ test "the sheet grows if a previewer doesn't follow a move" with scenarios {
     _ = start_previewer()
     expect ok("save jar.pam").contains("on a sheet of 4x3")
     expect ink_on("sheet-4.rgba").starts_with("aaaabbbbaaaa")
+  })
+}
+
+test "a save gives previewers as long as --wait says, and no longer" with scenarios {
+  with_tool(() => {
+    fragment_sheet()
+    _ = start_previewer()
+    saving = start_command("a save --wait 10s jar.pam")
+    expect saving.wait_for_exit(9s) is none
+    expect saving.wait_for_exit(2s) == 0
+  })
+}
+
+test "a hold lasts until its input ends, whatever is typed" with scenarios {
+  with_tool(() => {
+    fill_small_sheet()
+    process = start_previewer()
+    process.type_text("\n")
+    expect process.wait_for_exit(1s) is none
+    expect ok("remove pen").contains("100.0% held")
+  })
+}
+
+test "sizes of one width are ordered by height, and can't repeat" with scenarios {
+  with_tool(() => {
+    _ = ok("init --width 8 --height 4")
+    (short, tall) = (square(1, "a"), square(1, "b").replace("HEIGHT 1", "HEIGHT 2") + "bbbb")
+    _ = put("pen", tall + short)
+    expect ok("export pen") == short + tall
+
+    write_file("pen.pam", short + tall + short)
+    expect run_command("a save pen.pam") == refusal("pen.pam: it has two pictures of 1x1")
+  })
+}
+
+test "removing only icons that aren't there leaves the index alone" with scenarios {
+  with_tool(() => {
+    fill_small_sheet()
+    before = read_file("a/index.json")
+    expect run_command("a remove ink").stdout.starts_with("removed 0 icons")
+    expect read_file("a/index.json") == before
+  })
+}
+
+test "a save fails, and changes no icon, on a disk that can't swap or lock" with scenarios {
+  with_tool(() => {
+    fill_small_sheet()
+    write_file("pen.pam", square(1, "b"))
+    can_swap = each(true, false)
+    main_host().edit_disk(disk => {
+      (disk.supports_swaps, disk.has_flock) = (can_swap, not can_swap)
+    })
+
+    expect run_command("a save pen.pam").exit_code == 1
+
+    main_host().edit_disk(disk => { (disk.supports_swaps, disk.has_flock) = (true, true) })
+    expect ok("export pen") == square(2, "a")
   })
 }

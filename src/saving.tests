@@ -111,3 +111,47 @@ test "a save that works after a failed one survives a power cut" {
   Disk.restart(0)
   expect current_looks() == model
 }
+
+test "several steps of several moves leave every icon as it was" {
+  // Every other pixel is in use, so each new picture needs a step that moves two.
+  Atlas("a").create(Index(Extent { width: 24, height: 1 }, 0))
+  var model: Looks = Map()
+  for x in 0..24 {
+    dot = Picture { extent: Extent { width: 1, height: 1 }, pixels: List.filled(4, u8(x + 1)) }
+    save_in_both(edit model, [Icon { name: "{x}", sizes: [dot] }])
+  }
+
+  for x in 0..24 by 2 { remove_in_both(edit model, "{x}") }
+
+  icons = [
+    Icon { name: "pen", sizes: [picture_of(5, 1, 1)] },
+    Icon { name: "ink", sizes: [picture_of(5, 1, 2)] },
+  ]
+  var writer = Saver.open(Atlas("a"))
+  generation = writer.current.generation
+  expect save(edit writer, copy icons, 0s) == Summary { changed: 2, drawn: 2, moved: 4 }
+  expect writer.current.generation == generation + 3 and writer.current.extent().text() == "24x1"
+
+  _ = take writer
+  for icon in icons { model[icon.name] = icon.sizes }
+  expect_tidy(model)
+}
+
+test "pixels that a failed wipe left never show in a later picture's padding" {
+  Atlas("a").create(Index(Extent { width: 6, height: 6 }, 1))
+  var model: Looks = Map()
+  save_in_both(edit model, [icon_of((:pen, 4, 4, 1, false))])
+  var writer = Saver.open(Atlas("a"))
+  Fs.failing_changes = [each(0..20)]
+  _ = remove(edit writer, ["pen"]) catch io.Error(_) { 0 }
+  _ = take writer
+
+  // The next saver may find the rows blank, though they never reached the disk.
+  Fs.failing_changes = []
+  model = current_looks()
+  remove_in_both(edit model, "pen")
+  Disk.restart(0)
+
+  save_in_both(edit model, [icon_of((:ink, 1, 1, 2, false))])
+  expect current_looks() == model
+}
