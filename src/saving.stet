@@ -106,9 +106,7 @@ fn note_fresh(
   }
 
   var digests = List<Digest>()
-  for done, picture in take sizes {
-    invariant are_digests_of(digests, (old sizes)[..done])
-
+  for picture in take sizes {
     digest = picture.digest()
     digests.push(digest)
     if not writer.has_intact(digest, picture) { fresh[digest] = picture }

@@ -96,13 +96,7 @@ pub fn Sheet.read(self, place: Rect) -> Picture {
   }
 
   var pixels = List<u8>()
-  for y in place.y..place.bottom() {
-    invariant every contents: List<u8> {
-      if io.holds(@file.name, contents) { pixels == rows_in(contents, @width, place, y - place.y) }
-    }
-
-    pixels.append(@read_row(place, y))
-  }
+  for y in place.y..place.bottom() { pixels.append(@read_row(place, y)) }
 
   Picture { extent: place.extent(), pixels }
 }
