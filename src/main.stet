@@ -96,6 +96,8 @@ fn main() -> u8 {
 fn run(target: Atlas, command: Command) {
   // All the icons that a command names go in one save, or one removal.
   claim saving.save.calls.size + saving.remove.calls.size <= 1
+  claim if succeeds and command is :save(_, _) { saving.save returned _ }
+  claim if succeeds and command is :remove(_) { saving.remove returned _ }
   claim before icon.read_all(paths) {
     command is :save(files, _) and paths == files.map(file => file.path())
   }
