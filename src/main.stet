@@ -45,7 +45,11 @@ claim never uses Atlas.remove except [Saver.remove_unused, Atlas.create]
 claim never uses io.rename except [Atlas.create]
 claim never uses io.swap except [Saver.commit]
 
-// These look for holds first.
+// So a picture that has just been drawn isn't wiped before its index is current.
+claim never uses Sheet.draw except [Saver.draw_in_place, Saver.widen]
+claim never uses Sheet.wipe except [Saver.wipe]
+
+// The one caller of these looks for holds first.
 claim never uses Saver.wipe except [Saver.reclaim]
 claim never uses Saver.trim except [Saver.reclaim]
 claim never uses Saver.remove_unused except [Saver.reclaim]
