@@ -33,8 +33,9 @@
 - Removing an icon that isn't there prints a warning and succeeds, so a removal can be run again.
 - Savers wait for each other with no time limit. Previewers never wait for a save to finish.
 - A save that fails may still have switched, as when the wiping afterward fails. It's safe to repeat.
-- If the disk fails while an area is wiped, and the power is cut later, its old pixels may come back.
-  The area is vacant all the same, and whatever is drawn there next covers them, padding included.
+- If the disk fails while an area is wiped, and the power is cut later, its old pixels may come
+  back. The area is vacant all the same, and whatever is drawn there next covers them, padding
+  included.
 - If an index that's held is taller than the current one, savers refuse the atlas as damaged.
 - Files in the atlas that are named `side-N.json` or `sheet-N.rgba` belong to the saver, which
   removes those that aren't in use. It leaves other files alone.

@@ -54,25 +54,46 @@ Running `hold` does the first two steps for you. test/previewers.py has a whole 
 
 ## What's proved and what's tested
 
+The proofs are about the calls that the program makes. They trust the system to do what those calls
+say, every saver to take its turn, and two different pictures never to have one SHA-256.
+
 **Proved**
-- Drawing or wiping on the current sheet never writes to a pixel, or its padding, that's named by
-  the current index or by an earlier one that the saver found to be held. The saver ensures that by
-  a check before each area is written. Finding which indexes are held is only tested.
-- In each index that's read or written, no two rectangles share a pixel, padding included, all are
+- No write touches a pixel, or its padding, that the current index or a held one names. The saver
+  ensures that by a check before each area is written. No resize cuts one off, and no removal takes
+  the current index, a held one or the sheet of either. The program has no other way to change a
+  file that's there, apart from switching the index, and `init` in a folder that has no index.
+- When its turn begins, after each switch, and before it wipes, trims or removes anything, the saver
+  lists the earlier indexes. It counts each as held, unless it gets an exclusive lock on it. `hold`
+  and the commands that read use an index that was still current once they had locked it. That locks
+  are kept for long enough, and that the two sides together leave no race, is only tested.
+- In each index that's used or written, no two rectangles share a pixel, padding included, all are
   on the sheet, and every size of every icon has one. This is checked on every read and commit, and
   the check is proved never to pass an index that breaks it.
-- A commit switches the index only after a flush has succeeded, and draws nothing after that flush.
-  A commit that succeeds switches it exactly once.
-- Setting an icon in an index replaces all of its sizes. Setting or removing icons leaves the other
-  icons' lists of pictures alone, and a move changes no icon's list.
+- `save` gives each icon just the pictures that were decoded from its file, and leaves every other
+  icon's list alone. One commit does all of that, and the others change no icon's list. `remove`
+  takes just the icons that it names, in one commit. Decoding PAM, and taking an icon's name from
+  its file's, are only tested.
+- Before the switch, each new picture has been drawn in its place, byte for byte and with
+  transparent padding. One that moves, or goes to a wider sheet, keeps its size, and has been drawn
+  with the bytes that were read from its old place. Nothing else is drawn.
+- The index is switched only after the new one has been saved as a draft, its sheet has been
+  flushed, and a new sheet's name has been synced. Nothing is drawn after that flush. A commit that
+  succeeds switches the index exactly once, and a save makes no commit after one has failed.
 
 **Only tested**
-- That the right pixels are drawn and copied, and that enlarging or trimming the sheet loses none.
-  Random sessions of saves, removals and holds are compared with a model.
-- That a kill, a power cut or a failing disk leaves all the old icons or all the new ones. These are
-  simulated at each file operation of a save, a move, an enlargement and a removal.
-- Holds and turns, with simulated races, and with real previewers beside savers that get killed.
-- Finding room, planning moves, reclaiming, the report and reading PAM.
+- That a save succeeds at all: finding room, planning moves and waiting for previewers.
+- That those writes and syncs are enough for a kill, a power cut, or a full or failing disk to leave
+  all the old icons or all the new ones. These are simulated at each file operation of a save, a
+  move, an enlargement and a removal. Random sessions mix them with holds that end in any order, and
+  are compared with a model.
+- That a save which works after a failed one survives a power cut. This needs a sheet with no holes.
+  A sparse copy has holes, and so does a sheet from a version that didn't write out its blank rows.
+  While no saver or previewer is running, replace such a sheet by a `cp --sparse=never` copy.
+- That `reclaim` works while the disk is still full. A disk that copies on write, as Btrfs does, may
+  need free space first.
+- Holds and turns under simulated races, and with real previewers beside savers that get killed.
+- Reclaiming space, mending a damaged picture, the report, and what `list`, `export` and `check`
+  print.
 
 With 50,000 pictures (360 MB of pixels), the first save took 2.4 s, changing one icon 0.2 s, and
 replacing them all 13 s. A save keeps the pictures that it's given in memory.
