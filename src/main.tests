@@ -439,3 +439,34 @@ test "a save fails, and changes no icon, on a disk that can't swap or lock" with
     expect ok("export pen") == square(2, "a")
   })
 }
+
+// Moves the atlas to the folder old, and the one in the folder b into its place.
+fn replace_atlas() {
+  main_host().run_function(() => {
+    for (from, to) in [("a", "old"), ("b", "a")] {
+      io.rename("./{from}", "./{to}") catch e { panic("the atlas can't be moved: {e}") }
+    }
+  })
+}
+
+fn make_other_atlas() {
+  write_file("cup.pam", square(2, "z"))
+  expect run_command("b init --width 4 --height 2 --padding 0").exit_code == 0
+  expect run_command("b save cup.pam").exit_code == 0
+}
+
+test "a save spares an atlas that's put in its own one's place" with scenarios {
+  with_tool(() => {
+    fragment_sheet()
+    make_other_atlas()
+    process = start_previewer()
+    saving = start_command("a save --wait 1m jar.pam")
+    expect becomes_true(5s, () => ok("list") == "ink 1x1+2+0\npen 1x1+3+0\n")
+
+    replace_atlas()
+    process.close_input()
+    expect saving.wait_for_exit(5s) == 0
+    expect ok("list") == "cup 2x2+0+0\n"
+    expect run_command("old export jar").stdout == square(2, "c")
+  })
+}
