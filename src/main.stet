@@ -32,6 +32,34 @@ claim never uses files except [
   io.swap,
 ]
 
+// A path may lead to another folder at any moment, so an atlas's files are reached only through its
+// open folder. The only files that are read by their paths are the icons'.
+claim never uses files except [
+  icon.read_all,
+  io.Folder.open_to_read,
+  io.Folder.open_to_edit,
+  io.Folder.open_or_create,
+  io.Folder.list_names,
+  io.Folder.stat,
+  io.Folder.open,
+  io.Folder.open_to_write,
+  io.Folder.create_new,
+  io.Folder.stage,
+  io.Folder.lock,
+  io.Folder.sync,
+  io.Folder.remove,
+  io.Folder.rename,
+  io.Folder.swap,
+  io.File.size,
+  io.File.stat,
+  io.File.read_all,
+  io.File.read_exact,
+  io.File.lock,
+  io.File.sync,
+  io.File.write_at,
+  io.File.resize,
+]
+
 claim never uses io.File.write_at except [
   Saver.draw_in_place,
   Saver.wipe,

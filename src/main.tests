@@ -470,3 +470,45 @@ test "a save spares an atlas that's put in its own one's place" with scenarios {
     expect run_command("old export jar").stdout == square(2, "c")
   })
 }
+
+// What the files in a folder hold.
+fn files_in(folder: Str) -> List<(Text, List<u8>)> {
+  main_host().run_function(() => {
+    io.list_names("./{folder}").map(name => (name, io.read("./{folder}/{name}"))) catch e {
+      panic("the atlas can't be read: {e}")
+    }
+  })
+}
+
+// Each of these succeeds on both the fragmented atlas and the other one.
+table Anywhere | arguments: Str {
+  move         | "save jar.pam"
+  widen        | "save key.pam"
+  remove       | "remove pen cup"
+  reclaim      | "reclaim"
+  check        | "check"
+}
+
+test "whenever its folder is replaced, a command works on just one atlas" with scenarios {
+  command = each(Anywhere.all)
+  operation = each(1..=150)
+  with_tool(() => {
+    fragment_sheet()
+    make_other_atlas()
+    write_file("key.pam", square(5, "d"))
+    (first, second) = (files_in("a"), files_in("b"))
+    (result, replaced) = sim.pause_at_file_operation(
+      operation,
+      1m,
+      () => run_command("a {command.arguments}"),
+      _ => replace_atlas(),
+    )
+
+    expect result.exit_code == 0
+    if operation == 150 { expect replaced is none }  // So no operation was left out.
+    if replaced is none { return }
+
+    expect files_in("old") == first or files_in("a") == second
+    for folder in ["old", "a"] { expect run_command("{folder} check").exit_code == 0 }
+  })
+}
