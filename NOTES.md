@@ -16,6 +16,7 @@
    from after it. If the save said that it worked, I have the ones from after.
 6. Moving pictures or enlarging the sheet never changes how any icon looks.
 7. Space that no current or held index names comes back, even after a kill.
+8. If I put another atlas in my atlas's place, a command that's running doesn't touch it.
 
 ## Other rules
 - A save makes at most eight moves, and none if it finds no plan that fits all of its pictures. The
@@ -37,5 +38,7 @@
   back. The area is vacant all the same, and whatever is drawn there next covers them, padding
   included.
 - If an index that's held is taller than the current one, savers refuse the atlas as damaged.
+- A command finishes in the folder that it opened, wherever that has been moved meanwhile. It needs
+  permission to list the folder. The folder may be a symbolic link, but its files may not.
 - Files in the atlas that are named `side-N.json` or `sheet-N.rgba` belong to the saver, which
   removes those that aren't in use. It leaves other files alone.

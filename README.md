@@ -50,7 +50,8 @@ It exits with 1 for a failure, and 2 for a wrong command line.
 4. Read or map `atlas/sheet-WIDTH.rgba`, where WIDTH is the index's `width`. It's RGBA, row by row.
 5. When `index.json` is replaced, hold the new one and close the old, which frees its areas.
 
-Running `hold` does the first two steps for you. test/previewers.py has a whole previewer.
+Running `hold` does the first two steps for you. test/previewers.py has a whole previewer. If the
+folder itself may be replaced, open it first, and open both files through it, with `openat`.
 
 ## What's proved and what's tested
 
@@ -62,6 +63,8 @@ say, every saver to take its turn, and two different pictures never to have one 
   ensures that by a check before each area is written. No resize cuts one off, and no removal takes
   the current index, a held one or the sheet of either. The program has no other way to change a
   file that's there, apart from switching the index, and `init` in a folder that has no index.
+- A command opens the atlas's folder once, and reaches its files only through that. So it keeps to
+  one atlas, even if the folder is moved or a link to it is changed.
 - When its turn begins, after each switch, and before it wipes, trims or removes anything, the saver
   lists the earlier indexes. It counts each as held, unless it gets an exclusive lock on it. `hold`
   and the commands that read use an index that was still current once they had locked it. That locks

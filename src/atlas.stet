@@ -3,6 +3,9 @@
 // - side-N.json is the draft of the index that's to follow generation N. The two then swap names,
 //   so the old index stays there for as long as a previewer holds it.
 // - sheet-WIDTH.rgba is the sheet of each index with that width.
+//
+// A command opens the folder once, so that it keeps to one atlas even if the path comes to lead to
+// another.
 import io
 import ./index { Index }
 import ./rect { Side }
@@ -13,23 +16,7 @@ pub const index_name = "index.json"
 // While this is in a folder that has no index, what else is there was left by `create`.
 const first_draft_name = "first-index.json"
 
-pub type Atlas { pub readonly folder: Path }
-
-pub fn Atlas.new(folder: Path) -> Atlas { Atlas { folder } }
-
-pub fn Atlas.path_of(self, name: Str) -> Path { "{@folder}/{name}" }
-pub fn Atlas.index_path(self) -> Path { @path_of(index_name) }
-pub fn Atlas.side_path(self, generation: Size) -> Path { @path_of(side_name(generation)) }
-pub fn Atlas.sheet_path(self, width: Side) -> Path { @path_of(sheet_name(width)) }
-
-// Every removal comes here, so that claims can speak of the file's name.
-pub fn Atlas.remove(self, name: Str) {
-  claim before io.remove(path, _) { path == @path_of(name) }
-
-  io.remove(@path_of(name))
-}
-
-fn side_name(generation: Size) -> Text {
+pub fn side_name(generation: Size) -> Text {
   // So the next saver looks for a hold on the index that's put there.
   claim is_side_name(result)
 
@@ -58,60 +45,66 @@ pub Problem is Shown {
   }
 }
 
-pub spec fn has_turn(target: Atlas) -> Bool {
-  any io.lock(path, _, is_shared) returned _ { path == target.lock_path() and not is_shared }
+pub fn open_to_read(path: Path) -> io.Folder {
+  io.Folder.open_to_read(path) catch io.Error { reason: :missing, .. } { fail Problem.no_atlas }
 }
 
-fn Atlas.lock_path(self) -> Path { "{@folder}/" }
+pub fn open_to_edit(path: Path) -> io.Folder {
+  io.Folder.open_to_edit(path) catch io.Error { reason: :missing, .. } { fail Problem.no_atlas }
+}
 
-// Programs that change the atlas take turns. Previewers never wait for this lock.
-pub fn Atlas.take_turn(self) -> io.Lock {
-  io.lock(@lock_path()) catch io.Error { reason: :missing, .. } { fail Problem.no_atlas }
+// Programs that change the atlas take turns, by locking its folder. Previewers never wait for that.
+pub spec fn has_turn(folder: io.Folder) -> Bool {
+  any io.Folder.lock(locked, _, is_shared) returned _ { locked == folder and not is_shared }
 }
 
 // The index gets its name last, so that an atlas appears whole or not at all.
-pub fn Atlas.create(self, first: Index) {
+pub fn create(path: Path, first: Index) {
   // A folder that has an index is left alone.
-  claim before io.list_names(_) { has_turn(self) }
-  claim before Atlas.remove(_, _) { has_seen_no_index(@folder) }
-  claim before io.create_new(_, _) { has_seen_no_index(@folder) }
-  claim before io.rename(_, _, _) { has_seen_no_index(@folder) }
+  claim before io.Folder.list_names(folder, _) { has_turn(folder) }
+  claim before io.Folder.remove(folder, _, _) { has_seen_no_index(folder) }
+  claim before io.Folder.create_new(folder, _, _, _, _) { has_seen_no_index(folder) }
+  claim before io.Folder.rename(folder, _, _, _, _) { has_seen_no_index(folder) }
 
   // A power cut could otherwise keep the index's name, and lose the sheet's.
-  claim before io.rename(_, _, _) { sheet.has_durable_name(@sheet_path(first.width)) }
-  claim before io.rename(_, _, _) { io.File.sync returned _ }
+  claim before io.Folder.rename(folder, _, _, _, _) {
+    sheet.has_durable_name(folder, sheet_name(first.width))
+  }
+
+  claim before io.Folder.rename(_, _, _, _, _) { io.File.sync returned _ }
 
   if not first.passes_checks() { panic("a first index has no pictures") }
-  io.make_folders(@folder)
-  _turn = @take_turn()
-  names = io.list_names(@folder)
+  folder = io.Folder.open_or_create(path)
+  _turn = folder.lock()
+  names = folder.list_names()
   if names.has(index_name) { fail Problem.already_there }
 
   if names.has(first_draft_name) {
     for name in names {
-      if is_sheet_name(name) { @remove(name) }
+      if is_sheet_name(name) { folder.remove(name) }
     }
   } else if not names.is_empty() {
     fail Problem.not_empty
   }
 
-  draft = @path_of(first_draft_name)
-  @remove(first_draft_name)
-  io.stage(@index_path(), first.encode(), at: draft)
-  Sheet.create(@sheet_path(first.width), first.extent(), none).flush()
-  io.rename(draft, @index_path())
+  folder.remove(first_draft_name)
+  folder.stage(index_name, first.encode(), at: first_draft_name)
+  Sheet.create(folder, sheet_name(first.width), first.extent(), none).flush()
+  folder.rename(first_draft_name, index_name)
 }
 
-spec fn has_seen_no_index(folder: Path) -> Bool {
-  any io.list_names(listed) returned names { listed == folder and not names.has(index_name) }
+spec fn has_seen_no_index(folder: io.Folder) -> Bool {
+  any io.Folder.list_names(listed, below) returned names {
+    listed == folder and below == "" and not names.has(index_name)
+  }
 }
 
-pub fn Atlas.open_index(self) -> io.File {
-  io.open(@index_path()) catch io.Error { reason: :missing, .. } { fail Problem.no_atlas }
+pub fn open_index(folder: io.Folder) -> io.File {
+  folder.open(index_name) catch io.Error { reason: :missing, .. } { fail Problem.no_atlas }
 }
 
-pub spec fn was_read_from(path: Path, found: Index) -> Bool {
-  any read_index(file) returned got { file.name == path.display() and identical(got, found) }
+pub spec fn was_read_from(folder: io.Folder, name: Str, found: Index) -> Bool {
+  any read_index(file) returned got { sheet.is_named(file, folder, name) and identical(got, found) }
 }
 
 pub fn read_index(file: io.File) -> Index {

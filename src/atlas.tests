@@ -8,13 +8,13 @@ test "whichever unsynced changes a power cut loses, a new index has its sheet" {
   changes = each(0..=20)
   Disk.power_loss_after = changes
   var is_made = true
-  Atlas("a").create(first) catch io.Error(_) {
+  create("a", first) catch io.Error(_) {
     expect changes < 20  // So no change was left out.
     is_made = false
   }
 
   Disk.restart(each(0..32))
-  if not is_made and not io.exists("a/index.json") { Atlas("a").create(first) }
-  expect read_index(Atlas("a").open_index()) == first
+  if not is_made and not io.exists("a/index.json") { create("a", first) }
+  expect read_index(open_index(open_to_read("a"))) == first
   expect io.read("a/sheet-2.rgba") == List.filled(8, u8(0))
 }

@@ -28,6 +28,7 @@ spec fn was_read_from(file: Path, icon: Icon) -> Bool {
 
 // Reads every file before anything is saved, so that one bad file stops the whole save.
 pub fn read_all(files: [Path]) -> List<Icon> {
+  claim never uses files except [io.read]
   claim if succeeds { have_distinct_names(result) }
   claim if succeeds {
     result.size == files.size and every i, file in files { was_read_from(file, result[i]) }

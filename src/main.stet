@@ -2,7 +2,7 @@ import cli
 import error
 import io
 import system
-import ./atlas { Atlas }
+import ./atlas
 import ./icon
 import ./index { Index, Padding }
 import ./previewer
@@ -11,26 +11,6 @@ import ./report
 import ./saver { Saver }
 import ./saving
 import ./sheet { Sheet }
-
-// These are all the ways in which a file can lose a picture. Each function that's listed has claims
-// about what it spares. The other calls in the first list change no file that's there already.
-claim never uses files except [
-  files.read,
-  io.lock,
-  io.File.lock,
-  io.sync,
-  io.sync_parent,
-  io.File.sync,
-  io.make_folders,
-  io.open_to_write,
-  io.create_new,
-  io.stage,
-  io.File.write_at,
-  io.File.resize,
-  io.remove,
-  io.rename,
-  io.swap,
-]
 
 // A path may lead to another folder at any moment, so an atlas's files are reached only through its
 // open folder. The only files that are read by their paths are the icons'.
@@ -60,6 +40,8 @@ claim never uses files except [
   io.File.resize,
 ]
 
+// Of those calls, these are the ones by which a file can lose a picture. Each function that's
+// listed has claims about what it spares. The other calls change no file that's there already.
 claim never uses io.File.write_at except [
   Saver.draw_in_place,
   Saver.wipe,
@@ -68,10 +50,9 @@ claim never uses io.File.write_at except [
 ]
 
 claim never uses io.File.resize except [Saver.draw_in_place, Saver.trim, Sheet.create]
-claim never uses io.remove except [Atlas.remove]
-claim never uses Atlas.remove except [Saver.remove_unused, Atlas.create]
-claim never uses io.rename except [Atlas.create]
-claim never uses io.swap except [Saver.commit]
+claim never uses io.Folder.remove except [Saver.remove_unused, atlas.create]
+claim never uses io.Folder.rename except [atlas.create]
+claim never uses io.Folder.swap except [Saver.commit]
 
 // So a picture that has just been drawn isn't wiped before its index is current.
 claim never uses Sheet.draw except [Saver.draw_in_place, Saver.widen]
@@ -118,14 +99,17 @@ SaveOptions is cli.Cli
 
 fn main() -> u8 {
   options = cli.read<Options>("iconsheet") catch e { return cli.report(e) }
-  run(Atlas(options.folder.path()), options.command) catch e {
+  run(options.folder.path(), options.command) catch e {
     return io.report(1, "iconsheet: {system.unquoted_line("{e}")}")
   }
 
   0
 }
 
-fn run(target: Atlas, command: Command) {
+fn run(target: Path, command: Command) {
+  // The folder is opened once. `open_or_create` counts as a call of `open_to_edit`.
+  claim io.Folder.open_to_read.calls.size + io.Folder.open_to_edit.calls.size <= 1
+
   // All the icons that a command names go in one save, or one removal.
   claim saving.save.calls.size + saving.remove.calls.size <= 1
   claim if succeeds and command is :save(_, _) { saving.save returned _ }
@@ -148,11 +132,14 @@ fn run(target: Atlas, command: Command) {
   }
 }
 
-fn init(target: Atlas, options: InitOptions) {
-  target.create(Index(Extent { width: options.width, height: options.height }, options.padding))
+fn init(target: Path, options: InitOptions) {
+  atlas.create(
+    target,
+    Index(Extent { width: options.width, height: options.height }, options.padding),
+  )
 }
 
-fn save(target: Atlas, files: [Path], patience: Duration) {
+fn save(target: Path, files: [Path], patience: Duration) {
   claim before saving.save(_, icons, _) {
     any icon.read_all(paths) returned found { paths == files and found == icons }
   }
@@ -170,7 +157,7 @@ fn save(target: Atlas, files: [Path], patience: Duration) {
 }
 
 // A missing icon isn't a failure, so that a removal that was killed can be run again.
-fn remove(target: Atlas, names: [Text]) {
+fn remove(target: Path, names: [Text]) {
   var writer = Saver.open(target)
   for name in names {
     if not writer.current.icons.has(name) { Log.line("iconsheet: there's no icon named {name}") }
@@ -181,7 +168,7 @@ fn remove(target: Atlas, names: [Text]) {
   Console.print(report.describe(writer))
 }
 
-fn export(from: Atlas, name: Str) {
+fn export(from: Path, name: Str) {
   hold = previewer.hold(from)
   digests = hold.index.icons.get(name) else fail error.other("there's no icon named {name}")
   sizes = digests.map(digest => {
@@ -191,7 +178,7 @@ fn export(from: Atlas, name: Str) {
   io.with_stdout(add => for picture in sizes { add(picture.encode()) })
 }
 
-fn list(from: Atlas) {
+fn list(from: Path) {
   hold = previewer.hold(from)
   listed = hold.index
   for name in listed.icons.keys().sorted() {
@@ -200,7 +187,7 @@ fn list(from: Atlas) {
   }
 }
 
-fn check(from: Atlas) {
+fn check(from: Path) {
   hold = previewer.hold(from)
   digests = hold.index.pictures.keys()
   damaged = Set.of(digests.filter(digest => hold.intact_picture(digest) is none))
@@ -212,7 +199,7 @@ fn check(from: Atlas) {
   Console.print("checked {digests.size.with_noun("picture", "pictures")}")
 }
 
-fn hold_until_input_ends(from: Atlas) {
+fn hold_until_input_ends(from: Path) {
   hold = previewer.hold(from)
   io.write_stdout(hold.index.encode())
   while io.read_stdin_chunk() is not none {}

@@ -326,8 +326,8 @@ test "wherever a reader pauses, it gets every size from one save" with scenarios
 
     if operation == 20 { expect saved is none }  // So no operation was left out.
 
-    // Until its third operation has shown that the index it locked is current, it starts again.
-    expect exported == if operation <= 3 { last } else { first }
+    // Until its seventh operation has shown that the index it locked is current, it starts again.
+    expect exported == if operation <= 7 { last } else { first }
   })
 }
 

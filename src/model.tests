@@ -1,6 +1,5 @@
 // A model of the atlas in the folder a, and how to read the real one without the saver's help.
 import io
-import ./atlas { Atlas }
 import ./icon { Icon }
 import ./index { Index }
 import ./pam { Picture }
@@ -56,7 +55,7 @@ pub fn current_looks() -> Looks { looks_of(index.decode(io.read("a/index.json"))
 
 // With nothing held, the next saver leaves each distinct picture once, and nothing else.
 pub fn expect_tidy(model: Looks, may_have_old_ink: Bool = false) {
-  writer = Saver.open(Atlas("a"))
+  writer = Saver.open("a")
   expect current_looks() == model
 
   sheet_name = "sheet-{writer.current.width}.rgba"

@@ -1,6 +1,6 @@
 // Reading an atlas while savers change it.
 import io
-import ./atlas { Atlas }
+import ./atlas
 import ./index { Digest, Index }
 import ./pam { Picture }
 import ./sheet { Sheet }
@@ -9,7 +9,8 @@ import ./sheet { Sheet }
 pub type Hold { pub readonly index: Index, canvas: Sheet, locked_file: io.File }
   claim index.is_sound(@index)
 
-pub fn hold(from: Atlas) -> Hold {
+pub fn hold(path: Path) -> Hold {
+  from = atlas.open_to_read(path)
   loop {
     if take try_to_hold(from) is some(held) { return held }
   }
@@ -17,9 +18,9 @@ pub fn hold(from: Atlas) -> Hold {
 
 // Returns none if the index was replaced before the lock was taken, since a saver may then have
 // reclaimed its areas already.
-fn try_to_hold(from: Atlas) -> Hold? {
+fn try_to_hold(from: io.Folder) -> Hold? {
   // The index is read from the file that stays locked, and that was still current once it was.
-  claim before io.stat(_) { io.File.lock returned _ }
+  claim before io.Folder.stat(_, _) { io.File.lock returned _ }
   claim io.File.lock.calls.size <= 1 and io.File.unlock never called
   claim if succeeds and result is some(held) {
     is_locked(held.locked_file)
@@ -29,13 +30,13 @@ fn try_to_hold(from: Atlas) -> Hold? {
       }
   }
 
-  file = from.open_index()
+  file = atlas.open_index(from)
   file.lock(shared: true)
-  current = try io.stat(from.index_path())
+  current = try from.stat(atlas.index_name)
   if not current.is_same_file(file.stat()) { return none }
 
   held = atlas.read_index(file)
-  canvas = Sheet.open_to_read(from.sheet_path(held.width), held.width)
+  canvas = Sheet.open_to_read(from, atlas.sheet_name(held.width), held.width)
   Hold { index: held, canvas, locked_file: file }
 }
 
@@ -43,9 +44,10 @@ spec fn is_locked(file: io.File) -> Bool {
   any io.File.lock(locked, _, _) returned _ { locked == file }
 }
 
-spec fn is_current(from: Atlas, file: io.File) -> Bool {
-  any io.stat(path) returned some(named) {
-    path == from.index_path()
+spec fn is_current(from: io.Folder, file: io.File) -> Bool {
+  any io.Folder.stat(folder, name) returned some(named) {
+    folder == from
+      and name == atlas.index_name
       and any io.File.stat(opened) returned found { opened == file and named.is_same_file(found) }
   }
 }

@@ -3,7 +3,7 @@ part saver_terms
 
 import io
 import tasks
-import ./atlas { Atlas }
+import ./atlas
 import ./index { Digest, Index }
 import ./pam { Picture }
 import ./rect { Rect }
@@ -16,11 +16,11 @@ pub type Saver {
   pub readonly current: Index,
   pub readonly held: List<Index> = [],
   pub readonly reclaimed: List<Rect> = [],
-  target: Atlas,
+  folder: io.Folder,
   canvas: Sheet,
   turn: io.Lock,
 }
-  claim is_sheet_of(@target, @current, @canvas)
+  claim is_sheet_of(@folder, @current, @canvas)
   claim index.is_sound(@current)
   claim every earlier in @held {
     index.is_sound(earlier) and earlier.height <= @current.height
@@ -29,26 +29,33 @@ pub type Saver {
   claim every method {
     if succeeds {
       (identical(@current, old @current) and identical(@held, old @held))
-        or has_every_hold(@target, @held)
+        or has_every_hold(@folder, @held)
     }
   }
 
 // Waits for other savers, and then clears up after them.
-pub fn Saver.open(target: Atlas) -> Saver {
-  claim before io.open(_) { atlas.has_turn(target) }
-  claim before Saver.reclaim(saver) { atlas.was_read_from(target.index_path(), saver.current) }
-  claim before Saver.reclaim(_) { io.sync(target.folder) returned _ }
-  claim if succeeds { has_every_hold(target, result.held) }
+pub fn Saver.open(path: Path) -> Saver {
+  claim before io.Folder.open(folder, _) { atlas.has_turn(folder) }
+  claim before Saver.reclaim(saver) {
+    atlas.was_read_from(saver.folder, atlas.index_name, saver.current)
+  }
 
-  turn = target.take_turn()
-  current = atlas.read_index(target.open_index())
+  claim before Saver.reclaim(saver) {
+    any io.Folder.sync(synced, below) returned _ { synced == saver.folder and below == "" }
+  }
+
+  claim if succeeds { has_every_hold(result.folder, result.held) }
+
+  folder = atlas.open_to_edit(path)
+  turn = folder.lock()
+  current = atlas.read_index(atlas.open_index(folder))
 
   // The last saver may have been killed before its switch was durable. A power cut could then bring
   // back the index before, so that one's areas can't be reused until this is done.
-  io.sync(target.folder)
+  folder.sync()
 
-  canvas = Sheet.open_to_draw(target.sheet_path(current.width), current.width)
-  var saver = Saver { current, target, canvas, turn }
+  canvas = Sheet.open_to_draw(folder, atlas.sheet_name(current.width), current.width)
+  var saver = Saver { current, folder, canvas, turn }
   saver.reclaim()
   saver
 }
@@ -92,13 +99,15 @@ pub fn Saver.commit(edit self, take next: Index, fresh: Map<Digest, Picture>) {
   claim if succeeds { is_committed(@current, next) }
 
   // Before the switch, the draft holds `next`, and each picture is in its place on a flushed sheet.
-  claim before io.swap(draft, _, _) { is_staged(draft, next) }
-  claim before io.swap(_, _, _) { has_drawn_all(old self, next, fresh) }
-  claim before io.swap(_, _, _) {
-    any Sheet.flush(flushed) returned _ { is_sheet_of(old @target, next, flushed) }
+  claim before io.Folder.swap(folder, draft, _, _) { is_staged(folder, draft, next) }
+  claim before io.Folder.swap(_, _, _, _) { has_drawn_all(old self, next, fresh) }
+  claim before io.Folder.swap(_, _, _, _) {
+    any Sheet.flush(flushed) returned _ { is_sheet_of(old @folder, next, flushed) }
   }
 
-  claim if succeeds { io.swap.calls.size == 1 and io.swap returned true }
+  claim if succeeds {
+    io.Folder.swap.calls.size == 1 and io.Folder.swap returned true
+  }
 
   // Nothing else is drawn, and nothing is drawn after that flush.
   claim before Sheet.draw(onto, area, picture, _) {
@@ -111,29 +120,31 @@ pub fn Saver.commit(edit self, take next: Index, fresh: Map<Digest, Picture>) {
   claim before Sheet.add_rows(_, _, _) { not Sheet.draw called and not Sheet.flush called }
 
   // The old index goes where holds are looked for, and they're looked for again once it's there.
-  claim before io.swap(from, to, is_durable) {
-    from == (old @target).side_path(old @current.generation)
-      and to == (old @target).index_path()
+  claim before io.Folder.swap(folder, from, to, is_durable) {
+    folder == old @folder
+      and from == atlas.side_name(old @current.generation)
+      and to == atlas.index_name
       and is_durable
   }
 
-  claim before io.list_names(_) { io.swap returned true }
+  claim before io.Folder.list_names(_, _) { io.Folder.swap returned true }
   claim before Saver.reclaim(saver) { is_committed(saver.current, next) }
   claim before Saver.draw_in_place(saver, _, _) {
-    identical(saver, old self) and io.swap never called
+    identical(saver, old self) and io.Folder.swap never called
   }
 
   // A power cut can't keep an index that names a wider sheet, and lose that sheet's name.
-  claim before io.swap(_, _, _) {
-    next.width == old @current.width or sheet.has_durable_name((old @target).sheet_path(next.width))
+  claim before io.Folder.swap(_, _, _, _) {
+    next.width == old @current.width
+      or sheet.has_durable_name(old @folder, atlas.sheet_name(next.width))
   }
 
   next.generation = @current.generation + 1
   if not next.passes_checks() { panic("a planned index isn't a valid layout") }
 
   // The draft comes before the pixels, so that after a kill it says which areas to wipe.
-  side = @target.side_path(@current.generation)
-  io.stage(@target.index_path(), next.encode(), at: side)
+  side = atlas.side_name(@current.generation)
+  @folder.stage(atlas.index_name, next.encode(), at: side)
   var wider: Sheet? = none
   if next.width == @current.width {
     @draw_in_place(next, fresh)
@@ -141,7 +152,7 @@ pub fn Saver.commit(edit self, take next: Index, fresh: Map<Digest, Picture>) {
     wider = @widen(next, fresh)
   }
 
-  if not io.swap(side, @target.index_path()) { fail io.error(side, :unsupported) }
+  if not @folder.swap(side, atlas.index_name) { fail @folder.error(side, :unsupported) }
 
   @held.push(replace(edit @current, next))
   if take wider is some(sheet) { @canvas = sheet }
@@ -170,15 +181,15 @@ fn Saver.widen(self, next: Index, fresh: Map<Digest, Picture>) -> Sheet {
   claim before io.File.write_at(file, _, _) { sheet.is_new(file) }
   claim if succeeds { has_drawn_all(self, next, fresh) }
 
-  path = @target.sheet_path(next.width)
-  wider = Sheet.create(path, next.extent(), replacing: @target.sheet_path(@current.width))
+  name = atlas.sheet_name(next.width)
+  wider = Sheet.create(@folder, name, next.extent(), replacing: atlas.sheet_name(@current.width))
   @draw(wider, [], next, fresh)
   wider
 }
 
 // Draws each picture of `next` that isn't in its place yet, and makes that durable.
 fn Saver.draw(self, onto: Sheet, kept: [Rect], next: Index, fresh: Map<Digest, Picture>) {
-  proved require is_sheet_of(@target, next, onto) and keeps_sizes(@current, next, fresh)
+  proved require is_sheet_of(@folder, next, onto) and keeps_sizes(@current, next, fresh)
   claim if succeeds { has_drawn_all(self, next, fresh) }
 
   for digest, place in next.pictures {
@@ -211,27 +222,25 @@ pub fn Saver.wait_for_release(edit self, areas: [Rect], deadline: MonotonicTime)
 // removed last, so that the next saver does this again if this one is killed.
 fn Saver.reclaim(edit self) {
   // Nothing is wiped, cut off or removed until every hold has been found.
-  claim before Saver.wipe(saver, _) { has_every_hold(saver.target, saver.held) }
-  claim before Saver.trim(saver) { has_every_hold(saver.target, saver.held) }
-  claim before Saver.remove_unused(saver, _) { has_every_hold(saver.target, saver.held) }
-  claim if succeeds { has_every_hold(@target, @held) }
+  claim before Saver.wipe(saver, _) { has_every_hold(saver.folder, saver.held) }
+  claim before Saver.trim(saver) { has_every_hold(saver.folder, saver.held) }
+  claim before Saver.remove_unused(saver, _) { has_every_hold(saver.folder, saver.held) }
+  claim if succeeds { has_every_hold(@folder, @held) }
 
   // The only indexes that it removes are side ones that nobody holds.
-  claim before Atlas.remove(_, name) { name != atlas.index_name }
-  claim before Atlas.remove(target, name) {
-    not atlas.is_side_name(name) or was_free(target.path_of(name))
+  claim before io.Folder.remove(_, name, _) { name != atlas.index_name }
+  claim before io.Folder.remove(folder, name, _) {
+    not atlas.is_side_name(name) or was_free(folder, name)
   }
 
   var held = List<Index>(), released = List<Text>(), leftovers = Set<Rect>()
-  names = io.list_names(@target.folder)
+  names = @folder.list_names()
   for done, name in names {
-    invariant every i in 0..done { is_accounted_for(@target, names[i], held) }
-    invariant every free in released {
-      atlas.is_side_name(free) and was_free(@target.path_of(free))
-    }
+    invariant every i in 0..done { is_accounted_for(@folder, names[i], held) }
+    invariant every free in released { atlas.is_side_name(free) and was_free(@folder, free) }
 
     if not atlas.is_side_name(name) { continue }
-    file = io.open_to_write(@target.path_of(name), create: false)
+    file = @folder.open_to_write(name, create: false)
     if is_held(file) {
       earlier = atlas.read_index(file)
 
@@ -261,7 +270,7 @@ fn Saver.reclaim(edit self) {
 
 // Removes these files, apart from those that the current index or a held one needs.
 fn Saver.remove_unused(self, names: [Text]) {
-  claim before Atlas.remove(_, name) {
+  claim before io.Folder.remove(_, name, _) {
     name != atlas.sheet_name(@current.width)
       and every earlier in @held { name != atlas.sheet_name(earlier.width) }
   }
@@ -269,7 +278,7 @@ fn Saver.remove_unused(self, names: [Text]) {
   widths = [@current.width] + @held.map(earlier => earlier.width)
   used = widths.map(width => atlas.sheet_name(width))
   for name in names {
-    if not used.has(name) { @target.remove(name) }
+    if not used.has(name) { @folder.remove(name) }
   }
 }
 

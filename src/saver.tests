@@ -5,10 +5,9 @@ import ./rect { Extent }
 
 with Fs, Disk, FileInfo, FileControl = FakeDisk.new()
 
-fn new_atlas() -> Atlas {
-  target = Atlas("a")
-  target.create(Index(Extent { width: 2, height: 1 }, 0))
-  target
+fn new_atlas() -> Path {
+  atlas.create("a", Index(Extent { width: 2, height: 1 }, 0))
+  "a"
 }
 
 fn dot_at(x: Int) -> Rect { Rect { x, y: 0, width: 1, height: 1 } }

@@ -32,26 +32,30 @@ spec fn ends_by(named: Index, size: Int) -> Bool {
 }
 
 // Whether the folder was listed, and each side index in it was either found free or is in `held`.
-spec fn has_every_hold(target: Atlas, held: [Index]) -> Bool {
-  any io.list_names(folder) returned names {
-    folder == target.folder and every name in names { is_accounted_for(target, name, held) }
+spec fn has_every_hold(folder: io.Folder, held: [Index]) -> Bool {
+  any io.Folder.list_names(listed, below) returned names {
+    listed == folder
+      and below == ""
+      and every name in names { is_accounted_for(folder, name, held) }
   }
 }
 
-spec fn is_accounted_for(target: Atlas, name: Str, held: [Index]) -> Bool {
-  if atlas.is_side_name(name) and target.path_of(name) returns path {
-    was_free(path) or any earlier in held { atlas.was_read_from(path, earlier) }
+spec fn is_accounted_for(folder: io.Folder, name: Str, held: [Index]) -> Bool {
+  if atlas.is_side_name(name) {
+    was_free(folder, name) or any earlier in held { atlas.was_read_from(folder, name, earlier) }
   }
 }
 
 // A previewer's shared lock would have kept out this exclusive one.
-spec fn was_free(path: Path) -> Bool {
-  any io.File.lock(file, _, is_shared) returned _ { file.name == path.display() and not is_shared }
+spec fn was_free(folder: io.Folder, name: Str) -> Bool {
+  any io.File.lock(file, _, is_shared) returned _ {
+    sheet.is_named(file, folder, name) and not is_shared
+  }
 }
 
-spec fn is_sheet_of(target: Atlas, named: Index, onto: Sheet) -> Bool {
+spec fn is_sheet_of(folder: io.Folder, named: Index, onto: Sheet) -> Bool {
   onto.width == named.width
-    and if target.sheet_path(named.width) returns path { onto.file.name == path.display() }
+    and if atlas.sheet_name(named.width) returns name { sheet.is_named(onto.file, folder, name) }
 }
 
 // Whether the two differ only in their generations.
@@ -59,9 +63,11 @@ pub spec fn is_committed(current: Index, next: Index) -> Bool {
   identical(current, Index { ..next, generation: current.generation })
 }
 
-spec fn is_staged(draft: Path, next: Index) -> Bool {
-  any io.stage(_, data, at, is_durable) returned _ {
-    at == draft
+spec fn is_staged(folder: io.Folder, draft: Str, next: Index) -> Bool {
+  any io.Folder.stage(parent, _, data, at, _, is_durable, drafts) returned _ {
+    parent == folder
+      and drafts is none
+      and at == draft
       and is_durable
       and any Index.encode(encoded) returned text {
         data == text.bytes and is_committed(encoded, next)
@@ -115,7 +121,7 @@ spec fn is_right_draw(
   area: Rect,
   picture: Picture,
 ) -> Bool {
-  is_sheet_of(saver.target, next, onto)
+  is_sheet_of(saver.folder, next, onto)
     and next.pictures.get(digest) is some(place)
     and index.is_area_of(area, place, next.padding)
     and picture.extent == place.extent()

@@ -1,18 +1,18 @@
 import io
 import system { FakeDisk }
-import ./atlas { Atlas }
+import ./atlas
 import ./model { Looks, current_looks, expect_tidy, icon_of, picture_of }
 
 with Fs, Disk, FileInfo, FileControl = FakeDisk.new()
 
 fn save_in_both(edit model: Looks, icons: [Icon]) {
-  var writer = Saver.open(Atlas("a"))
+  var writer = Saver.open("a")
   _ = save(edit writer, copy icons, 0s)
   for icon in icons { model[icon.name] = icon.sizes }
 }
 
 fn remove_in_both(edit model: Looks, name: Str) {
-  var writer = Saver.open(Atlas("a"))
+  var writer = Saver.open("a")
   expect remove(edit writer, [name]) == if model.has(name) { 1 } else { 0 }
   _ = model.swap_remove(name)
 }
@@ -31,7 +31,7 @@ fn Way.icon(self) -> Icon {
 
 // Leaves one pixel in use in each half of a sheet of 4 by 2.
 fn fragmented_atlas(has_holes: Bool = false) -> Looks {
-  Atlas("a").create(Index(Extent { width: 4, height: 2 }, 0))
+  atlas.create("a", Index(Extent { width: 4, height: 2 }, 0))
   if has_holes {
     file = io.open_to_write("a/sheet-4.rgba")
     file.resize(0)
@@ -49,7 +49,7 @@ fn fragmented_atlas(has_holes: Bool = false) -> Looks {
 test "each way of finding room is taken" {
   _ = fragmented_atlas()
   way = each(Way.all)
-  var writer = Saver.open(Atlas("a"))
+  var writer = Saver.open("a")
   expect save(edit writer, [way.icon()], 0s).moved == way.moved
   expect writer.current.extent().text() == way.sheet
 }
@@ -93,7 +93,7 @@ test "a save that works after a failed one survives a power cut" {
   // The picture covers several blocks of the disk that nothing has been drawn in. It goes on a new
   // sheet, in rows that an earlier save added, in rows of its own, or on a wider sheet.
   (width, height) = each((64, 64), (64, 20), (64, 1), (8, 8))
-  Atlas("a").create(Index(Extent { width, height }, 0))
+  atlas.create("a", Index(Extent { width, height }, 0))
   var model: Looks = Map()
   if height == 20 {
     save_in_both(edit model, [Icon { name: "ink", sizes: [picture_of(1, 64, 1)] }])
@@ -114,7 +114,7 @@ test "a save that works after a failed one survives a power cut" {
 
 test "several steps of several moves leave every icon as it was" {
   // Every other pixel is in use, so each new picture needs a step that moves two.
-  Atlas("a").create(Index(Extent { width: 24, height: 1 }, 0))
+  atlas.create("a", Index(Extent { width: 24, height: 1 }, 0))
   var model: Looks = Map()
   for x in 0..24 {
     dot = Picture { extent: Extent { width: 1, height: 1 }, pixels: List.filled(4, u8(x + 1)) }
@@ -127,7 +127,7 @@ test "several steps of several moves leave every icon as it was" {
     Icon { name: "pen", sizes: [picture_of(5, 1, 1)] },
     Icon { name: "ink", sizes: [picture_of(5, 1, 2)] },
   ]
-  var writer = Saver.open(Atlas("a"))
+  var writer = Saver.open("a")
   generation = writer.current.generation
   expect save(edit writer, copy icons, 0s) == Summary { changed: 2, drawn: 2, moved: 4 }
   expect writer.current.generation == generation + 3 and writer.current.extent().text() == "24x1"
@@ -138,10 +138,10 @@ test "several steps of several moves leave every icon as it was" {
 }
 
 test "pixels that a failed wipe left never show in a later picture's padding" {
-  Atlas("a").create(Index(Extent { width: 6, height: 6 }, 1))
+  atlas.create("a", Index(Extent { width: 6, height: 6 }, 1))
   var model: Looks = Map()
   save_in_both(edit model, [icon_of((:pen, 4, 4, 1, false))])
-  var writer = Saver.open(Atlas("a"))
+  var writer = Saver.open("a")
   Fs.failing_changes = [each(0..20)]
   _ = remove(edit writer, ["pen"]) catch io.Error(_) { 0 }
   _ = take writer

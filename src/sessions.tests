@@ -4,7 +4,7 @@ import system { FakeDisk }
 import server/scenarios {
   HostProcess, becomes_true, main_host, run_command, start_command, write_file,
 }
-import ./atlas { Atlas }
+import ./atlas
 import ./icon { Icon }
 import ./index { Index }
 import ./main as tool
@@ -42,15 +42,15 @@ fn Step.applied_to(self, before: Looks) -> Looks {
 fn take_step(step: Step, before: Looks, edit holds: Holds) {
   match step {
     :save_one(_) | :save_two(_, _) => {
-      var writer = Saver.open(Atlas("a"))
+      var writer = Saver.open("a")
       _ = saving.save(edit writer, step.icons(), 0s)
     }
     :remove(name) => {
-      var writer = Saver.open(Atlas("a"))
+      var writer = Saver.open("a")
       removed = saving.remove(edit writer, [name.name])
       expect removed == if before.has(name.name) { 1 } else { 0 }
     }
-    :hold => holds.push((previewer.hold(Atlas("a")), copy before))
+    :hold => holds.push((previewer.hold("a"), copy before))
     :release_any => if not holds.is_empty() { _ = holds.remove(Sim.below(holds.size)) }
   }
 }
@@ -59,7 +59,7 @@ test "every index, current or held, shows the icons as they were saved" (
   steps: Session,
   padding: Thin,
 ) with Fs, Disk, FileInfo, FileControl = FakeDisk.new() {
-  Atlas("a").create(Index(Extent { width: 6, height: 6 }, padding))
+  atlas.create("a", Index(Extent { width: 6, height: 6 }, padding))
   var expected: Looks = Map(), holds: Holds = []
   for step in steps {
     take_step(step, expected, edit holds)
@@ -76,7 +76,7 @@ test "failures and power cuts leave the old icons or the new, and spare every ho
   steps: RoughSession,
   padding: Thin,
 ) with Fs, Disk, FileInfo, FileControl = FakeDisk.new() {
-  Atlas("a").create(Index(Extent { width: 6, height: 6 }, padding))
+  atlas.create("a", Index(Extent { width: 6, height: 6 }, padding))
   var shown: Looks = Map(), holds: Holds = []
 
   // What a power cut may leave: the icons of the last change that worked, or of one that failed

@@ -9,34 +9,40 @@ const max_write_size = 1 << 16
 
 pub type Sheet { pub readonly file: io.File, pub readonly width: Side }
 
-pub fn Sheet.open_to_read(path: Path, width: Side) -> Sheet { Sheet { file: io.open(path), width } }
+pub fn Sheet.open_to_read(folder: io.Folder, name: Str, width: Side) -> Sheet {
+  Sheet { file: folder.open(name), width }
+}
 
-pub fn Sheet.open_to_draw(path: Path, width: Side) -> Sheet {
-  Sheet { file: io.open_to_write(path, create: false), width }
+pub fn Sheet.open_to_draw(folder: io.Folder, name: Str, width: Side) -> Sheet {
+  Sheet { file: folder.open_to_write(name, create: false), width }
+}
+
+pub spec fn is_named(file: io.File, folder: io.Folder, name: Str) -> Bool {
+  if folder.name_of(name) returns whole { file.name == whole }
 }
 
 // Whether this file was made here, under a name that was free.
 pub spec fn is_new(file: io.File) -> Bool {
-  any io.create_new(_, _) returned made { made == file }
+  any io.Folder.create_new(_, _, _, _, _) returned made { made == file }
 }
 
-// Whether a file was made at this path, and its folder was then synced.
-pub spec fn has_durable_name(path: Path) -> Bool {
-  (any io.create_new(made, _) returned _ { made == path })
-    and after io.create_new(made, _) returned _ {
-      any io.sync_parent(synced) returned _ { synced == made }
+// Whether a file was made under this name, and its folder was then synced.
+pub spec fn has_durable_name(folder: io.Folder, name: Str) -> Bool {
+  (any io.Folder.create_new(parent, made, _, _, _) returned _ { parent == folder and made == name })
+    and after io.Folder.create_new(parent, _, _, _, _) returned _ {
+      any io.Folder.sync(synced, below) returned _ { synced == parent and below == "" }
     }
 }
 
 // Makes a transparent sheet, with the permissions of the one that it replaces. Its name is durable,
 // and the rest is after `flush`.
-pub fn Sheet.create(path: Path, extent: Extent, replacing: Path?) -> Sheet {
+pub fn Sheet.create(folder: io.Folder, name: Str, extent: Extent, replacing: Str?) -> Sheet {
   claim before io.File.resize(file, _) { is_new(file) }
   claim before io.File.write_at(file, _, _) { is_new(file) }
 
-  sheet = Sheet { file: io.create_new(path, replacing), width: extent.width }
+  sheet = Sheet { file: folder.create_new(name, replacing), width: extent.width }
   sheet.add_rows(0, extent.height)
-  io.sync_parent(path)
+  folder.sync()
   sheet
 }
 

@@ -6,10 +6,12 @@ with Fs, Disk, FileInfo, FileControl = FakeDisk.new()
 
 const dot = Picture { extent: Extent { width: 1, height: 1 }, pixels: [1, 2, 3, 4] }
 
+fn here() -> io.Folder { io.Folder.open_to_edit(".") }
+
 // A sheet of 4 by 3 pixels, whose bytes are all 9.
 fn used_sheet() -> Sheet {
   io.save("sheet", List.filled(48, u8(9)))
-  Sheet.open_to_draw("sheet", 4)
+  Sheet.open_to_draw(here(), "sheet", 4)
 }
 
 // The first byte of each pixel.
@@ -23,7 +25,7 @@ test "a picture is drawn with transparent padding, and reads back" {
 }
 
 test "a new sheet is transparent" {
-  _ = Sheet.create("sheet", Extent { width: 4, height: 3 }, none)
+  _ = Sheet.create(here(), "sheet", Extent { width: 4, height: 3 }, none)
   expect io.read("sheet") == List.filled(48, u8(0))
 }
 
@@ -37,7 +39,7 @@ test "nothing is drawn on a kept area, or past the right edge" {
   area = Rect { x: each(0, 2), y: 0, width: 3, height: 3 }
   kept = [Rect { x: 0, y: 2, width: 1, height: 1 }]
   expect tasks.isolated(
-    () => Sheet.open_to_draw("sheet", 4).draw(area, dot, kept)
+    () => Sheet.open_to_draw(here(), "sheet", 4).draw(area, dot, kept)
   ) fails tasks.StopReport { .. }
   expect reds().all(red => red == 9)
 }
