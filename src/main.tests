@@ -1,4 +1,5 @@
 // These tests run the real main on a simulated machine.
+import file_details
 import sim
 import server/scenarios {
   CommandResult, HostProcess, becomes_true, check_all_or_nothing, check_concurrent, main_host,
@@ -510,5 +511,21 @@ test "whenever its folder is replaced, a command works on just one atlas" with s
 
     expect files_in("old") == first or files_in("a") == second
     for folder in ["old", "a"] { expect run_command("{folder} check").exit_code == 0 }
+  })
+}
+
+fn set_mode(name: Str, mode: Int) {
+  main_host().run_function(() => {
+    file_details.chmod("a/{name}", mode) catch e { panic("the mode can't be set: {e}") }
+  })
+}
+
+test "a read-only index stops a save before the switch" with scenarios {
+  with_tool(() => {
+    fill_small_sheet()
+    write_file("pen.pam", square(1, "b"))
+    set_mode("index.json", 0o444)
+    expect run_command("a save pen.pam") == refusal(`"a/index.json": access is denied`)
+    expect ok("export pen") == square(2, "a")
   })
 }
