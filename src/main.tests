@@ -514,9 +514,9 @@ test "whenever its folder is replaced, a command works on just one atlas" with s
   })
 }
 
-fn set_mode(name: Str, mode: Int) {
+fn set_mode(path: Path, mode: Int) {
   main_host().run_function(() => {
-    file_details.chmod("a/{name}", mode) catch e { panic("the mode can't be set: {e}") }
+    file_details.chmod(path, mode) catch e { panic("the mode can't be set: {e}") }
   })
 }
 
@@ -524,8 +524,26 @@ test "a read-only index stops a save before the switch" with scenarios {
   with_tool(() => {
     fill_small_sheet()
     write_file("pen.pam", square(1, "b"))
-    set_mode("index.json", 0o444)
+    set_mode("a/index.json", 0o444)
     expect run_command("a save pen.pam") == refusal(`"a/index.json": access is denied`)
     expect ok("export pen") == square(2, "a")
+  })
+}
+
+test "a command that lacks a permission changes no icon, and works once it's granted"
+    with scenarios {
+  paths: List<Path> = ["a", "a/index.json", "a/sheet-4.rgba"]
+  path = paths[each(0..3)]
+  command = each(Anywhere.all)
+  with_tool(() => {
+    fragment_sheet()
+    write_file("key.pam", square(5, "d"))
+    before = ok("list")
+    set_mode(path, 0o555)
+    if run_command("a {command.arguments}").exit_code != 0 { expect ok("list") == before }
+
+    set_mode(path, 0o755)
+    expect run_command("a {command.arguments}").exit_code == 0
+    expect files_in("a").size == 2
   })
 }
