@@ -40,5 +40,7 @@
 - If an index that's held is taller than the current one, savers refuse the atlas as damaged.
 - A command finishes in the folder that it opened, wherever that has been moved meanwhile. It needs
   permission to list the folder. The folder may be a symbolic link, but its files may not.
+- Changing an icon needs permission to write the folder, the sheet and `index.json`. It's refused
+  while another program has `index.json` open for writing.
 - Files in the atlas that are named `side-N.json` or `sheet-N.rgba` belong to the saver, which
   removes those that aren't in use. It leaves other files alone.

@@ -142,6 +142,10 @@ pub fn Saver.commit(edit self, take next: Index, fresh: Map<Digest, Picture>) {
   next.generation = @current.generation + 1
   if not next.passes_checks() { panic("a planned index isn't a valid layout") }
 
+  // Once it's replaced, the index has to be opened for writing to see whether it's held. If that
+  // were first denied after the switch, no saver could clear up.
+  _ = @folder.open_to_write(atlas.index_name, create: false)
+
   // The draft comes before the pixels, so that after a kill it says which areas to wipe.
   side = atlas.side_name(@current.generation)
   @folder.stage(atlas.index_name, next.encode(), at: side)
