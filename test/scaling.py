@@ -1,0 +1,40 @@
+#!/usr/bin/env python3
+"""Changing many of 100,000 pictures takes about as much work as saving them did at first."""
+import os
+import subprocess
+
+PROGRAM = os.environ["PROGRAM"]
+ICONS = 20_000
+
+# Comparing each changed picture with every other takes some 50 times as long as the first save.
+MAX_RATIO = 10
+
+
+def cpu_seconds(*arguments):
+    before = os.times()
+    subprocess.run([PROGRAM, "atlas", *arguments], check=True, stdout=subprocess.DEVNULL)
+    after = os.times()
+    return sum(after[2:4]) - sum(before[2:4])
+
+
+def draw(name, sizes):
+    with open(f"{name}.pam", "wb") as file:
+        for width, height in sizes:
+            file.write(b"P7\nWIDTH %d\nHEIGHT %d\nDEPTH 4\nMAXVAL 255\nENDHDR\n" % (width, height))
+            file.write(os.urandom(width * height * 4))
+    return f"{name}.pam"
+
+
+def draw_all():
+    return [draw(i, [(side, side) for side in range(2, 7)]) for i in range(ICONS)]
+
+
+def expect_quick(*arguments):
+    seconds = cpu_seconds(*arguments)
+    assert seconds < MAX_RATIO * first, f"{arguments[0]} took {seconds:.1f} s, against {first:.1f}"
+
+
+# There's room for every picture twice, so all the drawing is among the pictures that are kept.
+cpu_seconds("init", "--width", "3000", "--height", "3000")
+first = cpu_seconds("save", *draw_all())
+expect_quick("save", *draw_all())
