@@ -1,5 +1,6 @@
 #!/usr/bin/env python3
 """Changing many of 100,000 pictures takes about as much work as saving them did at first."""
+import fcntl
 import os
 import subprocess
 
@@ -38,3 +39,16 @@ def expect_quick(*arguments):
 cpu_seconds("init", "--width", "3000", "--height", "3000")
 first = cpu_seconds("save", *draw_all())
 expect_quick("save", *draw_all())
+
+# A picture as tall as the sheet is beside all the others, and mustn't make them slower to find.
+expect_quick("save", draw("ruler", [(1, 2900)]))
+
+# Drawing among held pictures, and wiping them later.
+with open("atlas/index.json") as held:
+    fcntl.flock(held, fcntl.LOCK_SH)
+    expect_quick("save", *draw_all())
+expect_quick("reclaim")
+
+expect_quick("remove", *(str(i) for i in range(0, ICONS, 2)))
+expect_quick("save", draw("banner", [(4000, 1)]))
+expect_quick("check")
