@@ -5,6 +5,7 @@ import io
 import tasks
 import ./atlas
 import ./index { Digest, Index }
+import ./kept { Kept }
 import ./pam { Picture }
 import ./rect { Rect }
 import ./sheet { Sheet }
@@ -175,8 +176,11 @@ fn Saver.draw_in_place(self, next: Index, fresh: Map<Digest, Picture>) {
 
   claim if succeeds { has_drawn_all(self, next, fresh) }
 
+  proof new_rows_are_vacant(self)
   if next.height > @current.height { @canvas.add_rows(@current.height, next.height) }
-  @draw(@canvas, @kept_areas(), next, fresh)
+  kept = Kept(@kept_areas())
+  proof sparing_is_harmless(self, kept.areas)
+  @draw(@canvas, kept, next, fresh)
 }
 
 // Wider rows would shift every pixel, so previewers keep the old file, and this makes a new one.
@@ -187,12 +191,12 @@ fn Saver.widen(self, next: Index, fresh: Map<Digest, Picture>) -> Sheet {
 
   name = atlas.sheet_name(next.width)
   wider = Sheet.create(@folder, name, next.extent(), replacing: atlas.sheet_name(@current.width))
-  @draw(wider, [], next, fresh)
+  @draw(wider, Kept([]), next, fresh)
   wider
 }
 
 // Draws each picture of `next` that isn't in its place yet, and makes that durable.
-fn Saver.draw(self, onto: Sheet, kept: [Rect], next: Index, fresh: Map<Digest, Picture>) {
+fn Saver.draw(self, onto: Sheet, kept: Kept, next: Index, fresh: Map<Digest, Picture>) {
   proved require is_sheet_of(@folder, next, onto) and keeps_sizes(@current, next, fresh)
   claim if succeeds { has_drawn_all(self, next, fresh) }
 
@@ -310,8 +314,8 @@ fn Saver.wipe(self, leftovers: [Rect]) -> List<Rect> {
     file == @canvas.file and is_harmless(@current, @held, at, data.size)
   }
 
-  kept = @kept_areas()
-  vacant = leftovers.filter(area => not kept.any(other => other.overlaps(area)))
+  kept = Kept(@kept_areas())
+  vacant = leftovers.filter(area => not kept.overlaps(area))
   for area in vacant { @canvas.wipe(area, kept) }
   if not vacant.is_empty() { @canvas.flush() }
   vacant

@@ -18,6 +18,29 @@ spec fn misses(named: Index, at: Int, size: Int) -> Bool {
   }
 }
 
+// Nothing is named below the current index's last row.
+proof fn new_rows_are_vacant(saver: Saver) {
+  claim every at: Int, size: Int {
+    if at >= saver.current.height * saver.current.width * 4 {
+      is_harmless(saver.current, saver.held, at, size)
+    }
+  }
+}
+
+// A write that spares each index's areas misses all that the index names.
+proof fn sparing_is_harmless(saver: Saver, kept: [Rect]) {
+  require index.has_areas_of(kept, saver.current)
+  require every earlier in saver.held {
+    earlier.width != saver.current.width or index.has_areas_of(kept, earlier)
+  }
+
+  claim every at: Int, size: Int {
+    if sheet.spares(kept, saver.current.width, at, size) {
+      is_harmless(saver.current, saver.held, at, size)
+    }
+  }
+}
+
 // Whether the current sheet, at `size` bytes, still has every pixel and all the padding that the
 // current index or a held one names.
 spec fn is_long_enough(current: Index, held: [Index], size: Int) -> Bool {

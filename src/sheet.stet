@@ -1,6 +1,7 @@
 // The sheet's file: RGBA pixels, row by row, with no header. It's changed in place while
 // previewers read it, so every write says which areas have to be kept.
 import io
+import ./kept { Kept }
 import ./pam { Picture, bytes_per_pixel }
 import ./rect { Coordinate, Extent, Rect, Side }
 
@@ -144,8 +145,8 @@ spec fn has_written_row(onto: Sheet, area: Rect, picture: Picture, y: Int) -> Bo
 }
 
 // Draws the picture in the middle of the area, and makes the rest of the area transparent.
-pub fn Sheet.draw(self, area: Rect, picture: Picture, kept: [Rect]) {
-  claim before io.File.write_at(_, at, data) { spares(kept, @width, at, data.size) }
+pub fn Sheet.draw(self, area: Rect, picture: Picture, kept: Kept) {
+  claim before io.File.write_at(_, at, data) { spares(kept.areas, @width, at, data.size) }
 
   // It writes every row of the area, and nothing else.
   claim if succeeds {
@@ -177,8 +178,8 @@ pub fn Sheet.draw(self, area: Rect, picture: Picture, kept: [Rect]) {
 
 // Makes the area transparent. A blank row, or a blank end of one, is skipped. It may be a hole, as
 // in a sparse copy, and filling it would fail when a full disk is what stopped the last save.
-pub fn Sheet.wipe(self, area: Rect, kept: [Rect]) {
-  claim before io.File.write_at(_, at, data) { spares(kept, @width, at, data.size) }
+pub fn Sheet.wipe(self, area: Rect, kept: Kept) {
+  claim before io.File.write_at(_, at, data) { spares(kept.areas, @width, at, data.size) }
 
   @insist_on_vacancy(area, kept)
   blank = List.filled(area.width * bytes_per_pixel, u8(0))
@@ -191,8 +192,8 @@ pub fn Sheet.wipe(self, area: Rect, kept: [Rect]) {
 }
 
 // A mistake in planning has to stop the program here, before it costs anybody a picture.
-fn Sheet.insist_on_vacancy(self, area: Rect, kept: [Rect]) {
-  if area.right() > @width or kept.any(other => other.overlaps(area)) {
+fn Sheet.insist_on_vacancy(self, area: Rect, kept: Kept) {
+  if area.right() > @width or kept.overlaps(area) {
     panic("an area that's about to be written isn't vacant")
   }
 }

@@ -19,7 +19,7 @@ fn reds() -> List<u8> { io.read("sheet").chunks(4).map(pixel => pixel[0]) }
 
 test "a picture is drawn with transparent padding, and reads back" {
   sheet = used_sheet()
-  sheet.draw(Rect { x: 1, y: 0, width: 3, height: 3 }, dot, [])
+  sheet.draw(Rect { x: 1, y: 0, width: 3, height: 3 }, dot, Kept([]))
   expect reds() == [9, 0, 0, 0, 9, 0, 1, 0, 9, 0, 0, 0]
   expect sheet.read(Rect { x: 2, y: 1, width: 1, height: 1 }) == dot
 }
@@ -37,7 +37,7 @@ test "nothing is drawn on a kept area, or past the right edge" {
   sim.allow_panics(1)
   _ = used_sheet()
   area = Rect { x: each(0, 2), y: 0, width: 3, height: 3 }
-  kept = [Rect { x: 0, y: 2, width: 1, height: 1 }]
+  kept = Kept([Rect { x: 0, y: 2, width: 1, height: 1 }])
   expect tasks.isolated(
     () => Sheet.open_to_draw(here(), "sheet", 4).draw(area, dot, kept)
   ) fails tasks.StopReport { .. }
