@@ -29,11 +29,14 @@ pub fn Strip.slide(edit self) -> Bool {
 fn Strip.slide_to(edit self, top: Coordinate) {
   @top = top
   while @by_top.get(@entered) is some(area) and area.y < top + @height {
-    @add(area)
+    @crossing.push(area)
     @entered += 1
   }
 
   @crossing.retain(area => area.bottom() > top)
+
+  // Most of the sheet may enter a tall strip at once, which is too much to insert one by one.
+  @crossing.sort_by(area => area.x)
 }
 
 fn Strip.add(edit self, area: Rect) {
