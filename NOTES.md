@@ -1,6 +1,17 @@
 # Notes
 
 ## Open questions about the spec
+- Should a saver refuse a sheet that has a second name? After `cp -al`, both atlases have one sheet,
+  and a save in either destroys pictures of the other, with no warning. Refusing would prevent that,
+  but would stop every save until the copy was removed.
+- Should a saver refuse a sheet that has holes, as a sparse copy does? It uses one. If a flush fails
+  there, a later save can say that it worked, and lose its picture in a power cut, against rule 5.
+  Refusing would also shut out disks that compress blank rows.
+- Should a saver lengthen a sheet that has been cut short, so that its icons can be saved again? It
+  refuses, and `check` passes if only vacant rows are missing. Today the way out is to lengthen the
+  file with `truncate`, and then save the icons that `check` names.
+- Should an `init` or an enlargement that fills the disk give the space back before it ends? Today
+  the disk stays full until the next `init`, or the next saver.
 - Does "keeping all sizes of one icon together" also mean side by side on the sheet? It's taken to
   mean that they switch in one index. Two icons that share a rectangle can't both be kept adjacent.
 - The spec names no picture format. Icons come and go as PAM, the raw RGBA format of Netpbm.

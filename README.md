@@ -39,7 +39,11 @@ iconsheet atlas remove pen
 | `check` | Compares each picture with its checksum. Saving a damaged icon again mends it. |
 | `hold` | Prints the index on one line, and holds it until standard input ends. |
 
-It exits with 1 for a failure, and 2 for a wrong command line.
+It exits with 1 for a failure, and 2 for a wrong command line. If its output can't be written, it
+may exit with 101, or 141 for a closed pipe, after it has made its change.
+
+To copy an atlas, use `flock atlas cp -a atlas copy`, which waits for savers. Don't copy it with hard
+links, as `cp -al` does: the sheet is changed in place, so a save in either would damage the other.
 
 ## Writing a previewer
 
@@ -74,8 +78,8 @@ say, every saver to take its turn, and two different pictures never to have one 
   the check is proved never to pass an index that breaks it.
 - `save` gives each icon just the pictures that were decoded from its file, and leaves every other
   icon's list alone. One commit does all of that, and the others change no icon's list. `remove`
-  takes just the icons that it names, in one commit. Decoding PAM, and taking an icon's name from
-  its file's, are only tested.
+  takes just the icons that it names, in one commit. Decoding PAM, taking an icon's name from its
+  file's, working out a picture's key and writing the index as JSON are only tested.
 - Before the switch, each new picture has been drawn in its place, byte for byte and with
   transparent padding. One that moves, or goes to a wider sheet, keeps its size, and has been drawn
   with the bytes that were read from its old place. Nothing else is drawn.
@@ -95,8 +99,10 @@ say, every saver to take its turn, and two different pictures never to have one 
 - That `reclaim` works while the disk is still full. A disk that copies on write, as Btrfs does, may
   need free space first.
 - Holds and turns under simulated races, and with real previewers beside savers that get killed.
+- That a command which lacks a permission changes no icon, and that the time for changing many
+  pictures stays near that for saving them at first.
 - Reclaiming space, mending a damaged picture, the report, and what `list`, `export` and `check`
   print.
 
-With 50,000 pictures (360 MB of pixels), the first save took 2.4 s, changing one icon 0.2 s, and
-replacing them all 13 s. A save keeps the pictures that it's given in memory.
+With 200,000 pictures (120 MB of pixels), the first save took 3 s, changing one icon 1 s, and
+replacing them all 7 s. A save keeps the pictures that it's given in memory.
