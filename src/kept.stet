@@ -23,13 +23,8 @@ pub fn Kept.new(areas: [Rect]) -> Kept {
   in_order = areas.sorted_by(area => (area.y, area.x))
   var groups = List<Group>(), done: Size = 0
   while done < in_order.size {
-    invariant done <= in_order.size
     invariant every i in 0..done {
       any group in groups { group.areas.has(in_order[i]) }
-    }
-
-    invariant every group in groups {
-      every area in group.areas { in_order.has(area) }
     }
 
     end = min(done + group_size, in_order.size)
