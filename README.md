@@ -42,7 +42,7 @@ iconsheet atlas remove pen
 It exits with 1 for a failure, and 2 for a wrong command line. If its output can't be written, it
 may exit with 101, or 141 for a closed pipe, after it has made its change.
 
-To copy an atlas, use `flock atlas cp -a atlas copy`, which waits for savers. Don't copy it with hard
+To copy an atlas, use `flock atlas cp -a atlas copy`, which waits for savers. Don't make hard
 links, as `cp -al` does: the sheet is changed in place, so a save in either would damage the other.
 
 ## Writing a previewer
