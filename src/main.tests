@@ -547,3 +547,41 @@ test "a command that lacks a permission changes no icon, and works once it's gra
     expect files_in("a").size == 2
   })
 }
+
+// Gives each of the atlas's files a second name in the folder b, as `cp -al a b` does.
+fn make_linked_copy() {
+  main_host().run_function(() => {
+    {
+      io.make_folders("b")
+      for name in io.list_names("a") { file_details.make_hard_link("a/{name}", "b/{name}") }
+    } catch e {
+      panic("the atlas can't be linked: {e}")
+    }
+  })
+}
+
+fn remove_file(path: Path) {
+  main_host().run_function(() => io.remove(path) catch e { panic("it can't be removed: {e}") })
+}
+
+test "a saver refuses a sheet that has a hard link, until the other name is gone" with scenarios {
+  command = each("remove pen", "remove cup", "save ink.pam", "save pen.pam", "reclaim")
+  with_tool(() => {
+    fill_small_sheet()
+    write_file("ink.pam", square(1, "b"))
+    write_file("a/sheet-9.rgba", "left by a killed save")
+    make_linked_copy()
+    before = files_in("a")
+
+    result = run_command("a {command}")
+    expect run_command("b check").stdout == "checked 1 picture\n"
+    expect (result.exit_code, result.stdout) == (1, "") and result.stderr.contains("hard link")
+    expect files_in("a") == before
+
+    expect (ok("list"), ok("export pen")) == ("pen 2x2+0+0\n", square(2, "a"))
+    expect ok("hold") == read_file("a/index.json")
+
+    remove_file("b/sheet-2.rgba")
+    expect run_command("a {command}").exit_code == 0
+  })
+}
