@@ -54,6 +54,10 @@ claim never uses io.Folder.remove except [Saver.remove_unused, atlas.create]
 claim never uses io.Folder.rename except [atlas.create]
 claim never uses io.Folder.swap except [Saver.commit]
 
+// A file with a second name is never changed: the first of these looks for one, and the others open
+// an index only to lock it, or to see that they could.
+claim never uses io.Folder.open_to_write except [Sheet.open_to_draw, Saver.commit, Saver.reclaim]
+
 // So a picture that has just been drawn isn't wiped before its index is current.
 claim never uses Sheet.draw except [Saver.draw_in_place, Saver.widen]
 claim never uses Sheet.wipe except [Saver.wipe]

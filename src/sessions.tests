@@ -1,4 +1,6 @@
 // Random sessions of saves, removals and holds, compared with a model.
+import file_details
+import io
 import sim
 import system { FakeDisk }
 import server/scenarios {
@@ -120,6 +122,38 @@ test "failures and power cuts leave the old icons or the new, and spare every ho
 
   holds.clear()
   expect_tidy(shown, may_have_old_ink)
+}
+
+// What the files in a folder hold.
+fn files_in(folder: Path) -> List<(Text, List<u8>)> {
+  io.list_names(folder).map(name => (name, io.read("{folder}/{name}")))
+}
+
+test "whichever files a copy shares with the atlas, no change to the atlas shows in the copy" (
+  earlier: Session,
+  last: Drawing,
+  later: Session,
+) with Fs, Disk, FileInfo, FileControl = FakeDisk.new() {
+  atlas.create("a", Index(Extent { width: 4, height: 4 }, 0))
+  var holds: Holds = []
+  for step in earlier { take_step(step, current_looks(), edit holds) }
+
+  // So the copy may have drafts, rows and sheets that the next saver clears up.
+  Disk.power_loss_after = Sim.below(40)
+  take_step(:save_one(last), current_looks(), edit holds) catch io.Error(_) {}
+  holds.clear()
+  Disk.restart(Sim.below(1000))
+
+  io.make_folders("b")
+  for name in io.list_names("a") {
+    if Sim.below(2) == 0 { file_details.make_hard_link("a/{name}", "b/{name}") }
+  }
+
+  copied = files_in("b")
+  for step in later {
+    take_step(step, current_looks(), edit holds) catch e { expect "{e}".contains("hard link") }
+    expect files_in("b") == copied
+  }
 }
 
 // A process of `hold`, the index that it printed, and how the icons looked then.

@@ -1,5 +1,6 @@
 // The sheet's file: RGBA pixels, row by row, with no header. It's changed in place while
 // previewers read it, so every write says which areas have to be kept.
+import file_details
 import io
 import ./kept { Kept }
 import ./pam { Picture, bytes_per_pixel }
@@ -15,7 +16,19 @@ pub fn Sheet.open_to_read(folder: io.Folder, name: Str, width: Side) -> Sheet {
 }
 
 pub fn Sheet.open_to_draw(folder: io.Folder, name: Str, width: Side) -> Sheet {
+  // Another name may be another atlas's, whose index and holds can't be seen from here.
+  claim before io.Folder.open_to_write(parent, opened, _, _, _) { is_unshared(parent, opened) }
+
   Sheet { file: folder.open_to_write(name, create: false), width }
+}
+
+// Whether the name was looked up, and didn't lead to a file that has another.
+spec fn is_unshared(folder: io.Folder, name: Str) -> Bool {
+  any file_details.metadata_in(parent, looked_up) returned found {
+    parent == folder
+      and looked_up == name
+      and if found is some(file) and file.kind is :file { file.links <= 1 }
+  }
 }
 
 pub spec fn is_named(file: io.File, folder: io.Folder, name: Str) -> Bool {
