@@ -1,9 +1,6 @@
 # Notes
 
 ## Open questions about the spec
-- Should a saver refuse a sheet that has a second name? After `cp -al`, both atlases have one sheet,
-  and a save in either destroys pictures of the other, with no warning. Refusing would prevent that,
-  but would stop every save until the copy was removed.
 - Should a saver refuse a sheet that has holes, as a sparse copy does? It uses one. If a flush fails
   there, a later save can say that it worked, and lose its picture in a power cut, against rule 5.
   Refusing would also shut out disks that compress blank rows.
@@ -28,6 +25,7 @@
 6. Moving pictures or enlarging the sheet never changes how any icon looks.
 7. Space that no current or held index names comes back, even after a kill.
 8. If I put another atlas in my atlas's place, a command that's running doesn't touch it.
+9. Changing one atlas never damages a hard-linked copy that was made before the command began.
 
 ## Other rules
 - A save makes at most eight moves, and none if it finds no plan that fits all of its pictures. The

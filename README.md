@@ -42,8 +42,18 @@ iconsheet atlas remove pen
 It exits with 1 for a failure, and 2 for a wrong command line. If its output can't be written, it
 may exit with 101, or 141 for a closed pipe, after it has made its change.
 
-To copy an atlas, use `flock atlas cp -a atlas copy`, which waits for savers. Don't make hard
-links, as `cp -al` does: the sheet is changed in place, so a save in either would damage the other.
+## Copying and mending
+
+To copy an atlas, use `flock atlas cp -a atlas copy`, which waits for savers.
+
+**Hard links.** The sheet is changed in place, so while it has a second name, as after
+`cp -al one two`, `save`, `remove` and `reclaim` refuse both atlases. A link that's made while one
+of them is running may not be noticed. To separate the two and keep both, stop the previewers of
+`two`, and give it files of its own:
+
+```sh
+cp -a --sparse=never two two.new && sync && rm -r two && mv two.new two
+```
 
 ## Writing a previewer
 
@@ -69,6 +79,8 @@ say, every saver to take its turn, and two different pictures never to have one 
   file that's there, apart from switching the index, and `init` in a folder that has no index.
 - A command opens the atlas's folder once, and reaches its files only through that. So it keeps to
   one atlas, even if the folder is moved or a link to it is changed.
+- A saver opens the sheet for writing only after it has looked for a second name, and found none.
+  That a refused command has changed nothing else is only tested.
 - When its turn begins, after each switch, and before it wipes, trims or removes anything, the saver
   lists the earlier indexes. It counts each as held, unless it gets an exclusive lock on it. `hold`
   and the commands that read use an index that was still current once they had locked it. That locks

@@ -1,5 +1,6 @@
 import cli
 import error
+import file_details
 import io
 import system
 import ./atlas
@@ -16,6 +17,7 @@ import ./sheet { Sheet }
 // open folder. The only files that are read by their paths are the icons'.
 claim never uses files except [
   icon.read_all,
+  file_details.metadata_in,
   io.Folder.open_to_read,
   io.Folder.open_to_edit,
   io.Folder.open_or_create,

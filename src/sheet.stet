@@ -19,7 +19,21 @@ pub fn Sheet.open_to_draw(folder: io.Folder, name: Str, width: Side) -> Sheet {
   // Another name may be another atlas's, whose index and holds can't be seen from here.
   claim before io.Folder.open_to_write(parent, opened, _, _, _) { is_unshared(parent, opened) }
 
+  if file_details.metadata_in(folder, name) is some(file)
+      and file.kind is :file
+      and file.links > 1 {
+    fail HardLinked { name }
+  }
+
   Sheet { file: folder.open_to_write(name, create: false), width }
+}
+
+pub type HardLinked { name: Text }
+
+pub HardLinked is Shown {
+  fn text(self) -> Text {
+    "{@name} has another hard link, so changing it could damage a copy; separate the two first"
+  }
 }
 
 // Whether the name was looked up, and didn't lead to a file that has another.
