@@ -179,14 +179,6 @@ test "after a kill or a power cut, reclaim leaves only what the index names" wit
   })
 }
 
-test "a sheet that has been cut short isn't saved to" with scenarios {
-  with_tool(() => {
-    _ = ok("init --width 8 --height 4")
-    write_file("a/sheet-8.rgba", "")
-    expect run_command("a reclaim").stderr.contains("sheet-8.rgba is shorter than its index says")
-  })
-}
-
 // Makes a sheet of 2 by 2 pixels that one icon fills.
 fn fill_small_sheet() {
   _ = ok("init --width 2 --height 2 --padding 0")
@@ -583,5 +575,109 @@ test "a saver refuses a sheet that has a hard link, until the other name is gone
 
     remove_file("b/sheet-2.rgba")
     expect run_command("a {command}").exit_code == 0
+  })
+}
+
+// The index of a sheet of 2 by 4, which begins with the icons c, b and a, of one pixel each.
+fn three_dots() -> Text {
+  (a, b, c) = (
+    "4c4c0b58cb396858d48fdce9736a7efd4daebd1e850dad7d04e32d78159535be",
+    "b590c074fda3f173a399c163ff153d01a6f73cbb0e8096119da5e9691a33da2a",
+    "18b154fdcab3ed728517fe2b653ccf6c58f627db22071acdd680c26b95b8e0f4",
+  )
+  Index {
+    ..Index(Extent { width: 2, height: 4 }, 0),
+    generation: 1,
+    pictures: Map.of_pairs([(a, dot_at(0, 1)), (b, dot_at(1, 0)), (c, dot_at(0, 0))]),
+    icons: Map.of_pairs([("a", [a]), ("b", [b]), ("c", [c])]),
+  }.encode()
+}
+
+fn dot_at(x: Int, y: Int) -> rect.Rect { rect.Rect { x, y, width: 1, height: 1 } }
+
+// Makes that atlas as an interrupted copy leaves it, with these bytes of its sheet or with none.
+fn copy_partly(surviving: Str?) {
+  write_file("a/index.json", three_dots())
+  if surviving is some(bytes) { write_file("a/sheet-2.rgba", bytes) }
+  write_file("a.pam", square(1, "A"))
+  write_file("b.pam", square(1, "B"))
+}
+
+// Runs a command on the atlas in the folder a, and expects this word on standard error.
+fn warned(arguments: Str, word: Str) -> (Int, List<Text>) {
+  result = run_command("a {arguments}")
+  expect result.stderr.contains(word)
+  (result.exit_code, result.stdout.lines().map(line => "{line}"))
+}
+
+const three_dots_report =
+  "3 icons and 3 pictures on a sheet of 2x4: 37.5% packed, 0.0% held, 62.5% vacant"
+
+test "check names the icons that a short sheet has lost, and saving them mends it" with scenarios {
+  with_tool(() => {
+    copy_partly("CCCCBB")
+    expect warned("check", "shorter") == (1, ["a is damaged", "b is damaged"])
+    expect read_file("a/sheet-2.rgba") == "CCCCBB"
+    expect warned("save a.pam b.pam", "shorter")
+      == (
+        0,
+        [
+          "changed 0 icons, drew 2 pictures, moved 0",
+          "reclaimed 2 areas of 2 pixels",
+          three_dots_report,
+        ],
+      )
+    expect ok("check") == "checked 3 pictures\n"
+  })
+}
+
+test "check fails if only vacant rows are gone, and reclaim restores them" with scenarios {
+  with_tool(() => {
+    copy_partly("CCCCBBBBAAAA")
+    expect warned("check", "shorter") == (1, [])
+    expect warned("reclaim", "shorter") == (0, ["reclaimed 0 areas of 0 pixels", three_dots_report])
+    expect read_file("a/index.json") == three_dots()
+    expect ok("check") == "checked 3 pictures\n"
+  })
+}
+
+test "a missing sheet has lost every icon, and a removal makes it again" with scenarios {
+  with_tool(() => {
+    copy_partly(none)
+    expect warned("check", "missing") == (1, ["a is damaged", "b is damaged", "c is damaged"])
+    expect files_in("a").size == 1
+    expect warned("remove a b", "missing")
+      == (
+        0,
+        [
+          "removed 2 icons",
+          "reclaimed 2 areas of 2 pixels",
+          "1 icon and 1 picture on a sheet of 2x4: 12.5% packed, 0.0% held, 87.5% vacant",
+        ],
+      )
+    expect warned("check", "damaged") == (1, ["c is damaged"])
+  })
+}
+
+test "list, export and hold read what a short sheet has, and refuse a missing one" with scenarios {
+  with_tool(() => {
+    copy_partly("CCCCBB")
+    expect ok("list") == "a 1x1+0+1\nb 1x1+1+0\nc 1x1+0+0\n"
+    expect (ok("export c"), ok("hold")) == (square(1, "C"), three_dots())
+    expect run_command("a export b") == refusal("a/sheet-2.rgba is shorter than its index says")
+
+    remove_file("a/sheet-2.rgba")
+    for command in ["list", "export c", "hold"] {
+      expect run_command("a {command}") == refusal(`"a/sheet-2.rgba": no such file or folder`)
+    }
+  })
+}
+
+test "a short sheet that has a hard link is refused, and not restored" with scenarios {
+  with_tool(() => {
+    copy_partly("CCCCBB")
+    make_linked_copy()
+    expect warned("reclaim", "hard link") == (1, [])
+    expect read_file("a/sheet-2.rgba") == "CCCCBB"
   })
 }
