@@ -1,5 +1,6 @@
 // A model of the atlas in the folder a, and how to read the real one without the saver's help.
 import io
+import server/scenarios { main_host }
 import ./icon { Icon }
 import ./index { Index }
 import ./pam { Picture }
@@ -68,4 +69,9 @@ pub fn expect_tidy(model: Looks, may_have_old_ink: Bool = false) {
   if not may_have_old_ink {
     expect sheet.count(byte => byte != 0) == distinct.keys().sum(key => key.1.size)
   }
+}
+
+// Runs a function on the disk of a scenario's machine.
+pub fn on_disk<R, E: Shown>(look: fn() -> R fails E) -> R {
+  main_host().run_function(() => look() catch e { panic("the atlas can't be read: {e}") })
 }

@@ -4,13 +4,13 @@ import io
 import sim
 import system { FakeDisk }
 import server/scenarios {
-  HostProcess, becomes_true, main_host, run_command, start_command, write_file,
+  HostProcess, becomes_true, run_command, start_command, write_file,
 }
 import ./atlas
 import ./icon { Icon }
 import ./index { Index }
 import ./main as tool
-import ./model { Drawing, Looks, Name, current_looks, expect_tidy, icon_of, looks_of }
+import ./model { Drawing, Looks, Name, current_looks, expect_tidy, icon_of, looks_of, on_disk }
 import ./previewer { Hold }
 import ./rect { Extent }
 import ./saver { Saver }
@@ -161,10 +161,6 @@ data Previewer { process: HostProcess, seen: Index, looks: Looks }
 
 // Each step says whether its process is killed.
 type KillSession = List<(Step, Bool)> where it.size <= 16
-
-fn on_disk<R, E: Shown>(look: fn() -> R fails E) -> R {
-  main_host().run_function(() => look() catch e { panic("the atlas can't be read: {e}") })
-}
 
 fn start_previewer(looks: Looks) -> Previewer {
   process = start_command("a hold")
