@@ -4,9 +4,6 @@
 - Should a saver refuse a sheet that has holes, as a sparse copy does? It uses one. If a flush fails
   there, a later save can say that it worked, and lose its picture in a power cut, against rule 5.
   Refusing would also shut out disks that compress blank rows.
-- Should a saver lengthen a sheet that has been cut short, so that its icons can be saved again? It
-  refuses, and `check` passes if only vacant rows are missing. Today the way out is to lengthen the
-  file with `truncate`, and then save the icons that `check` names.
 - Should an `init` or an enlargement that fills the disk give the space back before it ends? Today
   the disk stays full until the next `init`, or the next saver.
 - Does "keeping all sizes of one icon together" also mean side by side on the sheet? It's taken to
@@ -26,6 +23,8 @@
 7. Space that no current or held index names comes back, even after a kill.
 8. If I put another atlas in my atlas's place, a command that's running doesn't touch it.
 9. Changing one atlas never damages a hard-linked copy that was made before the command began.
+10. Restoring a sheet never changes a byte that survived, and saving the icons that `check` named
+    makes the atlas whole.
 
 ## Other rules
 - A save makes at most eight moves, and none if it finds no plan that fits all of its pictures. The
@@ -46,6 +45,9 @@
 - If the disk fails while an area is wiped, and the power is cut later, its old pixels may come
   back. The area is vacant all the same, and whatever is drawn there next covers them, padding
   included.
+- A restoration that fails cuts the sheet back to the bytes that survived, so a missing sheet may be
+  left as an empty file. A sheet that's made again gets the permissions of `index.json`.
+- `list`, `export` and `hold` use a short sheet as far as it goes, and fail if it's missing.
 - If an index that's held is taller than the current one, savers refuse the atlas as damaged.
 - A command finishes in the folder that it opened, wherever that has been moved meanwhile. It needs
   permission to list the folder. The folder may be a symbolic link, but its files may not.

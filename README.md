@@ -55,6 +55,11 @@ of them is running may not be noticed. To separate the two and keep both, stop t
 cp -a --sparse=never two two.new && sync && rm -r two && mv two.new two
 ```
 
+**A sheet that's short or missing,** as after an interrupted copy. `check` names the icons that are
+lost, and fails even if there are none. `save`, `remove` and `reclaim` warn, and first bring the
+sheet back to its size: every byte that's there stays, and the rest is transparent. Save the icons
+that `check` named, and the atlas is whole. Restart any previewer that had the old sheet open.
+
 ## Writing a previewer
 
 1. Open `atlas/index.json` to read, and take a shared `flock` on it.
@@ -76,7 +81,10 @@ say, every saver to take its turn, and two different pictures never to have one 
 - No write touches a pixel, or its padding, that the current index or a held one names. The saver
   ensures that by a check before each area is written. No resize cuts one off, and no removal takes
   the current index, a held one or the sheet of either. The program has no other way to change a
-  file that's there, apart from switching the index, and `init` in a folder that has no index.
+  file that's there, apart from switching the index, restoring a sheet, and `init` in a folder that
+  has no index.
+- Restoring a sheet writes only zeros, and only past the end of the file as it was found. If it
+  fails, it cuts off no more than it added.
 - A command opens the atlas's folder once, and reaches its files only through that. So it keeps to
   one atlas, even if the folder is moved or a link to it is changed.
 - A saver opens the sheet for writing only after it has looked for a second name, and found none.
@@ -110,6 +118,9 @@ say, every saver to take its turn, and two different pictures never to have one 
   While no saver or previewer is running, replace such a sheet by a `cp --sparse=never` copy.
 - That `reclaim` works while the disk is still full. A disk that copies on write, as Btrfs does, may
   need free space first.
+- That restoring a sheet leaves it whole and without holes, even if it takes a second saver after a
+  kill or a failure, and that `check` names just the icons that were lost. If the power fails
+  meanwhile, or a flush fails and its rows can't be cut off again, treat the sheet as a sparse copy.
 - Holds and turns under simulated races, and with real previewers beside savers that get killed.
 - That a command which lacks a permission changes no icon, and that the time for changing many
   pictures stays near that for saving them at first.

@@ -49,9 +49,16 @@ claim never uses io.File.write_at except [
   Saver.wipe,
   Saver.widen,
   Sheet.create,
+  Sheet.restore,
 ]
 
-claim never uses io.File.resize except [Saver.draw_in_place, Saver.trim, Sheet.create]
+claim never uses io.File.resize except [
+  Saver.draw_in_place,
+  Saver.trim,
+  Sheet.create,
+  Sheet.restore,
+]
+
 claim never uses io.Folder.remove except [Saver.remove_unused, atlas.create]
 claim never uses io.Folder.rename except [atlas.create]
 claim never uses io.Folder.swap except [Saver.commit]
@@ -194,11 +201,20 @@ fn list(from: Path) {
 }
 
 fn check(from: Path) {
-  hold = previewer.hold(from)
+  hold = previewer.hold(from, needs_sheet: false)
+  shortfall = hold.shortfall()
   digests = hold.index.pictures.keys()
-  damaged = Set.of(digests.filter(digest => hold.intact_picture(digest) is none))
+  damaged = Set.of(digests.filter(digest => {
+    (hold.intact_picture(digest) is none) catch sheet.TooShort(_) { true }
+  }))
+
   for name, sizes in hold.index.icons {
     if damaged.has_any(Set.of(sizes)) { Console.print("{name} is damaged") }
+  }
+
+  if shortfall is some(found) {
+    problem = "{atlas.sheet_name(hold.index.width)} {found.description}"
+    fail error.other("{problem}; run `reclaim` to restore it, and save any damaged icons again")
   }
 
   if not damaged.is_empty() { fail error.other("save the damaged icons again") }

@@ -3,22 +3,23 @@ import io
 import ./atlas
 import ./index { Digest, Index }
 import ./pam { Picture }
-import ./sheet { Sheet }
+import ./sheet { Sheet, Shortfall }
 
 // An index whose pixels no saver will touch until this is dropped, or the process ends.
-pub type Hold { pub readonly index: Index, canvas: Sheet, locked_file: io.File }
+// `canvas` is none if the sheet is missing.
+pub type Hold { pub readonly index: Index, canvas: Sheet?, locked_file: io.File }
   claim index.is_sound(@index)
 
-pub fn hold(path: Path) -> Hold {
+pub fn hold(path: Path, needs_sheet: Bool = true) -> Hold {
   from = atlas.open_to_read(path)
   loop {
-    if take try_to_hold(from) is some(held) { return held }
+    if take try_to_hold(from, needs_sheet) is some(held) { return held }
   }
 }
 
 // Returns none if the index was replaced before the lock was taken, since a saver may then have
 // reclaimed its areas already.
-fn try_to_hold(from: io.Folder) -> Hold? {
+fn try_to_hold(from: io.Folder, needs_sheet: Bool) -> Hold? {
   // The index is read from the file that stays locked, and that was still current once it was.
   claim before io.Folder.stat(_, _) { io.File.lock returned _ }
   claim io.File.lock.calls.size <= 1 and io.File.unlock never called
@@ -36,7 +37,11 @@ fn try_to_hold(from: io.Folder) -> Hold? {
   if not current.is_same_file(file.stat()) { return none }
 
   held = atlas.read_index(file)
-  canvas = Sheet.open_to_read(from, atlas.sheet_name(held.width), held.width)
+  canvas: Sheet? = Sheet.open_to_read(from, atlas.sheet_name(held.width), held.width) catch e {
+    if needs_sheet or e.reason is not :missing { fail e }
+    none
+  }
+
   Hold { index: held, canvas, locked_file: file }
 }
 
@@ -54,6 +59,8 @@ spec fn is_current(from: io.Folder, file: io.File) -> Bool {
 
 // Returns a picture that the index names, or none if its pixels aren't the ones that were saved.
 pub fn Hold.intact_picture(self, digest: Digest) -> Picture? {
-  picture = @canvas.read(@index.pictures[digest])
+  picture = (try @canvas).read(@index.pictures[digest])
   if picture.digest() == digest { picture } else { none }
 }
+
+pub fn Hold.shortfall(self) -> Shortfall? { sheet.shortfall_of(@canvas, @index.height) }

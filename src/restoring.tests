@@ -1,5 +1,4 @@
 // Sheets that have been cut short at any byte, or removed, and failures while they're restored.
-import file_details
 import io
 import sim
 import system { FakeDisk }
@@ -28,10 +27,16 @@ fn cut(sheet: Path, size: Int?) -> List<u8> {
   surviving
 }
 
-// The sheet has the bytes that survived and then zeros, and all of them take up space.
+// The sheet has the bytes that survived, and then zeros.
 fn expect_restored(sheet: Path, surviving: [u8], size: Int) {
-  expect io.read(sheet) == surviving + List.filled(size - surviving.size, u8(0))
-  expect file_details.metadata(sheet, follow: false) is some(file) and file.blocks * 512 >= size
+  whole = surviving + List.filled(size - surviving.size, u8(0))
+  expect io.read(sheet) == whole
+
+  // If it had holes, writing it again would take up more space.
+  file = io.open_to_write(sheet)
+  :ok(room) = Disk.free_space(file.handle) else panic("the disk doesn't say what's free")
+  file.write_at(0, whole)
+  expect Disk.free_space(file.handle) == :ok(room)
 }
 
 test "wherever a sheet is cut, saving the icons that check names makes the atlas whole" (

@@ -2,12 +2,13 @@
 part saver_terms
 
 import io
+import system
 import tasks
 import ./atlas
 import ./index { Digest, Index }
 import ./kept { Kept }
 import ./pam { Picture }
-import ./rect { Rect }
+import ./rect { Rect, Side }
 import ./sheet { Sheet }
 
 // `held` has the earlier indexes that previewers held when that was last looked at. Nobody can
@@ -55,10 +56,28 @@ pub fn Saver.open(path: Path) -> Saver {
   // back the index before, so that one's areas can't be reused until this is done.
   folder.sync()
 
-  canvas = Sheet.open_to_draw(folder, atlas.sheet_name(current.width), current.width)
+  canvas = open_whole_sheet(folder, current.width, current.height)
   var saver = Saver { current, folder, canvas, turn }
   saver.reclaim()
   saver
+}
+
+// Opens the current sheet, and restores it if it's short or missing. The warning comes first, since
+// once the sheet is whole no later saver can tell that it wasn't.
+fn open_whole_sheet(folder: io.Folder, width: Side, height: Side) -> Sheet {
+  name = atlas.sheet_name(width)
+  found: Sheet? = Sheet.open_to_draw(folder, name, width) catch io.Error { reason: :missing, .. } {
+    none
+  }
+
+  if sheet.shortfall_of(found, height) is some(shortfall) {
+    problem = system.unquoted_line("{name} {shortfall.description}")
+    Log.line("iconsheet: {problem}; once it's restored, `check` will name the icons to save again")
+  }
+
+  canvas = found else Sheet.create_empty(folder, name, width, like: atlas.index_name)
+  canvas.restore(folder, name, height)
+  canvas
 }
 
 // Returns the areas of the current sheet that mustn't be written, each once.

@@ -3,9 +3,7 @@ import file_details
 import io
 import sim
 import system { FakeDisk }
-import server/scenarios {
-  HostProcess, becomes_true, run_command, start_command, write_file,
-}
+import server/scenarios { HostProcess, becomes_true, run_command, start_command, write_file }
 import ./atlas
 import ./icon { Icon }
 import ./index { Index }

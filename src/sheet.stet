@@ -74,24 +74,77 @@ pub fn Sheet.create(folder: io.Folder, name: Str, extent: Extent, replacing: Str
   sheet
 }
 
-// Makes the sheet taller. The new rows are written out, so that the file has no holes. If a flush
-// fails for a block that was a hole, the disk may never save that block, though later flushes work.
-// Only cutting it off mends that, which `trim_to` does for new rows.
+// Makes the sheet taller.
 pub fn Sheet.add_rows(self, old_height: Coordinate, height: Side) {
   claim before io.File.write_at(_, at, _) { at >= old_height * @width * 4 }
 
-  (start, end) = (@offset(0, old_height), @offset(0, height))
-  @file.resize(end)
+  @file.resize(@offset(0, height))
+  @write_blank(@offset(0, old_height), @offset(0, height))
+}
+
+// New bytes are written out, so that the file has no holes. If a flush fails for a block that was a
+// hole, the disk may never save that block, though later flushes work. Only cutting it off mends
+// that, which `trim_to` does for new rows, and `restore` for its own.
+fn Sheet.write_blank(self, start: Int, end: Int) {
   blank = List.filled(min(end - start, max_write_size), u8(0))
   for at in start..end by max_write_size { @file.write_at(at, blank.first_items(end - at)) }
+}
+
+// The ways in which a sheet can lack bytes that its index says it has.
+pub table Shortfall | description: Str {
+  shorter           | "is shorter than its index says"
+  missing           | "is missing"
+}
+
+pub fn shortfall_of(found: read Sheet?, height: Side) -> Shortfall? {
+  sheet = found else return :missing
+  if sheet.file.size() < sheet.offset(0, height) { :shorter } else { none }
+}
+
+// Makes an empty file in place of a missing sheet, with the permissions of the file `like`.
+pub fn Sheet.create_empty(folder: io.Folder, name: Str, width: Side, like: Str) -> Sheet {
+  sheet = Sheet { file: folder.create_new(name, replacing: like), width }
+  folder.sync()
+  sheet
+}
+
+// If the sheet is short, adds transparent bytes up to this height, durably. The file grows only by
+// being written, so that after a kill the next saver finds it still short, and carries on.
+pub fn Sheet.restore(self, folder: io.Folder, name: Str, height: Side) {
+  // Every byte that survived stays as it is, and only zeros are added.
+  claim before io.File.write_at(_, at, _) { is_past_end(@file, at) }
+  claim before io.File.write_at(_, _, data) {
+    every byte in data { byte == 0 }
+  }
+
+  claim before io.File.resize(_, size) { is_past_end(@file, size) }
+
+  surviving = @file.size()
+  if surviving >= @offset(0, height) { return }
+  {
+    @write_blank(surviving, @offset(0, height))
+    @flush()
+  } catch e {
+    // After a failed flush, nothing can be changed through the same handle.
+    Sheet.open_to_draw(folder, name, @width).cut_to(surviving) catch _ {}
+    fail e
+  }
+}
+
+// Whether the file was measured, and had no byte at this offset.
+spec fn is_past_end(file: io.File, at: Int) -> Bool {
+  any io.File.size(measured) returned size { measured == file and size <= at }
 }
 
 // Cuts off any rows that an interrupted save added, durably.
 pub fn Sheet.trim_to(self, height: Side) {
   size = @file.size()
   if size < @offset(0, height) { fail TooShort { name: @file.name } }
-  if size == @offset(0, height) { return }
-  @file.resize(@offset(0, height))
+  if size > @offset(0, height) { @cut_to(@offset(0, height)) }
+}
+
+fn Sheet.cut_to(self, size: Int) {
+  @file.resize(size)
   @flush()
 }
 
@@ -109,7 +162,7 @@ fn Sheet.offset(self, x: Coordinate, y: Coordinate) -> Int { (y * @width + x) * 
 pub type TooShort { name: Text }
 
 pub TooShort is Shown {
-  fn text(self) -> Text { "{@name} is shorter than its index says" }
+  fn text(self) -> Text { "{@name} {Shortfall.shorter.description}" }
 }
 
 // The first `count` rows of a rectangle, in the file of a sheet that's `width` pixels wide.

@@ -31,3 +31,10 @@ with open("wide.pam", "rb") as file:
     assert run("export", "wide") == file.read()
 assert len(run("list").splitlines()) == COUNT - 516 + 2
 assert run("check") == b"checked 49,486 pictures\n"
+
+# With the end of the sheet gone, saving the icon that check names mends the atlas.
+os.truncate("atlas/sheet-4002.rgba", 4002 * 6000 * 4 + 2)
+checked = subprocess.run([PROGRAM, "atlas", "check"], capture_output=True)
+assert (checked.returncode, checked.stdout) == (1, b"wide is damaged\n"), checked
+assert b"drew 1 picture" in run("save", "wide.pam")
+assert run("check") == b"checked 49,486 pictures\n"

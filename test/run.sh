@@ -45,3 +45,20 @@ cp -a --sparse=never two two.new && rm -r two && mv two.new two
 "$PROGRAM" one remove pen | grep -q 'removed 1 icon'
 "$PROGRAM" two export pen | cmp - pen.pam
 "$PROGRAM" two remove pen | grep -q 'removed 1 icon'
+
+# A short sheet is restored in place, with no holes. A missing one gets the index's permissions.
+sheet=$(echo atlas/sheet-*.rgba)
+size=$(wc -c < "$sheet")
+truncate -s 1002 "$sheet"
+cp "$sheet" surviving
+test "$("$PROGRAM" atlas check 2> /dev/null)" = "pen is damaged"
+"$PROGRAM" atlas reclaim 2> warning > /dev/null
+grep -q shorter warning
+{ cat surviving; head -c $((size - 1002)) /dev/zero; } | cmp - "$sheet"
+test $(($(stat -c '%b * %B' "$sheet"))) -ge "$size"
+
+rm "$sheet"
+"$PROGRAM" atlas save pen.pam 2> warning > /dev/null
+grep -q missing warning
+test "$(stat -c %a atlas/* | sort -u)" = 640
+"$PROGRAM" atlas export pen | cmp - pen.pam
