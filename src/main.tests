@@ -681,3 +681,29 @@ test "a short sheet that has a hard link is refused, and not restored" with scen
     expect read_file("a/sheet-2.rgba") == "CCCCBB"
   })
 }
+
+fn set_free_bytes(count: Int) {
+  main_host().edit_disk(disk => { disk.free_bytes = count })
+}
+
+test "an init that fills the disk removes the files that it made" with scenarios {
+  with_tool(() => {
+    set_free_bytes(100_000)
+    expect warned("init --width 1000 --height 100", "the disk is full") == (1, [])
+    expect files_in("a").is_empty()
+    _ = ok("init --width 100 --height 100")
+  })
+}
+
+test "a save that fills the disk gives back the rows or the sheet that it added" with scenarios {
+  with_tool(() => {
+    _ = ok("init --width 40 --height 2 --padding 0")
+    _ = put("pen", square(2, "a"))
+    write_file("ink.pam", square(each(40, 41), "b"))
+    before = files_in("a")
+
+    set_free_bytes(3000)
+    expect warned("save ink.pam", "the disk is full") == (1, [])
+    expect files_in("a") == before
+  })
+}
