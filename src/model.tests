@@ -54,6 +54,17 @@ pub fn looks_of(seen: Index) -> Looks {
 
 pub fn current_looks() -> Looks { looks_of(index.decode(io.read("a/index.json"))) }
 
+// The bytes in the current sheet beyond its index's size, and in any wider sheet.
+pub fn surplus_bytes() -> Int {
+  current = index.decode(io.read("a/index.json"))
+  sizes = io.list("a").filter_map(entry => {
+    width = try entry.name.strip_prefix("sheet-")?.strip_suffix(".rgba")?.to_int()
+    if width >= current.width { entry.stat.size } else { none }
+  })
+
+  sizes.sum() - current.width * current.height * 4
+}
+
 // With nothing held, the next saver leaves each distinct picture once, and nothing else.
 pub fn expect_tidy(model: Looks, may_have_old_ink: Bool = false) {
   writer = Saver.open("a")

@@ -1,7 +1,7 @@
 import io
 import system { FakeDisk }
 import ./atlas
-import ./model { Looks, current_looks, expect_tidy, icon_of, picture_of }
+import ./model { Looks, current_looks, expect_tidy, icon_of, picture_of, surplus_bytes }
 
 with Fs, Disk, FileInfo, FileControl = FakeDisk.new()
 
@@ -70,6 +70,43 @@ test "a save that a full disk stopped is cleared up while the disk is still full
 
   Fs.free_bytes = 1000
   save_in_both(edit model, [way.icon()])
+  expect_tidy(model)
+}
+
+test "whichever call fails, a save keeps no rows or sheet that it hasn't switched to" {
+  var model = fragmented_atlas()
+  icon = each(Way.all).icon()
+  calls = each(0..=200)
+  Fs.failing_calls = [calls]
+  save_in_both(edit model, [icon]) catch io.Error(_) {
+    expect calls < 200  // So no call was left out.
+  }
+
+  Fs.failing_calls = []
+  expect surplus_bytes() == 0
+
+  // The failed call may have been the sync of a switch, which a power cut can then undo.
+  Disk.restart(each(0..4))
+  if current_looks().has(icon.name) { model[icon.name] = icon.sizes }
+  expect current_looks() == model
+}
+
+test "if clearing up fails too, a save reports the first error, and the next saver clears up" {
+  atlas.create("a", Index(Extent { width: 64, height: 1 }, 0))
+  var model: Looks = Map()
+  save_in_both(edit model, [icon_of((:pen, 1, 1, 1, false))])
+
+  // There's room for the draft, but not for a taller sheet or a wider one.
+  Fs.free_bytes = 1000
+  Fs.failing_calls = [each(0..=120)]
+  large = Icon { name: "jar", sizes: [picture_of(each(64, 65), 20, 3)] }
+  save_in_both(edit model, [large]) catch io.Error(e) {
+    was_full = Disk.resize.calls.any(call => call.result is :failed(:full))
+    expect (e.reason is :full) == was_full
+  }
+
+  Fs.failing_calls = []
+  expect not model.has("jar")
   expect_tidy(model)
 }
 

@@ -8,7 +8,9 @@ import ./atlas
 import ./icon { Icon }
 import ./index { Index }
 import ./main as tool
-import ./model { Drawing, Looks, Name, current_looks, expect_tidy, icon_of, looks_of, on_disk }
+import ./model {
+  Drawing, Looks, Name, current_looks, expect_tidy, icon_of, looks_of, on_disk, surplus_bytes,
+}
 import ./previewer { Hold }
 import ./rect { Extent }
 import ./saver { Saver }
@@ -86,6 +88,7 @@ test "failures and power cuts leave the old icons or the new, and spare every ho
   // If a wipe's flush failed, a power cut brings those pixels back, in an area that stays vacant.
   var may_have_old_ink = false
   for (step, mishap) in steps {
+    surplus = surplus_bytes()
     match mishap {
       :nothing => {}
       :failed_call => Fs.failing_calls = [Sim.below(150)]
@@ -112,6 +115,7 @@ test "failures and power cuts leave the old icons or the new, and spare every ho
       expect allowed.has(current_looks())
     } else {
       expect current_looks() == wanted or (has_failed and current_looks() == shown)
+      expect surplus_bytes() <= surplus
     }
 
     shown = current_looks()
