@@ -4,8 +4,6 @@
 - Should a saver refuse a sheet that has holes, as a sparse copy does? It uses one. If a flush fails
   there, a later save can say that it worked, and lose its picture in a power cut, against rule 5.
   Refusing would also shut out disks that compress blank rows.
-- Should an `init` or an enlargement that fills the disk give the space back before it ends? Today
-  the disk stays full until the next `init`, or the next saver.
 - Does "keeping all sizes of one icon together" also mean side by side on the sheet? It's taken to
   mean that they switch in one index. Two icons that share a rectangle can't both be kept adjacent.
 - The spec names no picture format. Icons come and go as PAM, the raw RGBA format of Netpbm.
@@ -25,6 +23,7 @@
 9. Changing one atlas never damages a hard-linked copy that was made before the command began.
 10. Restoring a sheet never changes a byte that survived, and saving the icons that `check` named
     makes the atlas whole.
+11. Giving space back never costs a pixel that the current index or a held one names.
 
 ## Other rules
 - A save makes at most eight moves, and none if it finds no plan that fits all of its pictures. The
@@ -33,6 +32,8 @@
   sideways. It never shrinks, and a side can't pass 2^30 pixels, where file offsets would overflow.
 - A sheet takes up its whole size on the disk, vacant areas included, so `init` or an enlargement
   fails if there's no room for that.
+- An `init` that fails leaves the folder, even if it made it. A save that fails keeps the moves that
+  it has committed, and a sheet that it has restored.
 - Padding is transparent, from 0 to 255 pixels, and fixed by `init`. Neighbors don't share it, and
   the report counts it as packed. Percentages are rounded down.
 - An icon's name is its file's name without `.pam`, and has to be printable UTF-8.

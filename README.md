@@ -60,6 +60,10 @@ lost, and fails even if there are none. `save`, `remove` and `reclaim` warn, and
 sheet back to its size: every byte that's there stays, and the rest is transparent. Save the icons
 that `check` named, and the atlas is whole. Restart any previewer that had the old sheet open.
 
+**A full disk,** or any other error. An `init` that fails removes the files that it made, and a save
+gives back the rows or the wider sheet that it added, unless it has already switched to them. If
+it's killed, or that fails too, run `init` again, or `reclaim`.
+
 ## Writing a previewer
 
 1. Open `atlas/index.json` to read, and take a shared `flock` on it.
@@ -85,6 +89,9 @@ say, every saver to take its turn, and two different pictures never to have one 
   has no index.
 - Restoring a sheet writes only zeros, and only past the end of the file as it was found. If it
   fails, it cuts off no more than it added.
+- A save that fails gives space back by the same steps as `reclaim`, and only once it has read the
+  index again, and found that it wasn't switched. An `init` that fails clears up only once it has
+  looked again, and found no index. That they give all of it back is only tested.
 - A command opens the atlas's folder once, and reaches its files only through that. So it keeps to
   one atlas, even if the folder is moved or a link to it is changed.
 - A saver opens the sheet for writing only after it has looked for a second name, and found none.

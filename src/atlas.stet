@@ -88,9 +88,25 @@ pub fn create(path: Path, first: Index) {
   }
 
   folder.remove(first_draft_name)
-  folder.stage(index_name, first.encode(), at: first_draft_name)
-  Sheet.create(folder, sheet_name(first.width), first.extent(), none).flush()
-  folder.rename(first_draft_name, index_name)
+  {
+    folder.stage(index_name, first.encode(), at: first_draft_name)
+    Sheet.create(folder, sheet_name(first.width), first.extent(), none).flush()
+    folder.rename(first_draft_name, index_name)
+  } catch e {
+    abandon_first(folder, first.width) catch _ {}
+    fail e
+  }
+}
+
+// Removes the files that a failed `create` made. The draft goes last, since it's what lets the next
+// one clear up.
+fn abandon_first(folder: io.Folder, width: Side) {
+  // A rename that fails may have been made all the same, so this has to look for itself.
+  claim before io.Folder.remove(parent, _, _) { has_seen_no_index(parent) }
+
+  if folder.list_names().has(index_name) { return }
+  folder.remove(sheet_name(width))
+  folder.remove(first_draft_name)
 }
 
 spec fn has_seen_no_index(folder: io.Folder) -> Bool {

@@ -110,7 +110,7 @@ pub fn Saver.has_intact(self, digest: Digest, picture: Picture) -> Bool {
 }
 
 // Makes `next` the current index. `fresh` has the pictures that aren't on the sheet yet.
-// After a failure, the saver has to be dropped, and the next one clears up.
+// After a failure, the saver has to be dropped, and the next one clears up whatever is left.
 pub fn Saver.commit(edit self, take next: Index, fresh: Map<Digest, Picture>) {
   proved require next.width >= @current.width and next.height >= @current.height
   proved require next.padding == @current.padding
@@ -147,8 +147,18 @@ pub fn Saver.commit(edit self, take next: Index, fresh: Map<Digest, Picture>) {
       and is_durable
   }
 
-  claim before io.Folder.list_names(_, _) { io.Folder.swap returned true }
-  claim before Saver.reclaim(saver) { is_committed(saver.current, next) }
+  claim before io.Folder.list_names(_, _) {
+    io.Folder.swap returned true or Saver.draw_and_switch failed
+  }
+
+  claim before Saver.reclaim(saver) {
+    if io.Folder.swap returned true {
+      is_committed(saver.current, next)
+    } else {
+      Saver.draw_and_switch failed and is_still_current(saver.folder, saver.current)
+    }
+  }
+
   claim before Saver.draw_in_place(saver, _, _) {
     identical(saver, old self) and io.Folder.swap never called
   }
@@ -169,6 +179,20 @@ pub fn Saver.commit(edit self, take next: Index, fresh: Map<Digest, Picture>) {
   // The draft comes before the pixels, so that after a kill it says which areas to wipe.
   side = atlas.side_name(@current.generation)
   @folder.stage(atlas.index_name, next.encode(), at: side)
+  wider = @draw_and_switch(side, next, fresh) catch e {
+    @abandon_draft() catch _ {}
+    fail e
+  }
+
+  @held.push(replace(edit @current, next))
+  if take wider is some(sheet) { @canvas = sheet }
+  @reclaim()
+}
+
+// Returns the new sheet, if `next` needs a wider one.
+fn Saver.draw_and_switch(self, draft: Str, next: Index, fresh: Map<Digest, Picture>) -> Sheet? {
+  proved require keeps_sizes(@current, next, fresh)
+
   var wider: Sheet? = none
   if next.width == @current.width {
     @draw_in_place(next, fresh)
@@ -176,10 +200,19 @@ pub fn Saver.commit(edit self, take next: Index, fresh: Map<Digest, Picture>) {
     wider = @widen(next, fresh)
   }
 
-  if not @folder.swap(side, atlas.index_name) { fail @folder.error(side, :unsupported) }
+  if not @folder.swap(draft, atlas.index_name) { fail @folder.error(draft, :unsupported) }
+  wider
+}
 
-  @held.push(replace(edit @current, next))
-  if take wider is some(sheet) { @canvas = sheet }
+// Gives back what a commit that failed had added, as the next saver would.
+fn Saver.abandon_draft(edit self) {
+  // A swap that fails may have been made all the same, so this has to look for itself.
+  claim before Saver.reclaim(saver) { is_still_current(saver.folder, saver.current) }
+
+  if atlas.read_index(atlas.open_index(@folder)) != @current { return }
+
+  // After a failed flush, nothing can be changed through the same handle.
+  @canvas = Sheet.open_to_draw(@folder, atlas.sheet_name(@current.width), @current.width)
   @reclaim()
 }
 

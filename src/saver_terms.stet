@@ -76,6 +76,13 @@ spec fn was_free(folder: io.Folder, name: Str) -> Bool {
   }
 }
 
+// Whether the folder's index was read again, and was this one.
+spec fn is_still_current(folder: io.Folder, current: Index) -> Bool {
+  any atlas.read_index(file) returned found {
+    sheet.is_named(file, folder, atlas.index_name) and found == current
+  }
+}
+
 spec fn is_sheet_of(folder: io.Folder, named: Index, onto: Sheet) -> Bool {
   onto.width == named.width
     and if atlas.sheet_name(named.width) returns name { sheet.is_named(onto.file, folder, name) }

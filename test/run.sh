@@ -62,3 +62,21 @@ rm "$sheet"
 grep -q missing warning
 test "$(stat -c %a atlas/* | sort -u)" = 640
 "$PROGRAM" atlas export pen | cmp - pen.pam
+
+# A limit on the size of a file stands in for a full disk. What was added is given back.
+with_little_room() (
+  trap '' XFSZ
+  ulimit -f 100
+  "$PROGRAM" "$@" 2>&1 | grep -q 'too large'
+)
+
+with_little_room small init --width 1000 --height 1000
+test -z "$(ls small)"
+"$PROGRAM" small init --width 200 --height 8 --padding 0
+"$PROGRAM" small save pen.pam > /dev/null
+cp -a small before
+for side in 200 201; do
+  square $side > large.pam
+  with_little_room small save large.pam
+  diff -r small before
+done
