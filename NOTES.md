@@ -1,14 +1,7 @@
 # Notes
 
 ## Open questions about the spec
-- Should a saver refuse a sheet that has holes, as a sparse copy does? It uses one. If a flush fails
-  there, a later save can say that it worked, and lose its picture in a power cut, against rule 5.
-  Refusing would also shut out disks that compress blank rows.
-- Does "keeping all sizes of one icon together" also mean side by side on the sheet? It's taken to
-  mean that they switch in one index. Two icons that share a rectangle can't both be kept adjacent.
-- The spec names no picture format. Icons come and go as PAM, the raw RGBA format of Netpbm.
-- The spec doesn't say how a previewer holds an index. It takes a shared `flock` on the index file,
-  so a previewer that dies lets go by itself.
+None.
 
 ## Rules that must always hold
 1. The pixels that the current index names are never overwritten.
@@ -16,7 +9,9 @@
 3. No two distinct rectangles overlap, padding included, and none leaves the sheet.
 4. I never see some sizes of an icon from one save and some from another.
 5. After a kill, a power cut or a failing disk, I have the icons from before the save or the ones
-   from after it. If the save said that it worked, I have the ones from after.
+   from after it. If the save said that it worked, I have the ones from after. That last part needs a
+   sheet with no holes: savers accept one that has them, as a sparse copy does, and if a flush fails
+   there, a later save can say that it worked, and lose its picture in a power cut.
 6. Moving pictures or enlarging the sheet never changes how any icon looks.
 7. Space that no current or held index names comes back, even after a kill.
 8. If I put another atlas in my atlas's place, a command that's running doesn't touch it.
@@ -26,6 +21,7 @@
 11. Giving space back never costs a pixel that the current index or a held one names.
 
 ## Other rules
+- The sizes of an icon switch together, and needn't lie side by side on the sheet.
 - A save makes at most eight moves, and none if it finds no plan that fits all of its pictures. The
   search tries the windows with the least to move first, and may miss a plan.
 - The sheet grows by a quarter at a time, downward until it's twice as tall as it's wide, and then
