@@ -213,7 +213,7 @@ fn check(from: Path) {
   }
 
   if shortfall is some(found) {
-    problem = "{atlas.sheet_name(hold.index.width)} {found.description}"
+    problem = system.unquoted_line("{atlas.sheet_name(hold.index.width)} {found.description}")
     fail error.other("{problem}; run `reclaim` to restore it, and save any damaged icons again")
   }
 

@@ -634,7 +634,9 @@ test "check names the icons that a short sheet has lost, and saving them mends i
 test "check fails if only vacant rows are gone, and reclaim restores them" with scenarios {
   with_tool(() => {
     copy_partly("CCCCBBBBAAAA")
-    expect warned("check", "shorter") == (1, [])
+    advice = "run `reclaim` to restore it, and save any damaged icons again"
+    expect run_command("a check")
+      == refusal("sheet-2.rgba is shorter than its index says; {advice}")
     expect warned("reclaim", "shorter") == (0, ["reclaimed 0 areas of 0 pixels", three_dots_report])
     expect read_file("a/index.json") == three_dots()
     expect ok("check") == "checked 3 pictures\n"
