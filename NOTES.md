@@ -9,9 +9,9 @@ None.
 3. No two distinct rectangles overlap, padding included, and none leaves the sheet.
 4. I never see some sizes of an icon from one save and some from another.
 5. After a kill, a power cut or a failing disk, I have the icons from before the save or the ones
-   from after it. If the save said that it worked, I have the ones from after. That last part needs a
-   sheet with no holes: savers accept one that has them, as a sparse copy does, and if a flush fails
-   there, a later save can say that it worked, and lose its picture in a power cut.
+   from after it. If the save said that it worked, I have the ones from after. That last part needs
+   a sheet with no holes. Savers accept one that has them, as a sparse copy does, and if a flush
+   fails there, a later save can say that it worked, and lose its picture in a power cut.
 6. Moving pictures or enlarging the sheet never changes how any icon looks.
 7. Space that no current or held index names comes back, even after a kill.
 8. If I put another atlas in my atlas's place, a command that's running doesn't touch it.
