@@ -111,13 +111,17 @@ pub fn Sheet.create_empty(folder: io.Folder, name: Str, width: Side, like: Str) 
 // If the sheet is short, adds transparent bytes up to this height, durably. The file grows only by
 // being written, so that after a kill the next saver finds it still short, and carries on.
 pub fn Sheet.restore(self, folder: io.Folder, name: Str, height: Side) {
+  proved require is_named(@file, folder, name)
+
   // Every byte that survived stays as it is, and only zeros are added.
-  claim before io.File.write_at(_, at, _) { is_past_end(@file, at) }
+  claim before io.File.write_at(file, at, _) { file == @file and is_past_end(@file, at) }
   claim before io.File.write_at(_, _, data) {
     every byte in data { byte == 0 }
   }
 
-  claim before io.File.resize(_, size) { is_past_end(@file, size) }
+  claim before io.File.resize(file, size) {
+    is_named(file, folder, name) and is_past_end(@file, size)
+  }
 
   surviving = @file.size()
   if surviving >= @offset(0, height) { return }
