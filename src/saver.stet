@@ -37,6 +37,7 @@ pub type Saver {
 
 // Waits for other savers, and then clears up after them.
 pub fn Saver.open(path: Path) -> Saver {
+  claim io.Folder.open_to_edit.calls.size <= 1
   claim before io.Folder.open(folder, _) { atlas.has_turn(folder) }
   claim before Saver.reclaim(saver) {
     atlas.was_read_from(saver.folder, atlas.index_name, saver.current)

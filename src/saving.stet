@@ -170,6 +170,7 @@ fn make_room(edit writer: Saver, pictures: [Extent], patience: Duration, edit mo
 fn follow(edit writer: Saver, plan: Plan, deadline: MonotonicTime, edit moved: Size) -> Bool {
   claim if succeeds { writer.current.extent() == (old writer.current).extent() }
   claim if succeeds { identical(writer.current.icons, old writer.current.icons) }
+  claim if succeeds { Saver.commit never failed }
 
   for step in plan.steps {
     invariant identical(writer.current.icons, old writer.current.icons)
