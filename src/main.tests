@@ -6,7 +6,17 @@ import server/scenarios {
   read_file, read_file_bytes, run_command, start_command, write_file,
 }
 
-fn with_tool(scene: fn()) { scenarios.run(main, autostart: false, scene) }
+// The disk is kept in memory, and a saver restores a sheet to whatever size a damaged index says.
+fn with_tool(scene: fn()) {
+  scenarios.run(main, autostart: false, () => {
+    set_free_bytes(20_000_000)
+    scene()
+  })
+}
+
+fn set_free_bytes(count: Int) {
+  main_host().edit_disk(disk => { disk.free_bytes = count })
+}
 
 // Runs a command on the atlas in the folder a, expects it to succeed, and returns what it printed.
 fn ok(arguments: Str) -> Text {
@@ -682,10 +692,6 @@ test "a short sheet that has a hard link is refused, and not restored" with scen
     expect warned("reclaim", "hard link") == (1, [])
     expect read_file("a/sheet-2.rgba") == "CCCCBB"
   })
-}
-
-fn set_free_bytes(count: Int) {
-  main_host().edit_disk(disk => { disk.free_bytes = count })
 }
 
 test "an init that fills the disk removes the files that it made" with scenarios {
