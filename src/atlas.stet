@@ -66,6 +66,11 @@ pub fn create(path: Path, first: Index) {
   claim before io.Folder.create_new(folder, _, _, _, _) { has_seen_no_index(folder) }
   claim before io.Folder.rename(folder, _, _, _, _) { has_seen_no_index(folder) }
 
+  // A rename that fails may have been made all the same.
+  claim before io.Folder.remove(folder, _, _) {
+    after io.Folder.rename failed { has_seen_no_index(folder) }
+  }
+
   // A power cut could otherwise keep the index's name, and lose the sheet's.
   claim before io.Folder.rename(folder, _, _, _, _) {
     sheet.has_durable_name(folder, sheet_name(first.width))
@@ -101,7 +106,6 @@ pub fn create(path: Path, first: Index) {
 // Removes the files that a failed `create` made. The draft goes last, since it's what lets the next
 // one clear up.
 fn abandon_first(folder: io.Folder, width: Side) {
-  // A rename that fails may have been made all the same, so this has to look for itself.
   claim before io.Folder.remove(parent, _, _) { has_seen_no_index(parent) }
 
   if folder.list_names().has(index_name) { return }
