@@ -19,13 +19,29 @@ None.
 10. Restoring a sheet never changes a byte that survived, and saving the icons that `check` named
     makes the atlas whole.
 11. Giving space back never costs a pixel that the current index or a held one names.
+12. However `compact` ends, even by a kill, a power cut or a full disk, every icon has the same
+    sizes and pixels as before.
+13. Without `--width`, a `compact` that succeeds never leaves a sheet of larger area than it found.
+14. While my previewer holds an index, that index's sheet keeps its name, its full length and the
+    pixels that the index names, whatever compactions and saves follow.
 
 ## Other rules
 - The sizes of an icon switch together, and needn't lie side by side on the sheet.
 - A save makes at most eight moves, and none if it finds no plan that fits all of its pictures. The
   search tries the windows with the least to move first, and may miss a plan.
 - The sheet grows by a quarter at a time, downward until it's twice as tall as it's wide, and then
-  sideways. It never shrinks, and a side can't pass 2^30 pixels, where file offsets would overflow.
+  sideways. If a previewer still holds a sheet of the new width, it takes the next width that's
+  free. Only `compact` shrinks it. A side can't pass 2^30 pixels, where file offsets would overflow.
+- Without `--width`, `compact` tries a range of widths, and may miss the smallest sheet. It prefers
+  one that's 90% packed with neither side more than twice the other, to a smaller one that isn't.
+- Its eight best sheets count as equally compact, if they're within 5% of the first. It takes the
+  best whose width is neither the present one nor held, and never trades one of them for another.
+- If closing up the vacant rows and columns gives a smaller sheet than repacking, `compact` does
+  that. But it doesn't leave 200 pictures or more on a long sheet in this way, unless repacking
+  would too. So a long sheet that's smaller than any repacked one may keep a vacant row or column.
+- To keep the present width, `compact` switches twice, by way of a sheet of another width, and gives
+  previewers `--wait` each time. If it stops in between, the atlas stays at that other width.
+- A `compact` that doesn't switch neither waits for previewers nor warns about them.
 - A sheet takes up its whole size on the disk, vacant areas included, so `init` or an enlargement
   fails if there's no room for that.
 - An `init` that fails leaves the folder, even if it made it. A save that fails keeps the moves that
@@ -45,7 +61,8 @@ None.
 - A restoration that fails cuts the sheet back to the bytes that survived, so a missing sheet may be
   left as an empty file. A sheet that's made again gets the permissions of `index.json`.
 - `list`, `export` and `hold` use a short sheet as far as it goes, and fail if it's missing.
-- If an index that's held is taller than the current one, savers refuse the atlas as damaged.
+- If an index that's held is as wide as the current one, and taller, savers refuse the atlas as
+  damaged.
 - A command finishes in the folder that it opened, wherever that has been moved meanwhile. It needs
   permission to list the folder. The folder may be a symbolic link, but its files may not.
 - Changing an icon needs permission to write the folder, the sheet and `index.json`. It's refused
