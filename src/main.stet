@@ -47,7 +47,7 @@ claim never uses files except [
 claim never uses io.File.write_at except [
   Saver.draw_in_place,
   Saver.wipe,
-  Saver.widen,
+  Saver.draw_on_new_sheet,
   Sheet.create,
   Sheet.restore,
 ]
@@ -68,7 +68,7 @@ claim never uses io.Folder.swap except [Saver.commit]
 claim never uses io.Folder.open_to_write except [Sheet.open_to_draw, Saver.commit, Saver.reclaim]
 
 // So a picture that has just been drawn isn't wiped before its index is current.
-claim never uses Sheet.draw except [Saver.draw_in_place, Saver.widen]
+claim never uses Sheet.draw except [Saver.draw_in_place, Saver.draw_on_new_sheet]
 claim never uses Sheet.wipe except [Saver.wipe]
 
 // The one caller of these looks for holds first.

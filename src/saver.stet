@@ -8,7 +8,7 @@ import ./atlas
 import ./index { Digest, Index }
 import ./kept { Kept }
 import ./pam { Picture }
-import ./rect { Rect, Side }
+import ./rect { Extent, Rect, Side }
 import ./sheet { Sheet }
 
 // `held` has the earlier indexes that previewers held when that was last looked at. Nobody can
@@ -25,7 +25,8 @@ pub type Saver {
   claim is_sheet_of(@folder, @current, @canvas)
   claim index.is_sound(@current)
   claim every earlier in @held {
-    index.is_sound(earlier) and earlier.height <= @current.height
+    index.is_sound(earlier)
+      and (earlier.width != @current.width or earlier.height <= @current.height)
   }
   // Whatever changes the current index or the list of held ones looks for every hold again.
   claim every method {
@@ -91,7 +92,7 @@ pub fn Saver.kept_areas(self) -> List<Rect> {
   Set.of(@current.areas() + @held_areas()).keys()
 }
 
-// An index from before the sheet was widened has its pixels in another file.
+// An index of another width has its pixels in another file.
 pub fn Saver.held_areas(self) -> List<Rect> {
   claim every earlier in @held {
     earlier.width != @current.width or index.has_areas_of(result, earlier)
@@ -105,6 +106,22 @@ pub fn Saver.held_areas(self) -> List<Rect> {
   areas
 }
 
+// The widths of the sheets that are needed. A sheet is named by its width, so a new one can't have
+// any of these.
+pub fn Saver.widths_in_use(self) -> List<Side> {
+  [@current.width] + @held.map(earlier => earlier.width)
+}
+
+// Returns the least width that a new sheet can have, of those from `least` up.
+pub fn Saver.free_width_from(self, least: Side) -> Side? {
+  claim if result is some(width) { width >= least and not @widths_in_use().has(width) }
+
+  in_use = @widths_in_use()
+  var width = least
+  while in_use.has(width) { width = try Side.of(width + 1) }
+  width
+}
+
 // Compares the pixels themselves, so that saving an icon again mends one that has been damaged.
 pub fn Saver.has_intact(self, digest: Digest, picture: Picture) -> Bool {
   @current.pictures.get(digest) is some(place) and @canvas.read(place) == picture
@@ -113,7 +130,7 @@ pub fn Saver.has_intact(self, digest: Digest, picture: Picture) -> Bool {
 // Makes `next` the current index. `fresh` has the pictures that aren't on the sheet yet.
 // After a failure, the saver has to be dropped, and the next one clears up whatever is left.
 pub fn Saver.commit(edit self, take next: Index, fresh: Map<Digest, Picture>) {
-  proved require next.width >= @current.width and next.height >= @current.height
+  proved require can_switch_to(self, next.extent())
   proved require next.padding == @current.padding
   proved require are_keyed_by_digest(fresh) and keeps_sizes(@current, next, fresh)
 
@@ -164,7 +181,7 @@ pub fn Saver.commit(edit self, take next: Index, fresh: Map<Digest, Picture>) {
     identical(saver, old self) and io.Folder.swap never called
   }
 
-  // A power cut can't keep an index that names a wider sheet, and lose that sheet's name.
+  // A power cut can't keep an index that names a new sheet, and lose that sheet's name.
   claim before io.Folder.swap(_, _, _, _) {
     next.width == old @current.width
       or sheet.has_durable_name(old @folder, atlas.sheet_name(next.width))
@@ -180,29 +197,29 @@ pub fn Saver.commit(edit self, take next: Index, fresh: Map<Digest, Picture>) {
   // The draft comes before the pixels, so that after a kill it says which areas to wipe.
   side = atlas.side_name(@current.generation)
   @folder.stage(atlas.index_name, next.encode(), at: side)
-  wider = @draw_and_switch(side, next, fresh) catch e {
+  new_sheet = @draw_and_switch(side, next, fresh) catch e {
     @abandon_draft() catch _ {}
     fail e
   }
 
   @held.push(replace(edit @current, next))
-  if take wider is some(sheet) { @canvas = sheet }
+  if take new_sheet is some(sheet) { @canvas = sheet }
   @reclaim()
 }
 
-// Returns the new sheet, if `next` needs a wider one.
+// Returns the new sheet, if `next` has another width.
 fn Saver.draw_and_switch(self, draft: Str, next: Index, fresh: Map<Digest, Picture>) -> Sheet? {
   proved require keeps_sizes(@current, next, fresh)
 
-  var wider: Sheet? = none
+  var new_sheet: Sheet? = none
   if next.width == @current.width {
     @draw_in_place(next, fresh)
   } else {
-    wider = @widen(next, fresh)
+    new_sheet = @draw_on_new_sheet(next, fresh)
   }
 
   if not @folder.swap(draft, atlas.index_name) { fail @folder.error(draft, :unsupported) }
-  wider
+  new_sheet
 }
 
 // Gives back what a commit that failed had added, as the next saver would.
@@ -236,16 +253,16 @@ fn Saver.draw_in_place(self, next: Index, fresh: Map<Digest, Picture>) {
   @draw(@canvas, kept, next, fresh)
 }
 
-// Wider rows would shift every pixel, so previewers keep the old file, and this makes a new one.
-fn Saver.widen(self, next: Index, fresh: Map<Digest, Picture>) -> Sheet {
+// Another width shifts every pixel, so previewers keep the old file, and this makes a new one.
+fn Saver.draw_on_new_sheet(self, next: Index, fresh: Map<Digest, Picture>) -> Sheet {
   proved require keeps_sizes(@current, next, fresh)
   claim before io.File.write_at(file, _, _) { sheet.is_new(file) }
   claim if succeeds { has_drawn_all(self, next, fresh) }
 
   name = atlas.sheet_name(next.width)
-  wider = Sheet.create(@folder, name, next.extent(), replacing: atlas.sheet_name(@current.width))
-  @draw(wider, Kept([]), next, fresh)
-  wider
+  made = Sheet.create(@folder, name, next.extent(), replacing: atlas.sheet_name(@current.width))
+  @draw(made, Kept([]), next, fresh)
+  made
 }
 
 // Draws each picture of `next` that isn't in its place yet, and makes that durable.
@@ -305,8 +322,8 @@ fn Saver.reclaim(edit self) {
     if is_held(file) {
       earlier = atlas.read_index(file)
 
-      // A sheet never shrinks, so trimming it to the current height spares every held index.
-      if earlier.height > @current.height {
+      // No sheet's file ever shrinks, so trimming this one to the current height spares every hold.
+      if earlier.width == @current.width and earlier.height > @current.height {
         fail atlas.Problem.damaged_index(file.name, "it's taller than the current index")
       }
 
@@ -336,8 +353,7 @@ fn Saver.remove_unused(self, names: [Text]) {
       and every earlier in @held { name != atlas.sheet_name(earlier.width) }
   }
 
-  widths = [@current.width] + @held.map(earlier => earlier.width)
-  used = widths.map(width => atlas.sheet_name(width))
+  used = @widths_in_use().map(width => atlas.sheet_name(width))
   for name in names {
     if not used.has(name) { @folder.remove(name) }
   }

@@ -1,7 +1,6 @@
 import json
 import system { FakeDisk }
 import ./previewer
-import ./rect { Extent }
 
 with Fs, Disk, FileInfo, FileControl = FakeDisk.new()
 
@@ -59,6 +58,24 @@ test "a held index that's taller than the current one isn't trimmed" {
 
   expect Saver.open(target) fails atlas.Problem.damaged_index(_, _)
   expect io.read("a/sheet-2.rgba") == List.filled(16, u8(7))
+}
+
+test "a commit can switch to a smaller sheet, and the larger one stays while it's held" {
+  atlas.create("a", Index(Extent { width: 2, height: 2 }, 0))
+  var saver = Saver.open("a")
+  saver.commit_dot(7, x: 0)
+  larger = io.read("a/sheet-2.rgba")
+  hold = previewer.hold("a")
+  saver.commit(Index { ..saver.current, width: 1, height: 1 }, Map())
+  expect io.read("a/sheet-1.rgba") == [7, 7, 7, 7]
+
+  _ = take saver
+  expect Saver.open("a").free_width_from(1) == 3
+  expect io.read("a/sheet-2.rgba") == larger
+
+  _ = take hold
+  expect Saver.open("a").free_width_from(1) == 2
+  expect io.list_names("a") == ["index.json", "sheet-1.rgba"]
 }
 
 test "files that aren't the saver's are left alone" {

@@ -41,16 +41,25 @@ proof fn sparing_is_harmless(saver: Saver, kept: [Rect]) {
   }
 }
 
-// Whether the current sheet, at `size` bytes, still has every pixel and all the padding that the
-// current index or a held one names.
+// Whether the current sheet, at `size` bytes, has the full length that the current index and each
+// held one gives it, and so every pixel and all the padding that they name.
 spec fn is_long_enough(current: Index, held: [Index], size: Int) -> Bool {
   ends_by(current, size)
     and every earlier in held { earlier.width != current.width or ends_by(earlier, size) }
 }
 
 spec fn ends_by(named: Index, size: Int) -> Bool {
-  every _, place in named.pictures {
+  named.height * named.width * 4 <= size and every _, place in named.pictures {
     (place.y + place.height + named.padding) * named.width * 4 <= size
+  }
+}
+
+// Whether this is the current sheet with no fewer rows, or a new one whose name no hold needs.
+pub spec fn can_switch_to(saver: Saver, next: Extent) -> Bool {
+  if next.width == saver.current.width {
+    next.height >= saver.current.height
+  } else {
+    every earlier in saver.held { earlier.width != next.width }
   }
 }
 

@@ -153,6 +153,7 @@ pub fn remove(edit writer: Saver, names: [Text]) -> Int {
 // Uses the gaps if it can, then moves pictures, and enlarges the sheet as a last resort.
 fn make_room(edit writer: Saver, pictures: [Extent], patience: Duration, edit moved: Size) -> Room {
   claim if succeeds { result.sheet.contains(writer.current.extent()) }
+  claim if succeeds { saver.can_switch_to(writer, result.sheet) }
   claim if succeeds { identical(writer.current.icons, old writer.current.icons) }
   claim if succeeds { Saver.commit never failed }
 
@@ -163,7 +164,13 @@ fn make_room(edit writer: Saver, pictures: [Extent], patience: Duration, edit mo
     return Room { sheet, areas: plan.areas }
   }
 
-  growth.enlarge_to_fit(sheet, writer.kept_areas(), wanted) else fail too_large()
+  var room = growth.enlarge_to_fit(sheet, writer.kept_areas(), wanted) else fail too_large()
+  if room.sheet.width != sheet.width {
+    // A previewer may still hold a sheet of that width, from before a compaction.
+    room.sheet.width = writer.free_width_from(room.sheet.width) else fail too_large()
+  }
+
+  room
 }
 
 // Commits each step. Returns false if a previewer still holds an area that a step was to free.

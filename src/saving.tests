@@ -2,6 +2,7 @@ import io
 import system { FakeDisk }
 import ./atlas
 import ./model { Looks, current_looks, expect_tidy, icon_of, picture_of, surplus_bytes }
+import ./previewer
 
 with Fs, Disk, FileInfo, FileControl = FakeDisk.new()
 
@@ -52,6 +53,25 @@ test "each way of finding room is taken" {
   var writer = Saver.open("a")
   expect save(edit writer, [way.icon()], 0s).moved == way.moved
   expect writer.current.extent().text() == way.sheet
+}
+
+test "a sheet that grows passes over the widths that previewers hold" {
+  atlas.create("a", Index(Extent { width: 5, height: 9 }, 0))
+  var writer = Saver.open("a"), holds = List<previewer.Hold>(), model: Looks = Map()
+  for width in [4, 1] {
+    holds.push(previewer.hold("a"))
+    writer.commit(Index { ..writer.current, width, height: 1 }, Map())
+  }
+
+  _ = take writer
+  save_in_both(edit model, [icon_of((:pen, 4, 1, 1, false))])
+  expect io.list("a")
+      .filter(entry => entry.name.starts_with("sheet-"))
+      .map(entry => entry.stat.size)
+    == [4 * 4, 5 * 9 * 4, 6 * 4]
+
+  holds.clear()
+  expect_tidy(model)
 }
 
 test "a save that a full disk stopped is cleared up while the disk is still full" {
