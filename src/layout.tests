@@ -1,0 +1,68 @@
+type Spot = Int where 0 <= it <= 20
+type Small = Int where 1 <= it <= 6
+type Width = Int where 6 <= it <= 30
+type Count = Int where 1 <= it <= 60
+type Drawn = List<(Spot, Spot, Small, Small)>
+
+// Leaves out each area that would overlap an earlier one.
+fn areas_of(drawn: Drawn) -> List<Rect> {
+  var areas = List<Rect>()
+  for (x, y, width, height) in drawn {
+    area = Rect { x, y, width, height }
+    if not areas.any(other => other.overlaps(area)) { areas.push(area) }
+  }
+
+  areas
+}
+
+fn in_a_column(sizes: [Extent]) -> List<Rect> {
+  var y = 0
+  sizes.map(size => {
+    y += size.height
+    Rect { x: 0, y: y - size.height, width: size.width, height: size.height }
+  })
+}
+
+fn Layout.expect_to_hold(self, given: [Rect]) {
+  expect @areas.map(area => area.extent()) == given.map(area => area.extent())
+  for i, area in @areas {
+    expect area.right() <= @sheet.width and area.bottom() <= @sheet.height
+    expect not @areas[..i].any(other => other.overlaps(area))
+  }
+}
+
+fn Layout.vacant_rows(self) -> Int {
+  List
+    .filled_by(@sheet.height, y => y)
+    .count(y => { not @areas.any(area => area.y <= y < area.bottom()) })
+}
+
+test "a layout has the width that's asked for, and no vacant row" (drawn: Drawn, width: Width) {
+  areas = areas_of(drawn)
+  found = at_width(areas, width) else panic("no layout")
+  found.expect_to_hold(areas)
+  expect found.sheet.width == width
+  if areas.is_empty() { expect found.sheet.height == 1 } else { expect found.vacant_rows() == 0 }
+  expect at_width(found.areas, width)?.sheet == found.sheet
+}
+
+test "areas of one size take the least height" (count: Count, a: Small, b: Small, width: Width) {
+  areas = in_a_column(List.filled(count, Extent { width: a, height: b }))
+  expect at_width(areas, width)?.sheet.height == count.ceil_div(width / a) * b
+}
+
+// These fill a square of 5 by 5 around its middle pixel, which repacking doesn't find.
+fn pinwheel(top: Int) -> List<Rect> {
+  areas_of([(0, top, 3, 2), (3, top, 2, 3), (2, top + 3, 3, 2), (0, top + 2, 2, 3)])
+}
+
+test "an arrangement that repacking can't match is kept, without its vacant rows" {
+  expect repacked(pinwheel(3), 5)?.sheet.height == 7
+  expect at_width(pinwheel(3), 5)
+    == Layout { sheet: Extent { width: 5, height: 5 }, areas: pinwheel(0) }
+}
+
+test "there's no layout if the sheet would be too tall" {
+  areas = [0, 1].map(x => Rect { x, y: 0, width: 1, height: max_side })
+  expect at_width(areas, 1) is none
+}
