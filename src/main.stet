@@ -4,6 +4,7 @@ import file_details
 import io
 import system
 import ./atlas
+import ./compacting
 import ./icon
 import ./index { Index, Padding }
 import ./previewer
@@ -77,7 +78,7 @@ claim never uses Saver.trim except [Saver.reclaim]
 claim never uses Saver.remove_unused except [Saver.reclaim]
 
 // These have claims about which icons each commit has.
-claim never uses Saver.commit except [saving.save, saving.remove]
+claim never uses Saver.commit except [saving.save, saving.remove, compacting.compact]
 
 // Keeps icons in one large sheet of pixels, which previewers can read while it's being changed.
 data Options { folder: cli.File, command: Command }
@@ -88,6 +89,7 @@ type Command =
   | save(files: Files, SaveOptions)
   | remove(names: Names)  // remove icons
   | reclaim  // free the areas that no index names, and say how tightly the sheet is packed
+  | compact(CompactOptions)  // repack every picture onto a tight sheet
   | export(name: Text)  // print all the sizes of an icon, as PAM
   | list  // print where each size of each icon is
   | check  // compare every picture's pixels with its checksum
@@ -106,9 +108,15 @@ data SaveOptions {
   wait: Duration = 1s,  // how long previewers get to follow a move, before the sheet is enlarged
 }
 
+data CompactOptions {
+  width: Side,          // the new sheet's width, in pixels
+  wait: Duration = 1s,  // how long previewers get to follow a switch
+}
+
 Options is cli.Cli { folder as "ATLAS", command as "COMMAND" }
 InitOptions is cli.Cli
 SaveOptions is cli.Cli
+CompactOptions is cli.Cli
 
 fn main() -> u8 {
   options = cli.read<Options>("iconsheet") catch e { return cli.report(e) }
@@ -138,6 +146,7 @@ fn run(target: Path, command: Command) {
     :save(files, options) => save(target, files.map(file => file.path()), options.wait)
     :remove(names) => remove(target, names)
     :reclaim => Console.print(report.describe(Saver.open(target)))
+    :compact(options) => compact(target, options)
     :export(name) => export(target, name)
     :list => list(target)
     :check => check(target)
@@ -179,6 +188,24 @@ fn remove(target: Path, names: [Text]) {
   removed = saving.remove(edit writer, names)
   Console.print("removed {removed.with_noun("icon", "icons")}")
   Console.print(report.describe(writer))
+}
+
+fn compact(target: Path, options: CompactOptions) {
+  var writer = Saver.open(target)
+  before = writer.current.extent()
+  match compacting.compact(edit writer, options.width, options.wait) {
+    :already_compact => Console.print("already compact")
+    :compacted(left_behind) => {
+      for width in left_behind {
+        name = system.unquoted_line(atlas.sheet_name(width))
+        Log.line("iconsheet: {name} is still held; run `reclaim` once its previewer has gone")
+      }
+
+      Console.print("compacted {before.text()} to {writer.current.extent().text()}")
+    }
+  }
+
+  Console.print(report.describe_sheet(writer))
 }
 
 fn export(from: Path, name: Str) {

@@ -5,6 +5,8 @@ import server/scenarios {
   CommandResult, HostProcess, becomes_true, check_all_or_nothing, check_concurrent, main_host,
   read_file, read_file_bytes, run_command, start_command, write_file,
 }
+import ./pam { Picture }
+import ./rect { Rect }
 
 // The disk is kept in memory, and a saver restores a sheet to whatever size a damaged index says.
 fn with_tool(scene: fn()) {
@@ -567,7 +569,8 @@ fn remove_file(path: Path) {
 }
 
 test "a saver refuses a sheet that has a hard link, until the other name is gone" with scenarios {
-  command = each("remove pen", "remove cup", "save ink.pam", "save pen.pam", "reclaim")
+  command =
+    each("remove pen", "remove cup", "save ink.pam", "save pen.pam", "reclaim", "compact --width 3")
   with_tool(() => {
     fill_small_sheet()
     write_file("ink.pam", square(1, "b"))
@@ -603,7 +606,7 @@ fn three_dots() -> Text {
   }.encode()
 }
 
-fn dot_at(x: Int, y: Int) -> rect.Rect { rect.Rect { x, y, width: 1, height: 1 } }
+fn dot_at(x: Int, y: Int) -> Rect { Rect { x, y, width: 1, height: 1 } }
 
 // Makes that atlas as an interrupted copy leaves it, with these bytes of its sheet or with none.
 fn copy_partly(surviving: Str?) {
@@ -713,5 +716,140 @@ test "a save that fills the disk gives back the rows or the sheet that it added"
     set_free_bytes(3000)
     expect warned("save ink.pam", "the disk is full") == (1, [])
     expect files_in("a") == before
+  })
+}
+
+// Writes an atlas whose pictures are at these places, and whose icon "twin", if it has an icon "a",
+// shares that one's picture. Each picture is listed by its icon's name and its bytes.
+fn write_atlas(sheet: Extent, padding: Padding, pictures: [(Text, Text, Rect)], pixels: Str) {
+  var written = Index { ..Index(sheet, padding), generation: 3 }
+  for (name, bytes, place) in pictures {
+    digest = Picture { extent: place.extent(), pixels: copy bytes.bytes }.digest()
+    written.pictures[digest] = place
+    written.icons[name] = [digest]
+  }
+
+  if written.icons.get("a") is some(digests) { written.icons["twin"] = digests }
+  write_file("a/index.json", written.encode())
+  write_file("a/sheet-{sheet.width}.rgba", pixels)
+}
+
+fn blank(pixels: Int) -> Text { "\0".repeat(4 * pixels) }
+
+fn write_lone_pen() {
+  pen = ("pen", "AAAABBBB", Rect { x: 3, y: 3, width: 2, height: 1 })
+  write_atlas(Extent { width: 6, height: 5 }, 1, [pen], blank(21) + "AAAABBBB" + blank(7))
+}
+
+// Five dots on a sheet of 2 by 6, of which d is damaged.
+fn write_scattered_dots() {
+  dots: List<(Text, Text, Rect)> = [
+    ("a", "AAAA", dot_at(1, 0)),
+    ("b", "BBBB", dot_at(0, 2)),
+    ("c", "CCCC", dot_at(1, 3)),
+    ("d", "DDDD", dot_at(0, 5)),
+    ("e", "EEEE", dot_at(1, 5)),
+  ]
+  pixels = "{blank(1)}AAAA{blank(2)}BBBB{blank(2)}CCCC{blank(2)}XDDDEEEE"
+  write_atlas(Extent { width: 2, height: 6 }, 0, dots, pixels)
+}
+
+fn names_in_atlas() -> List<Text> { files_in("a").map(file => file.0) }
+
+test "compact gives the sheet the width that's asked for, unless it's too narrow" with scenarios {
+  with_tool(() => {
+    write_lone_pen()
+    expect ok("compact --width 4").starts_with("compacted 6x5 to 4x3\n")
+    before = files_in("a")
+    expect warned("compact --width 3", "narrow") == (1, [])
+    for width in [0, -1, rect.max_side + 1] {
+      expect run_command("a compact --width {width}").exit_code == 2
+    }
+
+    expect files_in("a") == before
+    expect ok("compact --width 7").lines() == [
+      "compacted 4x3 to 7x3",
+      "1 icon and 1 picture on a sheet of 7x3: 57.1% packed, 0.0% held, 42.8% vacant",
+    ]
+    expect ok("export pen")
+      == "P7\nWIDTH 2\nHEIGHT 1\nDEPTH 4\nMAXVAL 255\nTUPLTYPE RGB_ALPHA\nENDHDR\nAAAABBBB"
+    expect names_in_atlas() == ["index.json", "sheet-7.rgba"]
+  })
+}
+
+test "compact can keep the width, and carries shared and damaged pictures over" with scenarios {
+  with_tool(() => {
+    write_scattered_dots()
+    packed = "6 icons and 5 pictures on a sheet of 2x3: 83.3% packed, 0.0% held, 16.6% vacant"
+    expect ok("compact --width 2").lines() == ["compacted 2x6 to 2x3", packed]
+    expect warned("check", "damaged") == (1, ["d is damaged"])
+    expect ink_on("sheet-2.rgba").contains("XDDD")
+    expect names_in_atlas() == ["index.json", "sheet-2.rgba"]
+
+    before = files_in("a")
+    expect ok("compact --width 2").lines() == ["already compact", packed]
+    expect files_in("a") == before
+  })
+}
+
+test "compact gives the old sheet back as soon as its previewer has followed" with scenarios {
+  with_tool(() => {
+    write_scattered_dots()
+    process = start_previewer()
+    width = each(2, 5)
+    compaction = start_command("a compact --width {width} --wait 1m")
+    expect compaction.wait_for_exit(30s) is none
+
+    process.close_input()
+    expect compaction.wait_for_exit(1s) == 0 and compaction.stderr() == ""
+    expect names_in_atlas() == ["index.json", "sheet-{width}.rgba"]
+  })
+}
+
+test "a previewer that stays behind keeps its sheet, and compact only warns" with scenarios {
+  with_tool(() => {
+    write_scattered_dots()
+    sheet = read_file("a/sheet-2.rgba")
+    process = start_previewer()
+    compaction = start_command("a compact --width 1")
+    expect compaction.wait_for_exit(900ms) is none
+    expect compaction.wait_for_exit(1s) == 0
+    expect compaction.stdout().starts_with("compacted 2x6 to 1x5\n")
+    expect compaction.stderr()
+      == "iconsheet: sheet-2.rgba is still held; run `reclaim` once its previewer has gone\n"
+
+    // The first needs another width on the way, and the second would have made the sheet 2 wide.
+    _ = ok("remove b")
+    expect warned("compact --width 1", "held").1[0] == "compacted 1x5 to 1x4"
+    expect put("jar", square(2, "j")).contains("on a sheet of 3x")
+    expect read_file("a/sheet-2.rgba") == sheet
+
+    process.close_input()
+    expect process.wait_for_exit(1s) == 0
+    _ = ok("reclaim")
+    expect names_in_atlas() == ["index.json", "sheet-3.rgba"]
+  })
+}
+
+test "a hold on the very width that's needed stops compact, until it ends" with scenarios {
+  with_tool(() => {
+    write_scattered_dots()
+    sheet = read_file("a/sheet-2.rgba")
+    process = start_previewer()
+    for _ in 0..2 { expect warned("compact --width 2", "held") == (1, []) }
+    expect read_file("a/sheet-2.rgba") == sheet
+
+    process.close_input()
+    expect process.wait_for_exit(1s) == 0
+    expect ok("compact --width 2").starts_with("compacted 3x3 to 2x3\n")
+    expect names_in_atlas() == ["index.json", "sheet-2.rgba"]
+  })
+}
+
+test "compact restores a short sheet first" with scenarios {
+  with_tool(() => {
+    copy_partly("CCCCBB")
+    expect warned("compact --width 3", "shorter").1[0] == "compacted 2x4 to 3x1"
+    expect warned("check", "damaged") == (1, ["a is damaged", "b is damaged"])
   })
 }

@@ -2,8 +2,14 @@
 import ./rect { Rect }
 import ./saver { Saver }
 
-// Padding counts as packed, and an area that only previewers still name counts as held.
 pub fn describe(writer: Saver) -> Text {
+  reclaimed = writer.reclaimed.size.with_noun("area", "areas")
+  "reclaimed {reclaimed} of {pixels_in(writer.reclaimed).with_noun("pixel", "pixels")}\n"
+    + describe_sheet(writer)
+}
+
+// Padding counts as packed, and an area that only previewers still name counts as held.
+pub fn describe_sheet(writer: Saver) -> Text {
   current = writer.current
   whole = current.extent().pixel_count()
   packed = pixels_in(current.areas())
@@ -13,9 +19,7 @@ pub fn describe(writer: Saver) -> Text {
 
   icons = current.icons.size.with_noun("icon", "icons")
   pictures = current.pictures.size.with_noun("picture", "pictures")
-  reclaimed = writer.reclaimed.size.with_noun("area", "areas")
-  "reclaimed {reclaimed} of {pixels_in(writer.reclaimed).with_noun("pixel", "pixels")}\n"
-    + "{icons} and {pictures} on a sheet of {current.extent().text()}: "
+  "{icons} and {pictures} on a sheet of {current.extent().text()}: "
     + "{percent(packed, whole)} packed, {percent(kept - packed, whole)} held, "
     + "{percent(whole - kept, whole)} vacant"
 }

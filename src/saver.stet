@@ -108,9 +108,9 @@ pub fn Saver.held_areas(self) -> List<Rect> {
 
 // The widths of the sheets that are needed. A sheet is named by its width, so a new one can't have
 // any of these.
-pub fn Saver.widths_in_use(self) -> List<Side> {
-  [@current.width] + @held.map(earlier => earlier.width)
-}
+pub fn Saver.widths_in_use(self) -> List<Side> { [@current.width] + @held_widths() }
+
+pub fn Saver.held_widths(self) -> List<Side> { @held.map(earlier => earlier.width) }
 
 // Returns the least width that a new sheet can have, of those from `least` up.
 pub fn Saver.free_width_from(self, least: Side) -> Side? {
@@ -288,10 +288,26 @@ fn Saver.draw(self, onto: Sheet, kept: Kept, next: Index, fresh: Map<Digest, Pic
 // Returns true once no previewer holds any of these areas, or false at the deadline.
 pub fn Saver.wait_for_release(edit self, areas: [Rect], deadline: MonotonicTime) -> Bool {
   while @held_areas().any(area => areas.has(area)) {
-    if Clock.monotonic() >= deadline or tasks.sleep(20ms) is not :woke { return false }
-    @reclaim()
+    if not @look_again(deadline) { return false }
   }
 
+  true
+}
+
+// Returns true once no previewer holds an earlier index of any of these widths, or false at the
+// deadline.
+pub fn Saver.wait_for_sheets(edit self, widths: [Side], deadline: MonotonicTime) -> Bool {
+  while @held.any(earlier => widths.has(earlier.width)) {
+    if not @look_again(deadline) { return false }
+  }
+
+  true
+}
+
+// Waits a moment, and gives back what previewers have let go of. Returns false at the deadline.
+fn Saver.look_again(edit self, deadline: MonotonicTime) -> Bool {
+  if Clock.monotonic() >= deadline or tasks.sleep(20ms) is not :woke { return false }
+  @reclaim()
   true
 }
 

@@ -205,4 +205,4 @@ fn after_moves(before: Index, step: [Move]) -> Index {
   after
 }
 
-fn too_large() -> error.Error { error.other("the sheet would be larger than a file can be") }
+pub fn too_large() -> error.Error { error.other("the sheet would be larger than a file can be") }

@@ -1,0 +1,73 @@
+// Compacting: choosing a tight sheet, and switching to it while previewers keep running. Every
+// picture is copied to a new file, so the old sheet stays as it is for as long as it's held.
+import error
+import ./atlas
+import ./index { Index }
+import ./layout { Layout }
+import ./rect { Side }
+import ./saver { Saver }
+import ./saving
+
+// `left_behind` has the widths of the old sheets that previewers still hold.
+pub type Outcome = already_compact | compacted(left_behind: List<Side>)
+
+// `patience` is how long previewers get to follow each switch.
+pub fn compact(edit writer: Saver, width: Side, patience: Duration) -> Outcome {
+  spec before = old writer.current
+  claim if succeeds { writer.current.width == width }
+
+  // No commit changes an icon's list or the padding, or brings pixels of its own. So each picture
+  // keeps its size, and is drawn with the bytes from its old place.
+  claim before Saver.commit(_, next, fresh) {
+    identical(next.icons, before.icons) and next.padding == before.padding and fresh.is_empty()
+  }
+
+  claim before Saver.commit(_, _, _) { Saver.commit never failed }
+  claim if succeeds and result is :already_compact { Saver.commit never called }
+
+  tight = layout_at(writer.current, width) else return :already_compact
+  next = rearranged(writer.current, tight)
+
+  // A sheet is named by its width, so the present one has to go before another can have that name.
+  if next.width == writer.current.width {
+    needed = tight.areas.map(area => area.right()).max() else 1
+    detour = writer.free_width_from(needed) else fail saving.too_large()
+    writer.commit(Index { ..next, width: detour }, Map())
+  }
+
+  if not writer.wait_for_sheets([next.width], Clock.monotonic() + patience) {
+    name = atlas.sheet_name(next.width)
+    fail error.other("{name} is still held; run `compact` again once its previewer has gone")
+  }
+
+  writer.commit(next, Map())
+  _ = writer.wait_for_sheets(writer.held_widths(), Clock.monotonic() + patience)
+  :compacted(Set.of(writer.held_widths()).keys())
+}
+
+// Returns none if the sheet has that width already, and no shorter one is found.
+fn layout_at(current: Index, width: Side) -> Layout? {
+  areas = current.areas()
+  if areas.map(area => area.width).max() is some(widest) and widest > width {
+    fail error.other("a width of {width} is too narrow: a picture needs {widest} with its padding")
+  }
+
+  found = layout.at_width(areas, width) else fail saving.too_large()
+  if width == current.width and found.sheet.height >= current.height { none } else { found }
+}
+
+fn rearranged(before: Index, tight: Layout) -> Index {
+  claim result.extent() == tight.sheet and result.padding == before.padding
+  claim identical(result.icons, before.icons)
+  claim every digest: Text {
+    result.pictures.get(digest)?.extent() == before.pictures.get(digest)?.extent()
+  }
+
+  var after = Index { ..before, width: tight.sheet.width, height: tight.sheet.height }, placed = 0
+  for digest, place in before.pictures {
+    after.pictures[digest] = before.place_in(tight.areas[placed], place.extent())
+    placed += 1
+  }
+
+  after
+}
