@@ -32,13 +32,14 @@ None.
 - The sheet grows by a quarter at a time, downward until it's twice as tall as it's wide, and then
   sideways. If a previewer still holds a sheet of the new width, it takes the next width that's
   free. Only `compact` shrinks it. A side can't pass 2^30 pixels, where file offsets would overflow.
-- Without `--width`, `compact` tries a range of widths, and may miss the smallest sheet. It prefers
-  one that's 90% packed with neither side more than twice the other, to a smaller one that isn't.
+- Without `--width`, `compact` tries a range of widths, and may miss the smallest sheet. With 200
+  pictures or more, it prefers one that's 90% packed, with neither side more than twice the other,
+  to a smaller one that isn't.
 - Its eight best sheets count as equally compact, if they're within 5% of the first. It takes the
   best whose width is neither the present one nor held, and never trades one of them for another.
 - If closing up the vacant rows and columns gives a smaller sheet than repacking, `compact` does
-  that. But it doesn't leave 200 pictures or more on a long sheet in this way, unless repacking
-  would too. So a long sheet that's smaller than any repacked one may keep a vacant row or column.
+  that, with the same preference. So a long sheet of 200 pictures or more may be "already compact"
+  with a vacant row or column, if no squarish one is smaller.
 - To keep the present width, `compact` switches twice, by way of a sheet of another width, and gives
   previewers `--wait` each time. If it stops in between, the atlas stays at that other width.
 - A `compact` that doesn't switch neither waits for previewers nor warns about them.

@@ -1,6 +1,7 @@
 // Compacting: choosing a tight sheet, and switching to it while previewers keep running. Every
 // picture is copied to a new file, so the old sheet stays as it is for as long as it's held.
 import error
+import system
 import ./atlas
 import ./index { Index }
 import ./layout { Layout }
@@ -12,9 +13,12 @@ import ./saving
 pub type Outcome = already_compact | compacted(left_behind: List<Side>)
 
 // `patience` is how long previewers get to follow each switch.
-pub fn compact(edit writer: Saver, width: Side, patience: Duration) -> Outcome {
+pub fn compact(edit writer: Saver, width: Side?, patience: Duration) -> Outcome {
   spec before = old writer.current
-  claim if succeeds { writer.current.width == width }
+  claim if succeeds and width is some(asked) { writer.current.width == asked }
+  claim if succeeds and width is none {
+    writer.current.width * writer.current.height <= before.width * before.height
+  }
 
   // No commit changes an icon's list or the padding, or brings pixels of its own. So each picture
   // keeps its size, and is drawn with the bytes from its old place.
@@ -25,7 +29,7 @@ pub fn compact(edit writer: Saver, width: Side, patience: Duration) -> Outcome {
   claim before Saver.commit(_, _, _) { Saver.commit never failed }
   claim if succeeds and result is :already_compact { Saver.commit never called }
 
-  tight = layout_at(writer.current, width) else return :already_compact
+  tight = choose_layout(writer, width) else return :already_compact
   next = rearranged(writer.current, tight)
 
   // A sheet is named by its width, so the present one has to go before another can have that name.
@@ -36,7 +40,7 @@ pub fn compact(edit writer: Saver, width: Side, patience: Duration) -> Outcome {
   }
 
   if not writer.wait_for_sheets([next.width], Clock.monotonic() + patience) {
-    name = atlas.sheet_name(next.width)
+    name = system.unquoted_line(atlas.sheet_name(next.width))
     fail error.other("{name} is still held; run `compact` again once its previewer has gone")
   }
 
@@ -45,9 +49,11 @@ pub fn compact(edit writer: Saver, width: Side, patience: Duration) -> Outcome {
   :compacted(Set.of(writer.held_widths()).keys())
 }
 
-// Returns none if the sheet has that width already, and no shorter one is found.
-fn layout_at(current: Index, width: Side) -> Layout? {
+// Returns none if no smaller sheet is found, and no other width is asked for.
+fn choose_layout(writer: Saver, asked: Side?) -> Layout? {
+  current = writer.current
   areas = current.areas()
+  width = asked else return layout.smaller_than(current.extent(), areas, writer.widths_in_use())
   if areas.map(area => area.width).max() is some(widest) and widest > width {
     fail error.other("a width of {width} is too narrow: a picture needs {widest} with its padding")
   }

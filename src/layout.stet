@@ -1,6 +1,12 @@
 // Lays out all of a sheet's areas again, as tightly as it can.
 import ./packing
-import ./rect { Extent, Rect, Side, max_side }
+import ./rect { Extent, Rect, Side, max_side, pixels_in }
+
+// With this many areas, a layout that `is_good` is preferred to a smaller one that isn't.
+const theme_size = 200
+
+// How many layouts count as equally compact, so that there's a choice of widths.
+const max_finalists = 8
 
 // A sheet's size, and the new place of each area, in the order that they were given.
 pub data Layout { sheet: Extent, areas: List<Rect> }
@@ -15,11 +21,80 @@ pub fn at_width(areas: [Rect], width: Side) -> Layout? {
     best = closed
   }
 
-  (try best).with_width(width)
+  var found = try best
+  found.sheet.width = width
+  found
 }
 
-pub fn Layout.with_width(take self, width: Side) -> Layout {
-  Layout { sheet: Extent { ..@sheet, width }, areas: @areas }
+// Returns a layout of less area than the sheet, if it finds one. It avoids the widths in use if
+// another is about as good.
+pub fn smaller_than(sheet: Extent, areas: [Rect], widths_in_use: [Side]) -> Layout? {
+  claim if result is some(found) { found.sheet.pixel_count() < sheet.pixel_count() }
+
+  closed = closed_up(areas)
+  var choices = finalists(areas)
+
+  // Any finalist may be what the last compaction chose, so repeating it has to leave that alone.
+  if closed.sheet == sheet and choices.any(choice => choice.sheet == sheet) { return none }
+
+  if choices.first() is some(best) and closed.beats(best) {
+    choices.insert(0, closed)
+    keep_near_first(edit choices)
+  }
+
+  choices.retain(choice => choice.sheet.pixel_count() < sheet.pixel_count())
+  choices.first_where(choice => not widths_in_use.has(choice.sheet.width)) else choices.first()
+}
+
+fn Layout.beats(self, other: Layout) -> Bool {
+  @sheet.pixel_count() < other.sheet.pixel_count()
+    and (@areas.size < theme_size or @is_good() or not other.is_good())
+}
+
+// Returns the best layouts that repacking finds, in order. Their sheets depend only on the areas'
+// sizes.
+fn finalists(areas: [Rect]) -> List<Layout> {
+  var found = widths_to_try(areas).filter_map(width => repacked(areas, width))
+  if areas.size >= theme_size and found.any(layout => layout.is_good()) {
+    found.retain(layout => layout.is_good())
+  }
+
+  found.sort_by(layout => {
+    Extent { width, height } = layout.sheet
+    (width * height, max(width, height), width)
+  })
+
+  found.dedup_by(layout => layout.sheet.width)
+  found.truncate(max_finalists)
+  keep_near_first(edit found)
+  found
+}
+
+// Drops the layouts that are more than 5% larger than the first.
+fn keep_near_first(edit layouts: List<Layout>) {
+  least = layouts.first()?.sheet.pixel_count() else return
+  layouts.retain(layout => layout.sheet.pixel_count() - least <= least / 20)
+}
+
+// Whether it's at least 90% packed, and neither side is more than twice the other.
+fn Layout.is_good(self) -> Bool {
+  10 * i128(pixels_in(@areas)) >= 9 * i128(@sheet.pixel_count())
+    and max(@sheet.width, @sheet.height) <= 2 * min(@sheet.width, @sheet.height)
+}
+
+// From half to twice the width of a full square, or of a full sheet as tall as the tallest area.
+fn widths_to_try(areas: [Rect]) -> List<Side> {
+  widest = areas.map(area => area.width).max() else return [1]
+  heights = Set.of(areas.map(area => area.height)).keys()
+  pixels = pixels_in(areas)
+  ideal = min(pixels.isqrt(), pixels / (heights.max() else 1))
+  least = max(ideal / 2, widest)
+  most = min(2 * max(ideal, widest), max_side)
+
+  // Each try costs a pass over the areas for each height. A large sheet needs few tries, since
+  // little of it is near an edge.
+  steps = (4_000_000 / areas.size / heights.size).clamp(8, 64)
+  Set.of(List.filled_by(steps + 1, i => Side(least + (most - least) * i / steps))).keys()
 }
 
 // Packs the areas into at most this width. The sheet's size depends only on their sizes.

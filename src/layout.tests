@@ -66,3 +66,68 @@ test "there's no layout if the sheet would be too tall" {
   areas = [0, 1].map(x => Rect { x, y: 0, width: 1, height: max_side })
   expect at_width(areas, 1) is none
 }
+
+fn Layout.vacant_columns(self) -> Int {
+  List
+    .filled_by(@sheet.width, x => x)
+    .count(x => { not @areas.any(area => area.x <= x < area.right()) })
+}
+
+const vast = Extent { width: max_side, height: max_side }
+
+test "a smaller layout has no vacant row or column, and is never improved on" (
+  drawn: Drawn,
+  widths_in_use: List<Small>,
+) {
+  areas = areas_of(drawn)
+  found = smaller_than(vast, areas, widths_in_use.map(width => 2 * width)) else panic("no layout")
+  found.expect_to_hold(areas)
+  if areas.is_empty() {
+    expect found.sheet == Extent { width: 1, height: 1 }
+  } else {
+    expect (found.vacant_rows(), found.vacant_columns()) == (0, 0)
+  }
+
+  expect smaller_than(found.sheet, found.areas, [found.sheet.width]) is none
+}
+
+test "a sheet that repacking can't match loses just its vacant rows and columns" {
+  sheet = Extent { width: each(5, 6), height: each(6, 99) }
+  var full = pinwheel(1)
+  full.push(Rect { x: 2, y: 3, width: 1, height: 1 })
+  expect smaller_than(sheet, full, [sheet.width])?.sheet == Extent { width: 5, height: 5 }
+}
+
+fn theme(icons: Int, padding: Int) -> List<Rect> {
+  in_a_column([16, 22, 24, 32, 48, 64, 128].flat_map(side => {
+    List.filled(icons, Extent { width: side + 2 * padding, height: side + 2 * padding })
+  }))
+}
+
+type ThemeSize = Int where 200 <= it <= 260
+type Padding = Int where 0 <= it <= 255
+
+test "a theme ends 90% packed and squarish, even if its best widths are in use" (
+  icons: ThemeSize,
+  padding: Padding,
+) {
+  areas = theme(icons, padding)
+  var in_use = List<Side>()
+  for _ in 0..2 {
+    Extent { width, height } = smaller_than(vast, areas, in_use)?.sheet else panic("no layout")
+    expect 10 * areas.sum(area => area.width * area.height) >= 9 * width * height
+    expect width <= 2 * height and height <= 2 * width and not in_use.has(width)
+    in_use.push(width)
+  }
+}
+
+test "a long sheet is kept if no other is smaller, and never made for a theme" {
+  dots = in_a_column(List.filled(211, Extent { width: 1, height: 1 }))
+  expect smaller_than(Extent { width: 1, height: each(211, 212) }, dots, []) is none
+  expect smaller_than(vast, dots, [])?.sheet == Extent { width: 12, height: 18 }
+}
+
+test "one tall area doesn't leave the sheet mostly vacant" {
+  sizes = List.filled(100, Extent { width: 10, height: 10 }) + [Extent { width: 10, height: 1000 }]
+  expect finalists(in_a_column(sizes))[0].sheet == Extent { width: 20, height: 1000 }
+}

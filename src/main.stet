@@ -109,7 +109,7 @@ data SaveOptions {
 }
 
 data CompactOptions {
-  width: Side,          // the new sheet's width, in pixels
+  width: Side?,         // the new sheet's width, in pixels; by default, whatever packs best
   wait: Duration = 1s,  // how long previewers get to follow a switch
 }
 

@@ -756,11 +756,13 @@ fn write_scattered_dots() {
 
 fn names_in_atlas() -> List<Text> { files_in("a").map(file => file.0) }
 
-test "compact gives the sheet the width that's asked for, unless it's too narrow" with scenarios {
+test "compact chooses a width, or takes any that isn't too narrow" with scenarios {
   with_tool(() => {
     write_lone_pen()
-    expect ok("compact --width 4").starts_with("compacted 6x5 to 4x3\n")
+    packed = "1 icon and 1 picture on a sheet of 4x3: 100.0% packed, 0.0% held, 0.0% vacant"
+    expect ok("compact").lines() == ["compacted 6x5 to 4x3", packed]
     before = files_in("a")
+    expect ok("compact").lines() == ["already compact", packed]
     expect warned("compact --width 3", "narrow") == (1, [])
     for width in [0, -1, rect.max_side + 1] {
       expect run_command("a compact --width {width}").exit_code == 2
@@ -851,5 +853,34 @@ test "compact restores a short sheet first" with scenarios {
     copy_partly("CCCCBB")
     expect warned("compact --width 3", "shorter").1[0] == "compacted 2x4 to 3x1"
     expect warned("check", "damaged") == (1, ["a is damaged", "b is damaged"])
+  })
+}
+
+test "an empty atlas is compacted to one row" with scenarios {
+  with_tool(() => {
+    write_atlas(Extent { width: 3, height: 2 }, 1, [], blank(6))
+    (options, sheet) = each(("", "1x1"), (" --width 3", "3x1"), (" --width 9", "9x1"))
+    expect ok("compact{options}").lines() == [
+      "compacted 3x2 to {sheet}",
+      "0 icons and 0 pictures on a sheet of {sheet}: 0.0% packed, 0.0% held, 100.0% vacant",
+    ]
+    expect ok("compact{options}").starts_with("already compact\n")
+  })
+}
+
+test "compact chooses a width that no previewer holds, if one is as good" with scenarios {
+  with_tool(() => {
+    write_scattered_dots()
+    _ = ok("remove a twin")
+    _ = ok("compact --width 2")
+    _ = put("jar", square(2, "j"))
+    _ = ok("remove jar")
+    process = start_previewer()
+    expect warned("compact", "held").1[0] == "compacted 2x4 to 1x4"
+
+    process.close_input()
+    expect process.wait_for_exit(1s) == 0
+    expect ok("compact").starts_with("already compact\n")
+    expect names_in_atlas() == ["index.json", "sheet-1.rgba"]
   })
 }

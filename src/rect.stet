@@ -20,6 +20,8 @@ pub data Rect { x: Coordinate, y: Coordinate, width: Side, height: Side }
 pub fn Rect.extent(self) -> Extent { Extent { width: @width, height: @height } }
 pub fn Rect.pixel_count(self) -> Int { @width * @height }
 
+pub fn pixels_in(areas: [Rect]) -> Int { areas.sum(area => area.pixel_count()) }
+
 // These are just past the last column and the last row.
 pub fn Rect.right(self) -> Int { @x + @width }
 pub fn Rect.bottom(self) -> Int { @y + @height }

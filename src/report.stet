@@ -1,5 +1,5 @@
 // Says how tightly a sheet is packed.
-import ./rect { Rect }
+import ./rect { pixels_in }
 import ./saver { Saver }
 
 pub fn describe(writer: Saver) -> Text {
@@ -23,8 +23,6 @@ pub fn describe_sheet(writer: Saver) -> Text {
     + "{percent(packed, whole)} packed, {percent(kept - packed, whole)} held, "
     + "{percent(whole - kept, whole)} vacant"
 }
-
-fn pixels_in(areas: [Rect]) -> Int { areas.sum(area => area.pixel_count()) }
 
 // Rounds down, so that 100% means all of it.
 fn percent(part: Int, whole: Int) -> Text {
