@@ -296,6 +296,7 @@ table Concurrent | arguments: Str {
   widen          | "a save jar.pam"
   remove         | "a remove pen"
   reclaim        | "a reclaim"
+  compact        | "a compact --width 4"
   export         | "a export pen"
 }
 
@@ -491,6 +492,7 @@ table Anywhere | arguments: Str {
   widen        | "save key.pam"
   remove       | "remove pen cup"
   reclaim      | "reclaim"
+  compact      | "compact"
   check        | "check"
 }
 
@@ -882,5 +884,28 @@ test "compact chooses a width that no previewer holds, if one is as good" with s
     expect process.wait_for_exit(1s) == 0
     expect ok("compact").starts_with("already compact\n")
     expect names_in_atlas() == ["index.json", "sheet-1.rgba"]
+  })
+}
+
+test "whatever fails during a compaction, every icon looks as it did" with scenarios {
+  with_tool(() => {
+    fragment_sheet()
+    check_all_or_nothing("a compact{each("", " --width 4")}", reads: fragmented_reads)
+  })
+}
+
+test "wherever a reader pauses, compactions don't change what it gets" with scenarios {
+  with_tool(() => {
+    write_scattered_dots()
+    operation = each(1..=20)
+    (exported, compacted) = sim.pause_at_file_operation(
+      operation,
+      1m,
+      () => ok("export c"),
+      _ => for width in [1, 2] { _ = run_command("a compact --width {width} --wait 0s") },
+    )
+
+    if operation == 20 { expect compacted is none }  // So no operation was left out.
+    expect exported == square(1, "C")
   })
 }

@@ -32,6 +32,8 @@ pub fn icon_of(drawing: Drawing) -> Icon {
 // Reads the file as another program's previewer would, and checks the padding too.
 pub fn looks_of(seen: Index) -> Looks {
   sheet = io.read("a/sheet-{seen.width}.rgba")
+  expect sheet.size >= seen.width * seen.height * 4
+
   var looks: Looks = Map()
   for name, digests in seen.icons {
     looks[name] = digests.map(digest => {
@@ -54,12 +56,18 @@ pub fn looks_of(seen: Index) -> Looks {
 
 pub fn current_looks() -> Looks { looks_of(index.decode(io.read("a/index.json"))) }
 
-// The bytes in the current sheet beyond its index's size, and in any wider sheet.
+// The bytes in the current sheet beyond its index's size, and in any sheet that was never current.
 pub fn surplus_bytes() -> Int {
   current = index.decode(io.read("a/index.json"))
+  earlier_widths = io.list_names("a").filter_map(name => {
+    if not name.starts_with("side-") { return none }
+    side = index.decode(io.read("a/{name}")) catch index.Unreadable(_) { return none }
+    if side.generation < current.generation { side.width } else { none }
+  })
+
   sizes = io.list("a").filter_map(entry => {
     width = try entry.name.strip_prefix("sheet-")?.strip_suffix(".rgba")?.to_int()
-    if width >= current.width { entry.stat.size } else { none }
+    if width == current.width or not earlier_widths.has(width) { entry.stat.size } else { none }
   })
 
   sizes.sum() - current.width * current.height * 4

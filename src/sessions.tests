@@ -1,10 +1,12 @@
-// Random sessions of saves, removals and holds, compared with a model.
+// Random sessions of saves, removals, compactions and holds, compared with a model.
+import error
 import file_details
 import io
 import sim
 import system { FakeDisk }
 import server/scenarios { HostProcess, becomes_true, run_command, start_command, write_file }
 import ./atlas
+import ./compacting
 import ./icon { Icon }
 import ./index { Index }
 import ./main as tool
@@ -17,7 +19,18 @@ import ./saver { Saver }
 import ./saving
 
 type Thin = Int where 0 <= it <= 1
-type Step = save_one(Drawing) | save_two(Drawing, Drawing) | remove(Name) | hold | release_any
+
+// Every picture fits in these, and they're few enough to be held often.
+type Width = Int where 7 <= it <= 10
+
+type Step =
+  | save_one(Drawing)
+  | save_two(Drawing, Drawing)
+  | remove(Name)
+  | compact(Width?)
+  | hold
+  | release_any
+
 type Session = List<Step> where it.size <= 30
 
 type Mishap = nothing | failed_call | failed_change | full_disk | power_cut
@@ -30,7 +43,7 @@ fn Step.icons(self) -> List<Icon> {
   match self {
     :save_one(drawing) => [icon_of(drawing)]
     :save_two(a, b) => if a.0 == b.0 { [icon_of(a)] } else { [icon_of(a), icon_of(b)] }
-    :remove(_) | :hold | :release_any => []
+    :remove(_) | :compact(_) | :hold | :release_any => []
   }
 }
 
@@ -52,9 +65,32 @@ fn take_step(step: Step, before: Looks, edit holds: Holds) {
       removed = saving.remove(edit writer, [name.name])
       expect removed == if before.has(name.name) { 1 } else { 0 }
     }
+    :compact(width) => compact(width, holds.map(hold => hold.0.index.width))
     :hold => holds.push((previewer.hold("a"), copy before))
     :release_any => if not holds.is_empty() { _ = holds.remove(Sim.below(holds.size)) }
   }
+}
+
+fn compact(width: Width?, held_widths: [Int]) {
+  var writer = Saver.open("a")
+  before = writer.current.extent()
+  _ = compacting.compact(edit writer, width, 0s) catch error.Error(e) {
+    expect held_widths.any(held => is_stopped_by(held, width, "{e}"))
+    return
+  }
+
+  if width is some(asked) {
+    expect writer.current.width == asked
+  } else {
+    expect writer.current.extent().pixel_count() <= before.pixel_count()
+  }
+
+  expect compacting.compact(edit writer, width, 0s) is :already_compact
+}
+
+// Whether the message blames a hold on a sheet of this width, and that's the one that's needed.
+fn is_stopped_by(held: Int, asked: Width?, message: Str) -> Bool {
+  held == (asked else held) and message.contains("sheet-{held}.rgba is still held; run `compact`")
 }
 
 test "every index, current or held, shows the icons as they were saved" (
@@ -170,10 +206,16 @@ fn start_previewer(looks: Looks) -> Previewer {
   Previewer { process, seen: index.decode(process.stdout()), looks }
 }
 
-// Runs a save or a removal, and may kill it before one of its file operations. Returns whether it
-// got to its end.
-fn run_change(step: Step, is_killed: Bool) -> Bool {
-  var command = if step is :remove(name) { "a remove {name.name}" } else { "a save --wait 50ms" }
+// Runs a saver, and may kill it before one of its file operations. Returns whether it got to its
+// end.
+fn run_change(step: Step, is_killed: Bool, held_widths: [Int]) -> Bool {
+  var command: Text = match step {
+    :remove(name) => "a remove {name.name}"
+    :compact(none) => "a compact --wait 50ms"
+    :compact(some(width)) => "a compact --wait 50ms --width {width}"
+    else => "a save --wait 50ms"
+  }
+
   for icon in step.icons() {
     write_file("{icon.name}.pam", icon.sizes.flat_map(picture => picture.encode()))
     command.add(" {icon.name}.pam")
@@ -187,7 +229,9 @@ fn run_change(step: Step, is_killed: Bool) -> Bool {
     () => run_command(command),
     caller => sim.kill(caller),
   )
-  expect killed is not none or result.exit_code == 0
+  is_stopped =
+    step is :compact(width) and held_widths.any(held => is_stopped_by(held, width, result.stderr))
+  expect killed is not none or result.exit_code == if is_stopped { 1 } else { 0 }
   killed is none
 }
 
@@ -207,7 +251,10 @@ test "killed savers leave the old icons or the new, and spare every previewer" (
           if is_killed { process.signal(:kill) } else { process.close_input() }
           expect process.wait_for_exit(1s) is not none
         }
-        :save_one(_) | :save_two(_, _) | :remove(_) => has_finished = run_change(step, is_killed)
+        :save_one(_) | :save_two(_, _) | :remove(_) | :compact(_) => {
+          has_finished =
+            run_change(step, is_killed, previewers.map(each_one => each_one.seen.width))
+        }
       }
 
       now = on_disk(current_looks)
