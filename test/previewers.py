@@ -1,5 +1,5 @@
 #!/usr/bin/env python3
-"""Previewers that follow README.md watch a mapped sheet while savers race and are killed."""
+"""Previewers that follow README.md watch a mapped sheet while savers race, compact and are killed."""
 import fcntl
 import json
 import mmap
@@ -45,11 +45,26 @@ def preview(savers, seconds):
             before = seen(index, sheet)
             time.sleep(seconds)
             assert seen(index, sheet) == before
+            assert os.path.getsize(f"atlas/sheet-{index['width']}.rgba") >= size
 
 
 def seen(index, sheet):
     places = index["pictures"].values()
     return [sheet[(place["y"] * index["width"] + place["x"]) * 4] for place in places]
+
+
+def run_or_kill(chance, *arguments):
+    command = [PROGRAM, "atlas", *arguments, "--wait", "50ms"]
+    process = subprocess.Popen(command, stdout=subprocess.DEVNULL, stderr=subprocess.PIPE)
+    is_killed = chance.random() < 0.5
+    if is_killed:
+        time.sleep(chance.random() * 0.01)
+        process.kill()
+
+    errors = process.communicate()[1]
+    if not (is_killed and process.returncode == -9):
+        is_stopped = arguments[0] == "compact" and b"still held; run `compact`" in errors
+        assert process.returncode == (1 if is_stopped else 0), errors
 
 
 def save(seed):
@@ -62,14 +77,9 @@ def save(seed):
                 file.write(b"P7\nWIDTH %d\nHEIGHT %d\nDEPTH 4\nMAXVAL 255\nENDHDR\n" % (side, side))
                 file.write(bytes([shade]) * side * side * 4)
 
-        command = [PROGRAM, "atlas", "save", "--wait", "50ms", path]
-        process = subprocess.Popen(command, stdout=subprocess.DEVNULL)
-        if chance.random() < 0.5:
-            time.sleep(chance.random() * 0.01)
-            process.kill()
-            assert process.wait() in (0, -9)
-        else:
-            assert process.wait() == 0
+        run_or_kill(chance, "save", path)
+        if chance.random() < 0.2:
+            run_or_kill(chance, "compact", *chance.choice([(), ("--width", "32"), ("--width", "40")]))
 
 
 subprocess.run([PROGRAM, "atlas", "init", "--width", "32", "--height", "32"], check=True)

@@ -80,3 +80,6 @@ for side in 200 201; do
   with_little_room small save large.pam
   diff -r small before
 done
+
+with_little_room small compact --width 9000
+diff -r small before

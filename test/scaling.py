@@ -51,4 +51,5 @@ expect_quick("reclaim")
 
 expect_quick("remove", *(str(i) for i in range(0, ICONS, 2)))
 expect_quick("save", draw("banner", [(4000, 1)]))
+expect_quick("compact")
 expect_quick("check")
