@@ -114,7 +114,9 @@ pub fn Saver.held_widths(self) -> List<Side> { @held.map(earlier => earlier.widt
 
 // Returns the least width that a new sheet can have, of those from `least` up.
 pub fn Saver.free_width_from(self, least: Side) -> Side? {
-  claim if result is some(width) { width >= least and not @widths_in_use().has(width) }
+  claim if result is some(width) {
+    width >= least and width != @current.width and every earlier in @held { earlier.width != width }
+  }
 
   in_use = @widths_in_use()
   var width = least
