@@ -810,6 +810,23 @@ test "compact gives the old sheet back as soon as its previewer has followed" wi
   })
 }
 
+test "a previewer can follow both switches of a compaction that keeps the width" with scenarios {
+  with_tool(() => {
+    write_scattered_dots()
+    var process = start_previewer()
+    compaction = start_command("a compact --width 2 --wait 10s")
+    for _ in 0..2 {
+      // Each switch gets a wait of its own.
+      expect compaction.wait_for_exit(7s) is none
+      expect read_file("a/index.json") != process.stdout()
+      replace(edit process, start_previewer()).close_input()
+    }
+
+    expect compaction.wait_for_exit(100ms) == 0 and compaction.stderr() == ""
+    expect names_in_atlas() == ["index.json", "sheet-2.rgba"]
+  })
+}
+
 test "a previewer that stays behind keeps its sheet, and compact only warns" with scenarios {
   with_tool(() => {
     write_scattered_dots()
