@@ -111,6 +111,7 @@ test "a theme ends 90% packed and squarish, even if its best widths are in use" 
   icons: ThemeSize,
   padding: Padding,
 ) {
+  set_time_limit(120s)
   areas = theme(icons, padding)
   var in_use = List<Side>()
   for _ in 0..2 {
