@@ -191,6 +191,9 @@ fn remove(target: Path, names: [Text]) {
 }
 
 fn compact(target: Path, options: CompactOptions) {
+  claim before compacting.compact(_, width, _) { width == options.width }
+  claim if succeeds { compacting.compact returned _ }
+
   var writer = Saver.open(target)
   before = writer.current.extent()
   match compacting.compact(edit writer, options.width, options.wait) {
