@@ -35,6 +35,7 @@ iconsheet atlas remove pen
 | `save FILE...` | Adds these icons, or replaces all of their sizes, in one switch. After moving pictures, it gives previewers `--wait` (1s) to follow, and enlarges the sheet if they don't. |
 | `remove NAME...` | Removes these icons in one switch. |
 | `reclaim` | Wipes what a killed save or a departed previewer left, and says how tightly the sheet is packed. `save` and `remove` do this too. |
+| `compact` | Repacks every picture onto a tight sheet, or onto one that's exactly `--width` wide. |
 | `list`, `export NAME` | Print where every icon is, or one icon's sizes as PAM. |
 | `check` | Compares each picture with its checksum. Saving a damaged icon again mends it. |
 | `hold` | Prints the index on one line, and holds it until standard input ends. |
@@ -42,23 +43,44 @@ iconsheet atlas remove pen
 It exits with 1 for a failure, and 2 for a wrong command line. If its output can't be written, it
 may exit with 101, or 141 for a closed pipe, after it has made its change.
 
+## Compacting
+
+Only `compact` makes the sheet smaller. Run it when the report shows much of the sheet vacant, as
+after a restyle or a large removal, and you don't expect to fill it again soon. Previewers can keep
+running. If it finds no smaller sheet, and `--width` asks for no other width, it prints
+`already compact`, and leaves the index alone.
+
+- **Time.** It copies every picture, while other savers wait. That took 1 to 2 s for 2,000 icons in
+  seven sizes, 3 s for 200,000 small pictures, and 30 s for 14,000 of a thousand different heights.
+- **Disk.** It needs room for the new sheet beside the old. If it fails, it gives back what it
+  hasn't switched to, and after a kill the next saver does.
+- **Previewers** have to load the new sheet. They get `--wait` (1s) to follow, and the old sheet is
+  removed as soon as they have. If one stays behind, `compact` warns, and the first saver after it
+  has gone removes the old sheet.
+- **Keeping the width** takes two copies, by way of a sheet of another width, since a sheet is named
+  by its width. If a previewer goes on holding a sheet of the width that's needed, `compact` fails
+  with "held", and may leave the atlas at that other width. Run it again once that one has gone.
+- **The next save** will probably enlarge the sheet by a quarter, since there are few gaps to draw
+  in. `--width` isn't remembered.
+
 ## Copying and mending
 
 To copy an atlas, use `flock atlas cp -a atlas copy`, which waits for savers.
 
 **Hard links.** The sheet is changed in place, so while it has a second name, as after
-`cp -al one two`, `save`, `remove` and `reclaim` refuse both atlases. A link that's made while one
-of them is running may not be noticed. To separate the two and keep both, stop the previewers of
-`two`, and give it files of its own:
+`cp -al one two`, `save`, `remove`, `reclaim` and `compact` refuse both atlases. A link that's made
+while one of them is running may not be noticed. To separate the two and keep both, stop the
+previewers of `two`, and give it files of its own:
 
 ```sh
 cp -a --sparse=never two two.new && sync && rm -r two && mv two.new two
 ```
 
 **A sheet that's short or missing,** as after an interrupted copy. `check` names the icons that are
-lost, and fails even if there are none. `save`, `remove` and `reclaim` warn, and first bring the
-sheet back to its size: every byte that's there stays, and the rest is transparent. Save the icons
-that `check` named, and the atlas is whole. Restart any previewer that had the old sheet open.
+lost, and fails even if there are none. `save`, `remove`, `reclaim` and `compact` warn, and first
+bring the sheet back to its size: every byte that's there stays, and the rest is transparent. Save
+the icons that `check` named, and the atlas is whole. Restart any previewer that had the old sheet
+open.
 
 **A full disk,** or any other error. An `init` that fails removes the files that it made, and a save
 gives back the rows or the wider sheet that it added, unless it has already switched to them. If
@@ -83,15 +105,16 @@ say, every saver to take its turn, and two different pictures never to have one 
 
 **Proved**
 - No write touches a pixel, or its padding, that the current index or a held one names. The saver
-  ensures that by a check before each area is written. No resize cuts one off, and no removal takes
-  the current index, a held one or the sheet of either. The program has no other way to change a
-  file that's there, apart from switching the index, restoring a sheet, and `init` in a folder that
-  has no index.
+  ensures that by a check before each area is written. No resize leaves a sheet shorter than such an
+  index says, and no removal takes the current index, a held one or the sheet of either. The program
+  has no other way to change a file that's there, apart from switching the index, restoring a sheet,
+  and `init` in a folder that has no index.
+- Neither a save nor `compact` tries to make a sheet of a width that it has found held.
 - Restoring a sheet writes only zeros, and only past the end of the file as it was found. If it
   fails, it cuts off no more than it added.
-- A save that fails gives space back by the same steps as `reclaim`, and only once it has read the
-  index again, and found that it wasn't switched. An `init` that fails clears up only once it has
-  looked again, and found no index. That they give all of it back is only tested.
+- A save or a `compact` that fails gives space back by the same steps as `reclaim`, and only once it
+  has read the index again, and found that it wasn't switched. An `init` that fails clears up only
+  once it has looked again, and found no index. That they give all of it back is only tested.
 - A command opens the atlas's folder once, and reaches its files only through that. So it keeps to
   one atlas, even if the folder is moved or a link to it is changed.
 - A saver opens the sheet for writing only after it has looked for a second name, and found none.
@@ -107,19 +130,24 @@ say, every saver to take its turn, and two different pictures never to have one 
   icon's list alone. One commit does all of that, and the others change no icon's list. `remove`
   takes just the icons that it names, in one commit. Decoding PAM, taking an icon's name from its
   file's, working out a picture's key and writing the index as JSON are only tested.
+- No commit of `compact` changes an icon's list or the padding, or brings a new picture. If it
+  succeeds, the sheet is as wide as `--width` says, or without that has no more area than before.
 - Before the switch, each new picture has been drawn in its place, byte for byte and with
-  transparent padding. One that moves, or goes to a wider sheet, keeps its size, and has been drawn
+  transparent padding. One that moves, or goes to another sheet, keeps its size, and has been drawn
   with the bytes that were read from its old place. Nothing else is drawn.
 - The index is switched only after the new one has been saved as a draft, its sheet has been
   flushed, and a new sheet's name has been synced. Nothing is drawn after that flush. A commit that
-  succeeds switches the index exactly once, and a save makes no commit after one has failed.
+  succeeds switches the index exactly once, and neither a save nor `compact` makes a commit after
+  one has failed.
 
 **Only tested**
 - That a save succeeds at all: finding room, planning moves and waiting for previewers.
+- That `compact` succeeds at all, how tight and how square its sheet is, that repeating it changes
+  nothing, and how it waits for previewers.
 - That those writes and syncs are enough for a kill, a power cut, or a full or failing disk to leave
   all the old icons or all the new ones. These are simulated at each file operation of a save, a
-  move, an enlargement and a removal. Random sessions mix them with holds that end in any order, and
-  are compared with a model.
+  move, an enlargement, a removal and a compaction. Random sessions mix them with holds that end in
+  any order, and are compared with a model.
 - That a save which works after a failed one survives a power cut. This needs a sheet with no holes.
   A sparse copy has holes, and so does a sheet from a version that didn't write out its blank rows.
   While no saver or previewer is running, replace such a sheet by a `cp --sparse=never` copy.
