@@ -1,7 +1,11 @@
 # Notes
 
 ## Open questions about the spec
-None.
+- With `--max-side N`, redrawing icons in their sizes is meant to need no more room. That can't hold
+  on a sheet that's N wide, if the pictures fit no narrower sheet and the new ones don't fit beside
+  the old. A sheet is named by its width, so the save would have to overwrite current pixels (rule
+  1), drop icons for a while (rule 5) or pass through a wider sheet (rule 15). It says "full".
+  Should the index name its sheet's file? That would mend this, but every previewer would change.
 
 ## Rules that must always hold
 1. The pixels that the current index names are never overwritten.
@@ -24,14 +28,29 @@ None.
 13. Without `--width`, a `compact` that succeeds never leaves a sheet of larger area than it found.
 14. While my previewer holds an index, that index's sheet keeps its name, its full length and the
     pixels that the index names, whatever compactions and saves follow.
+15. A save with `--max-side N` never switches to a sheet that has a side over N.
+16. A save that's refused as "full" or "already" over its limit leaves every icon as it was.
 
 ## Other rules
 - The sizes of an icon switch together, and needn't lie side by side on the sheet.
-- A save makes at most eight moves, and none if it finds no plan that fits all of its pictures. The
-  search tries the windows with the least to move first, and may miss a plan.
+- Before it enlarges the sheet, a save makes at most eight moves, and none if it finds no plan that
+  fits all of its pictures. The search tries the windows with the least to move first, and may miss
+  a plan.
 - The sheet grows by a quarter at a time, downward until it's twice as tall as it's wide, and then
   sideways. If a previewer still holds a sheet of the new width, it takes the next width that's
-  free. Only `compact` shrinks it. A side can't pass 2^30 pixels, where file offsets would overflow.
+  free. A side can't pass 2^30 pixels, where file offsets would overflow.
+- With `--max-side N`, a step of growth stops at N, and a sheet that's N tall grows sideways. If that
+  leaves no room, the save goes to a new sheet without the pictures that it replaces. That has the
+  greatest free width up to N, and is no shorter than the old one. The other pictures keep their
+  places if they can, and are otherwise repacked, which may miss a way to fit them.
+- If no free width is enough, that save gives previewers `--wait` to let go of earlier indexes, and
+  tries again. Then, to keep the present width, it takes the old icons to a narrower sheet and back.
+  It first replaces the index with a copy, and says "full" if a previewer doesn't follow that. If one
+  follows that but not the next switch, it fails with "held", and the atlas stays narrower.
+- Pictures that need all N columns, before the save and after it, can't go to a new sheet. They get
+  only the gaps, the eight moves and more rows.
+- After a save has gone to such a new sheet, `moved` counts each picture once, and only if it ends in
+  another place than it began. A damaged one that's drawn again counts as drawn, and not as moved.
 - Without `--width`, `compact` tries a range of widths, and may miss the smallest sheet. With 200
   pictures or more, it prefers one that's 90% packed, with neither side more than twice the other,
   to a smaller one that isn't.
