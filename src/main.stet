@@ -106,6 +106,7 @@ data InitOptions {
 
 data SaveOptions {
   wait: Duration = 1s,  // how long previewers get to follow a move, before the sheet is enlarged
+  max_side: Side?,      // the most that the sheet's width or height may be, in pixels
 }
 
 data CompactOptions {
@@ -139,11 +140,15 @@ fn run(target: Path, command: Command) {
     command is :save(files, _) and paths == files.map(file => file.path())
   }
 
+  claim before saving.save(_, _, _, limit) {
+    command is :save(_, options) and limit == options.max_side
+  }
+
   claim before saving.remove(_, names) { command is :remove(given) and names == given }
 
   match command {
     :init(options) => init(target, options)
-    :save(files, options) => save(target, files.map(file => file.path()), options.wait)
+    :save(files, options) => save(target, files.map(file => file.path()), options)
     :remove(names) => remove(target, names)
     :reclaim => Console.print(report.describe(Saver.open(target)))
     :compact(options) => compact(target, options)
@@ -161,8 +166,8 @@ fn init(target: Path, options: InitOptions) {
   )
 }
 
-fn save(target: Path, files: [Path], patience: Duration) {
-  claim before saving.save(_, icons, _) {
+fn save(target: Path, files: [Path], options: SaveOptions) {
+  claim before saving.save(_, icons, _, _) {
     any icon.read_all(paths) returned found { paths == files and found == icons }
   }
 
@@ -170,7 +175,7 @@ fn save(target: Path, files: [Path], patience: Duration) {
 
   icons = icon.read_all(files)
   var writer = Saver.open(target)
-  summary = saving.save(edit writer, icons, patience)
+  summary = saving.save(edit writer, icons, options.wait, options.max_side)
   Console.print(
     "changed {summary.changed.with_noun("icon", "icons")}, "
       + "drew {summary.drawn.with_noun("picture", "pictures")}, moved {summary.moved}"

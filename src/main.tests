@@ -926,3 +926,67 @@ test "wherever a reader pauses, compactions don't change what it gets" with scen
     expect exported == square(1, "C")
   })
 }
+
+// A gray PAM picture whose bytes are all this letter.
+fn gray(width: Int, height: Int, letter: Str) -> Text {
+  "P7\nWIDTH {width}\nHEIGHT {height}\nDEPTH 1\nMAXVAL 255\nENDHDR\n"
+    + letter.repeat(width * height)
+}
+
+fn full_at(limit: Int) -> CommandResult {
+  refusal("the sheet is full: no room was found within {limit}x{limit}")
+}
+
+test "a sheet grows as far as --max-side, which isn't remembered" with scenarios {
+  with_tool(() => {
+    _ = ok("init --width 8 --height 8 --padding 0")
+    write_file("big.pam", gray(8, 8, "B"))
+    write_file("row.pam", gray(8, 1, "R"))
+    write_file("dot.pam", gray(1, 1, "D"))
+    write_file("pole.pam", gray(1, 9, "P"))
+    expect ok("save --max-side 9 big.pam row.pam").lines() == [
+      "changed 2 icons, drew 2 pictures, moved 0",
+      "reclaimed 0 areas of 0 pixels",
+      "2 icons and 2 pictures on a sheet of 8x9: 100.0% packed, 0.0% held, 0.0% vacant",
+    ]
+    expect ok("save --max-side 9 dot.pam").lines() == [
+      "changed 1 icon, drew 1 picture, moved 0",
+      "reclaimed 0 areas of 0 pixels",
+      "3 icons and 3 pictures on a sheet of 9x9: 90.1% packed, 0.0% held, 9.8% vacant",
+    ]
+
+    before = files_in("a")
+    expect run_command("a save --max-side 9 pole.pam") == full_at(9)
+    expect run_command("a save --max-side 8 dot.pam")
+      == refusal("the sheet is 9x9, already over 8; run `compact --width 8` first")
+    for limit in [0, -1, rect.max_side + 1] {
+      expect run_command("a save --max-side {limit} dot.pam").exit_code == 2
+    }
+
+    expect files_in("a") == before
+    expect ok("save pole.pam").lines() == [
+      "changed 1 icon, drew 1 picture, moved 0",
+      "reclaimed 0 areas of 0 pixels",
+      "4 icons and 4 pictures on a sheet of 9x12: 75.9% packed, 0.0% held, 24.0% vacant",
+    ]
+  })
+}
+
+test "padding counts against --max-side" with scenarios {
+  with_tool(() => {
+    write_atlas(Extent { width: 3, height: 2 }, 1, [], blank(6))
+    write_file("big.pam", gray(8, 8, "B"))
+    expect run_command("a save --max-side 9 big.pam") == full_at(9)
+    expect ok("save --max-side 10 big.pam").contains("on a sheet of 10x10")
+  })
+}
+
+test "either side may be the one that's over --max-side already" with scenarios {
+  with_tool(() => {
+    _ = ok("init {each("--width 9 --height 1", "--width 1 --height 9")} --padding 0")
+    write_file("dot.pam", gray(1, 1, "D"))
+    expect warned("save --max-side 8 dot.pam", "already") == (1, [])
+    _ = ok("compact --width 8")
+    expect ok("save --max-side 8 dot.pam").contains("on a sheet of 8x1")
+  })
+}

@@ -15,6 +15,8 @@ pub fn Extent.contains(self, other: Extent) -> Bool {
   @width >= other.width and @height >= other.height
 }
 
+pub fn Extent.is_within(self, limit: Side) -> Bool { @width <= limit and @height <= limit }
+
 pub data Rect { x: Coordinate, y: Coordinate, width: Side, height: Side }
 
 pub fn Rect.extent(self) -> Extent { Extent { width: @width, height: @height } }

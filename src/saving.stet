@@ -5,7 +5,7 @@ import ./icon { Icon }
 import ./index { Digest, Index }
 import ./moves { Move, Plan }
 import ./pam { Picture }
-import ./rect { Extent, Rect }
+import ./rect { Extent, Rect, Side, max_side }
 import ./saver { Saver }
 
 // `changed` counts icons, and the others count pictures.
@@ -13,6 +13,19 @@ pub data Summary { changed: Size = 0, drawn: Size = 0, moved: Size = 0 }
 
 // The icons whose lists of pictures change, and the pictures that have to be drawn.
 data Changes { icons: Map<Text, List<Digest>>, fresh: Map<Digest, Picture> }
+
+// Why a save can't keep within its limit.
+pub type Refusal = over_limit(sheet: Extent, limit: Side) | full(limit: Side)
+
+pub Refusal is Shown {
+  fn text(self) -> Text {
+    match self {
+      :over_limit(sheet, limit) =>
+        "the sheet is {sheet.text()}, already over {limit}; run `compact --width {limit}` first"
+      :full(limit) => "the sheet is full: no room was found within {limit}x{limit}"
+    }
+  }
+}
 
 // Whether each of the icons has just its own pictures, in order, and every other is as it was.
 pub spec fn has_saved(before: Index, icons: [Icon], after: Index) -> Bool {
@@ -29,8 +42,14 @@ spec fn are_digests_of(digests: [Digest], sizes: [Picture]) -> Bool {
 }
 
 // All the icons switch in one commit, which comes after those of any moves. `patience` is how long
-// previewers get to let go of the areas that the moves leave.
-pub fn save(edit writer: Saver, take icons: List<Icon>, patience: Duration) -> Summary {
+// previewers get to let go of the areas that the moves leave, and `limit` is the longest side that
+// the sheet may have.
+pub fn save(
+  edit writer: Saver,
+  take icons: List<Icon>,
+  patience: Duration,
+  limit: Side? = none,
+) -> Summary {
   proved require icon.have_distinct_names(icons)
 
   spec before = old writer.current
@@ -45,16 +64,30 @@ pub fn save(edit writer: Saver, take icons: List<Icon>, patience: Duration) -> S
   claim before Saver.commit(_, _, _) { Saver.commit never failed }
   claim if succeeds { Saver.commit never failed }
 
-  Changes { icons: changed, fresh } = changes_for(writer, icons)
-  if changed.is_empty() and fresh.is_empty() { return Summary {} }
+  claim before Saver.commit(_, next, _) {
+    if limit is some(most) { next.width <= most and next.height <= most }
+  }
+
+  claim if fails Refusal(_) {
+    identical(writer.current.icons, before.icons) and writer.current.extent() == before.extent()
+  }
+
+  if limit is some(most) and not writer.current.extent().is_within(most) {
+    fail Refusal.over_limit(writer.current.extent(), most)
+  }
+
+  changes = changes_for(writer, icons)
+  if changes.icons.is_empty() and changes.fresh.is_empty() { return Summary {} }
 
   var moved: Size = 0
-  room = make_room(edit writer, fresh.map((_, picture) => picture.extent), patience, edit moved)
-  var next = Index { ..writer.current, width: room.sheet.width, height: room.sheet.height }
-  place_fresh(edit next, fresh, room.areas)
-  next.set_icons(changed)
-  writer.commit(next, fresh)
-  Summary { changed: changed.size, drawn: fresh.size, moved }
+  next = if limit is some(most) {
+    make_room(edit writer, changes, most, patience, edit moved) else fail Refusal.full(most)
+  } else {
+    make_room(edit writer, changes, max_side, patience, edit moved) else fail too_large()
+  }
+
+  writer.commit(next, changes.fresh)
+  Summary { changed: changes.icons.size, drawn: changes.fresh.size, moved }
 }
 
 fn changes_for(writer: Saver, take icons: List<Icon>) -> Changes {
@@ -150,27 +183,51 @@ pub fn remove(edit writer: Saver, names: [Text]) -> Int {
   removed
 }
 
-// Uses the gaps if it can, then moves pictures, and enlarges the sheet as a last resort.
-fn make_room(edit writer: Saver, pictures: [Extent], patience: Duration, edit moved: Size) -> Room {
-  claim if succeeds { result.sheet.contains(writer.current.extent()) }
-  claim if succeeds { saver.can_switch_to(writer, result.sheet) }
+// Uses the gaps if it can, then moves pictures, and then enlarges the sheet as far as `limit`.
+// Returns the index that makes the changes, or none if there's no room.
+fn make_room(
+  edit writer: Saver,
+  changes: Changes,
+  limit: Side,
+  patience: Duration,
+  edit moved: Size,
+) -> Index? {
+  claim if succeeds and result is some(next) {
+    next.extent().contains(writer.current.extent()) and saver.can_switch_to(writer, next.extent())
+  }
+
   claim if succeeds { identical(writer.current.icons, old writer.current.icons) }
   claim if succeeds { Saver.commit never failed }
 
   sheet = writer.current.extent()
-  wanted = pictures.map(picture => writer.current.with_padding(picture) else fail too_large())
+  wanted = try changes.areas_wanted(writer.current)
   if moves.plan(sheet, writer.current.areas(), writer.held_areas(), wanted) is some(plan)
       and follow(edit writer, plan, Clock.monotonic() + patience, edit moved) {
-    return Room { sheet, areas: plan.areas }
+    return changes.applied_to(writer.current, Room { sheet, areas: plan.areas })
   }
 
-  var room = growth.enlarge_to_fit(sheet, writer.kept_areas(), wanted) else fail too_large()
+  var room = try growth.enlarge_to_fit(sheet, writer.kept_areas(), wanted, limit)
   if room.sheet.width != sheet.width {
     // A previewer may still hold a sheet of that width, from before a compaction.
-    room.sheet.width = writer.free_width_from(room.sheet.width) else fail too_large()
+    room.sheet.width = try writer.free_width_from(room.sheet.width)
+    if room.sheet.width > limit { return none }
   }
 
-  room
+  changes.applied_to(writer.current, room)
+}
+
+// Returns the size of each fresh picture with its padding, or none if one is too large for any
+// sheet.
+fn Changes.areas_wanted(self, current: Index) -> List<Extent>? {
+  wanted = @fresh.filter_map((_, picture) => current.with_padding(picture.extent))
+  if wanted.size == @fresh.size { wanted } else { none }
+}
+
+fn Changes.applied_to(self, before: Index, room: Room) -> Index {
+  var next = Index { ..before, width: room.sheet.width, height: room.sheet.height }
+  place_fresh(edit next, @fresh, room.areas)
+  next.set_icons(@icons)
+  next
 }
 
 // Commits each step. Returns false if a previewer still holds an area that a step was to free.
