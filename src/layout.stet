@@ -1,4 +1,4 @@
-// Lays out all of a sheet's areas again, as tightly as it can.
+// Lays out all of a sheet's areas again, as tightly as it can, or within a given size.
 import ./packing
 import ./rect { Extent, Rect, Side, max_side, pixels_in }
 
@@ -44,6 +44,42 @@ pub fn smaller_than(sheet: Extent, areas: [Rect], widths_in_use: [Side]) -> Layo
 
   choices.retain(choice => choice.sheet.pixel_count() < sheet.pixel_count())
   choices.first_where(choice => not widths_in_use.has(choice.sheet.width)) else choices.first()
+}
+
+// Returns an area within `bounds` for each of `staying`, and then for each of `wanted`, if it finds
+// a way. Those that stay keep their places if they can, and the others take those of `freed`.
+pub fn refilled(bounds: Extent, staying: [Rect], freed: [Rect], wanted: [Extent]) -> List<Rect>? {
+  sizes = staying.map(area => area.extent()) + wanted
+  var homes = List<Rect?>(), spare = freed.group_by(area => area.extent())
+  for area in staying { homes.push(area) }
+
+  // The packer might not find again how these fitted together.
+  for size in wanted { homes.push(spare.get_or_insert(size, []).pop()) }
+
+  if packed_around(bounds, homes, sizes) is some(areas) { return areas }
+
+  if homes.all(home => home is not none) {
+    closed = closed_up(homes.filter_map(home => home))
+    if bounds.contains(closed.sheet) { return closed.areas }
+  }
+
+  packed_around(bounds, List.filled(sizes.size, none), sizes)
+}
+
+// Gives each size its home, if that's within `bounds`, and packs the others into the gaps.
+fn packed_around(bounds: Extent, homes: [Rect?], sizes: [Extent]) -> List<Rect>? {
+  var areas = List<Rect?>(), homeless = List<Int>()
+  for i, home in homes {
+    fits = home is some(area) and area.right() <= bounds.width and area.bottom() <= bounds.height
+    areas.push(if fits { home } else { none })
+    if not fits { homeless.push(i) }
+  }
+
+  taken = areas.filter_map(area => area)
+  wanted = homeless.map(i => sizes[i])
+  if not packing.has_enough_pixels(bounds, taken, wanted) { return none }
+  for k, area in try packing.pack_all(bounds, taken, wanted) { areas[homeless[k]] = area }
+  areas.filter_map(area => area)
 }
 
 fn Layout.beats(self, other: Layout) -> Bool {

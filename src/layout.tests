@@ -132,3 +132,54 @@ test "one tall area doesn't leave the sheet mostly vacant" {
   sizes = List.filled(100, Extent { width: 10, height: 10 }) + [Extent { width: 10, height: 1000 }]
   expect finalists(in_a_column(sizes))[0].sheet == Extent { width: 20, height: 1000 }
 }
+
+fn sizes_of(areas: [Rect]) -> List<Extent> { areas.map(area => area.extent()) }
+
+test "refilling gives every area a place of its own within the bounds" (
+  drawn: Drawn,
+  cut: Spot,
+  added: List<(Small, Small)>,
+  width: Width,
+  height: Width,
+) {
+  areas = areas_of(drawn)
+  staying = areas.first_items(cut)
+  wanted = added.map(size => Extent { width: size.0, height: size.1 })
+  sheet = Extent { width, height }
+  if refilled(sheet, staying, areas[staying.size..], wanted) is some(found) {
+    Layout { sheet, areas: found }.expect_to_hold(staying + in_a_column(wanted))
+  } else {
+    expect packing.pack_all(sheet, [], sizes_of(staying) + wanted) is none
+  }
+}
+
+test "areas of the sizes that were freed need no more room, and move nothing" (
+  drawn: Drawn,
+  cut: Spot,
+) {
+  Layout { sheet, areas } = closed_up(areas_of(drawn))
+  staying = areas.first_items(cut)
+  freed = areas[staying.size..]
+  found = refilled(sheet, staying, freed, sizes_of(freed)) else panic("no layout")
+  expect found[..staying.size] == staying and Set.of(found) == Set.of(areas)
+}
+
+test "narrower bounds move just the areas that are outside them" {
+  dots = areas_of([(1, 0, 1, 1), (2, 0, 1, 1)])
+  expect refilled(Extent { width: 2, height: 2 }, dots, [], [])
+    == areas_of([(1, 0, 1, 1), (0, 0, 1, 1)])
+}
+
+test "an arrangement that repacking can't match fits narrower bounds without its vacant column" {
+  areas = pinwheel(0).map(area => Rect { ..area, x: area.x + 1 })
+  expect refilled(Extent { width: 5, height: 5 }, areas[..3], areas[3..], sizes_of(areas[3..]))
+    == pinwheel(0)
+}
+
+test "everything is repacked if the gaps are too small" {
+  // .AA.
+  (row, staying) = (Extent { width: 4, height: 1 }, areas_of([(1, 0, 2, 1)]))
+  expect refilled(row, staying, [], [Extent { width: 2, height: 1 }])
+    == areas_of([(2, 0, 2, 1), (0, 0, 2, 1)])
+  expect refilled(row, staying, [], [Extent { width: 3, height: 1 }]) is none
+}
