@@ -30,7 +30,7 @@ pub fn compact(edit writer: Saver, width: Side?, patience: Duration) -> Outcome 
   claim if succeeds and result is :already_compact { Saver.commit never called }
 
   tight = choose_layout(writer, width) else return :already_compact
-  next = rearranged(writer.current, tight)
+  next = writer.current.rearranged(tight.sheet, tight.areas)
 
   // A sheet is named by its width, so the present one has to go before another can have that name.
   if next.width == writer.current.width {
@@ -60,20 +60,4 @@ fn choose_layout(writer: Saver, asked: Side?) -> Layout? {
 
   found = layout.at_width(areas, width) else fail saving.too_large()
   if width == current.width and found.sheet.height >= current.height { none } else { found }
-}
-
-fn rearranged(before: Index, tight: Layout) -> Index {
-  claim result.extent() == tight.sheet and result.padding == before.padding
-  claim identical(result.icons, before.icons)
-  claim every digest: Text {
-    result.pictures.get(digest)?.extent() == before.pictures.get(digest)?.extent()
-  }
-
-  var after = Index { ..before, width: tight.sheet.width, height: tight.sheet.height }, placed = 0
-  for digest, place in before.pictures {
-    after.pictures[digest] = before.place_in(tight.areas[placed], place.extent())
-    placed += 1
-  }
-
-  after
 }

@@ -67,6 +67,23 @@ pub fn Index.areas(self) -> List<Rect> {
   @pictures.values().map(place => @area_of(place))
 }
 
+// The reverse of `areas`: the pictures take these, in order, on a sheet of this size.
+pub fn Index.rearranged(self, sheet: Extent, areas: [Rect]) -> Index {
+  claim result.extent() == sheet and result.padding == @padding
+  claim identical(result.icons, @icons)
+  claim every digest: Text {
+    result.pictures.get(digest)?.extent() == @pictures.get(digest)?.extent()
+  }
+
+  var after = Index { ..self, width: sheet.width, height: sheet.height }, placed = 0
+  for digest, place in @pictures {
+    after.pictures[digest] = @place_in(areas[placed], place.extent())
+    placed += 1
+  }
+
+  after
+}
+
 // Whether the list has the area of each picture in the index.
 pub spec fn has_areas_of(areas: [Rect], index: Index) -> Bool {
   every _, place in index.pictures {

@@ -990,3 +990,89 @@ test "either side may be the one that's over --max-side already" with scenarios 
     expect ok("save --max-side 8 dot.pam").contains("on a sheet of 8x1")
   })
 }
+
+// Writes an icon's file, and saves it within a limit.
+fn put_within(limit: Int, name: Str, sizes: Str) -> Text {
+  write_file("{name}.pam", sizes)
+  ok("save --max-side {limit} {name}.pam")
+}
+
+test "at its limit, a save gives a new picture the room of the one that it replaces"
+    with scenarios {
+  with_tool(() => {
+    _ = ok("init --width 4 --height 5 --padding 0")
+    _ = put("pen", square(4, "a"))
+    _ = put("ink", square(1, "z"))
+    for (letter, sheet) in [("b", "5x5: 68.0%"), ("c", "4x5: 85.0%"), ("d", "5x5: 68.0%")] {
+      report = put_within(5, "pen", square(4, letter)).lines().map(line => "{line}")
+      expect report[..2]
+        == ["changed 1 icon, drew 1 picture, moved 0", "reclaimed 0 areas of 0 pixels"]
+      expect report[2].starts_with("2 icons and 2 pictures on a sheet of {sheet} packed")
+      expect ok("list") == "ink 1x1+0+4\npen 4x4+0+0\n"
+      expect (ok("export pen"), ok("export ink")) == (square(4, letter), square(1, "z"))
+      expect names_in_atlas().size == 2
+    }
+  })
+}
+
+test "a replaced picture that another icon shares still needs its room" with scenarios {
+  with_tool(() => {
+    fill_small_sheet()
+    _ = put("ink", square(2, "a"))
+    write_file("pen.pam", square(2, "b"))
+    expect run_command("a save --max-side 3 pen.pam") == full_at(3)
+    expect put_within(4, "pen", square(2, "b")).contains("on a sheet of 2x4")
+  })
+}
+
+test "a damaged picture is mended in its own room, and doesn't count as moved" with scenarios {
+  with_tool(() => {
+    fill_small_sheet()
+    write_file("a/sheet-2.rgba", "X".repeat(16))
+    expect ok("save --max-side 3 pen.pam").starts_with("changed 0 icons, drew 1 picture, moved 0\n")
+    expect ok("check") == "checked 1 picture\n"
+  })
+}
+
+test "at its limit, a save moves any number of pictures" with scenarios {
+  with_tool(() => {
+    // Each of twelve dots is in the way of any large picture.
+    var dots = List<(Text, Text, Rect)>(), pixels = blank(14)
+    for i, letter in "bcdefghijklm".char_list() {
+      dots.push(("{letter}", "{letter}".repeat(4), dot_at(i + 1, i + 1)))
+      pixels.add(blank(i + 1) + "{letter}".repeat(4) + blank(12 - i))
+    }
+
+    write_atlas(Extent { width: 14, height: 14 }, 0, dots, pixels + blank(14))
+    expect put_within(14, "jar", square(13, "z")).lines() == [
+      "changed 1 icon, drew 1 picture, moved 12",
+      "reclaimed 0 areas of 0 pixels",
+      "13 icons and 13 pictures on a sheet of 13x14: 99.4% packed, 0.0% held, 0.5% vacant",
+    ]
+    expect ok("check") == "checked 13 pictures\n"
+  })
+}
+
+test "a move that a previewer didn't follow counts only if the picture ends elsewhere"
+    with scenarios {
+  with_tool(() => {
+    dots: List<(Text, Text, Rect)> = [("b", "BBBB", dot_at(1, 1)), ("c", "CCCC", dot_at(0, 3))]
+    pixels = "{blank(5)}BBBB{blank(6)}CCCC{blank(3)}"
+    write_atlas(Extent { width: 4, height: 4 }, 0, dots, pixels)
+    _ = start_previewer()
+    report = put_within(4, "jar", square(3, "j"))
+    expect ok("list") == "b 1x1+1+3\nc 1x1+0+3\njar 3x3+0+0\n"
+    expect report.starts_with("changed 1 icon, drew 1 picture, moved 1\n")
+  })
+}
+
+test "a save doesn't pass over a held width to one that's over its limit" with scenarios {
+  with_tool(() => {
+    _ = ok("init --width 10 --height 1 --padding 0")
+    _ = start_previewer()
+    _ = warned("compact --width 8", "held")
+    _ = put("pen", gray(8, 10, "a"))
+    expect put_within(10, "ink", square(1, "b")).contains("on a sheet of 9x10")
+    expect ok("list") == "ink 1x1+8+0\npen 8x10+0+0\n"
+  })
+}

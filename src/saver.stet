@@ -124,6 +124,18 @@ pub fn Saver.free_width_from(self, least: Side) -> Side? {
   width
 }
 
+// Returns the greatest width that a new sheet can have, of those up to `most`.
+pub fn Saver.free_width_up_to(self, most: Side) -> Side? {
+  claim if result is some(width) {
+    width <= most and width != @current.width and every earlier in @held { earlier.width != width }
+  }
+
+  in_use = @widths_in_use()
+  var width = most
+  while in_use.has(width) { width = try Side.of(width - 1) }
+  width
+}
+
 // Compares the pixels themselves, so that saving an icon again mends one that has been damaged.
 pub fn Saver.has_intact(self, digest: Digest, picture: Picture) -> Bool {
   @current.pictures.get(digest) is some(place) and @canvas.read(place) == picture

@@ -1,8 +1,11 @@
 // Saving icons: working out which pictures are new, finding room for them, and committing.
+part saving_within
+
 import error
 import ./growth { Room }
 import ./icon { Icon }
 import ./index { Digest, Index }
+import ./layout
 import ./moves { Move, Plan }
 import ./pam { Picture }
 import ./rect { Extent, Rect, Side, max_side }
@@ -81,7 +84,7 @@ pub fn save(
 
   var moved: Size = 0
   next = if limit is some(most) {
-    make_room(edit writer, changes, most, patience, edit moved) else fail Refusal.full(most)
+    make_room_within(edit writer, changes, most, patience, edit moved)
   } else {
     make_room(edit writer, changes, max_side, patience, edit moved) else fail too_large()
   }

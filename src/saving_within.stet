@@ -1,0 +1,48 @@
+// Finding room for a save once its limit has stopped the sheet from growing. No current pixel may
+// be overwritten, so only on a new sheet can new pictures have the room of those that they replace.
+part of saving
+
+// Returns the index that makes the changes, on a sheet that has no side over `limit`.
+fn make_room_within(
+  edit writer: Saver,
+  changes: Changes,
+  limit: Side,
+  patience: Duration,
+  edit moved: Size,
+) -> Index {
+  places = copy writer.current.pictures
+  if make_room(edit writer, changes, limit, patience, edit moved) is some(next) { return next }
+
+  next = changes.on_free_sheet(writer, limit) else fail Refusal.full(limit)
+  moved = next.pictures.count((digest, place) => {
+    not changes.fresh.has(digest) and places[digest] != place
+  })
+
+  next
+}
+
+// Returns the index that makes the changes on the widest sheet that can be made now.
+fn Changes.on_free_sheet(self, writer: Saver, limit: Side) -> Index? {
+  width = try writer.free_width_up_to(limit)
+  @on_new_sheet(writer.current, Extent { width, height: limit })
+}
+
+// The sheet is as wide as `bounds`, and has only the rows that it had or needs.
+fn Changes.on_new_sheet(self, before: Index, bounds: Extent) -> Index? {
+  var staying = copy before
+  staying.set_icons(@icons)
+  staying.pictures.retain((digest, _) => not @fresh.has(digest))
+  freed = before.pictures.filter_map((digest, place) => {
+    if staying.pictures.has(digest) { none } else { before.area_of(place) }
+  })
+
+  areas = try layout.refilled(bounds, staying.areas(), freed, try @areas_wanted(before))
+  sheet = Extent {
+    ..bounds,
+    height: max(before.height, areas.map(area => area.bottom()).max() else 1),
+  }
+
+  var next = staying.rearranged(sheet, areas)
+  place_fresh(edit next, @fresh, areas[staying.pictures.size..])
+  next
+}
