@@ -1076,3 +1076,38 @@ test "a save doesn't pass over a held width to one that's over its limit" with s
     expect ok("list") == "ink 1x1+8+0\npen 8x10+0+0\n"
   })
 }
+
+fn full_while_held_at(limit: Int) -> Text {
+  "{full_at(limit).stderr.trim_end()}, but there may be some once every previewer has followed\n"
+}
+
+test "a save at its limit waits for a width or a gap that a previewer holds" with scenarios {
+  with_tool(() => {
+    _ = ok("init --width 4 --height 4 --padding 0")
+    holds_width = each(true, false)
+    _ = put("pen", gray(if holds_width { 3 } else { 4 }, 2, "a"))
+    process = start_previewer()
+    if holds_width {
+      _ = warned("compact --width 3", "held")
+    } else {
+      _ = put("pen", gray(4, 2, "b"))
+    }
+
+    // There's no point in waiting for this one.
+    write_file("ink.pam", gray(4, 3, "c"))
+    hopeless = start_command("a save --max-side 4 --wait 1m ink.pam")
+    expect hopeless.wait_for_exit(1s) == 1 and hopeless.stderr() == full_at(4).stderr
+
+    before = files_in("a")
+    write_file("ink.pam", gray(4, 2, "c"))
+    expect run_command("a save --max-side 4 ink.pam")
+      == CommandResult { exit_code: 1, stderr: full_while_held_at(4) }
+    expect files_in("a") == before
+
+    saving = start_command("a save --max-side 4 --wait 1m ink.pam")
+    expect saving.wait_for_exit(30s) is none
+    process.close_input()
+    expect saving.wait_for_exit(1s) == 0 and saving.stdout().contains("on a sheet of 4x4")
+    expect ok("check") == "checked 2 pictures\n"
+  })
+}

@@ -18,7 +18,10 @@ pub data Summary { changed: Size = 0, drawn: Size = 0, moved: Size = 0 }
 data Changes { icons: Map<Text, List<Digest>>, fresh: Map<Digest, Picture> }
 
 // Why a save can't keep within its limit.
-pub type Refusal = over_limit(sheet: Extent, limit: Side) | full(limit: Side)
+pub type Refusal =
+  | over_limit(sheet: Extent, limit: Side)
+  | full(limit: Side)
+  | full_while_held(limit: Side)
 
 pub Refusal is Shown {
   fn text(self) -> Text {
@@ -26,6 +29,8 @@ pub Refusal is Shown {
       :over_limit(sheet, limit) =>
         "the sheet is {sheet.text()}, already over {limit}; run `compact --width {limit}` first"
       :full(limit) => "the sheet is full: no room was found within {limit}x{limit}"
+      :full_while_held(limit) =>
+        "{Refusal.full(limit).text()}, but there may be some once every previewer has followed"
     }
   }
 }

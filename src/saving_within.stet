@@ -13,12 +13,32 @@ fn make_room_within(
   places = copy writer.current.pictures
   if make_room(edit writer, changes, limit, patience, edit moved) is some(next) { return next }
 
-  next = changes.on_free_sheet(writer, limit) else fail Refusal.full(limit)
+  next = changes.on_free_sheet(writer, limit)
+    else wait_for_room(edit writer, changes, limit, patience)
+    else fail full(writer, limit)
   moved = next.pictures.count((digest, place) => {
     not changes.fresh.has(digest) and places[digest] != place
   })
 
   next
+}
+
+// Previewers may hold the only width or the only gaps that are enough, so this tries again once
+// they've had time to follow.
+fn wait_for_room(edit writer: Saver, changes: Changes, limit: Side, patience: Duration) -> Index? {
+  if writer.held.is_empty() { return none }
+  if changes.on_new_sheet(writer.current, Extent { width: limit, height: limit }) is none {
+    fail Refusal.full(limit)
+  }
+
+  _ = writer.wait_for_sheets(writer.held_widths(), Clock.monotonic() + patience)
+  var uncounted: Size = 0
+  make_room(edit writer, changes, limit, patience, edit uncounted)
+    else changes.on_free_sheet(writer, limit)
+}
+
+fn full(writer: Saver, limit: Side) -> Refusal {
+  if writer.held.is_empty() { :full(limit) } else { :full_while_held(limit) }
 }
 
 // Returns the index that makes the changes on the widest sheet that can be made now.
