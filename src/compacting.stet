@@ -1,8 +1,6 @@
 // Compacting: choosing a tight sheet, and switching to it while previewers keep running. Every
 // picture is copied to a new file, so the old sheet stays as it is for as long as it's held.
 import error
-import system
-import ./atlas
 import ./index { Index }
 import ./layout { Layout }
 import ./rect { Side }
@@ -40,8 +38,7 @@ pub fn compact(edit writer: Saver, width: Side?, patience: Duration) -> Outcome 
   }
 
   if not writer.wait_for_sheets([next.width], Clock.monotonic() + patience) {
-    name = system.unquoted_line(atlas.sheet_name(next.width))
-    fail error.other("{name} is still held; run `compact` again once its previewer has gone")
+    fail saving.still_held(next.width, "compact")
   }
 
   writer.commit(next, Map())

@@ -4,6 +4,7 @@ import system { FakeDisk }
 import ./model { Drawing, Looks, current_looks, expect_tidy, icon_of, looks_of, surplus_bytes }
 import ./previewer
 import ./rect { Extent }
+import ./atlas
 
 with Fs, Disk, FileInfo, FileControl = FakeDisk.new()
 

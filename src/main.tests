@@ -1111,3 +1111,78 @@ test "a save at its limit waits for a width or a gap that a previewer holds" wit
     expect ok("check") == "checked 2 pictures\n"
   })
 }
+
+// Leaves a sheet of 4 by 4 whose pictures would fit a narrower one, and writes a new pen that
+// wouldn't, and that doesn't fit beside the old one.
+fn need_a_detour() {
+  _ = ok("init --width 4 --height 4 --padding 0")
+  _ = put("pen", square(3, "a"))
+  _ = put("ink", square(1, "z"))
+  write_file("pen.pam", gray(4, 3, "b"))
+}
+
+test "a save keeps the width by way of a narrower sheet, as previewers follow" with scenarios {
+  with_tool(() => {
+    need_a_detour()
+    var process = start_previewer()
+    saving = start_command("a save --max-side 4 --wait 10s pen.pam")
+    for width in [4, 3] {
+      expect saving.wait_for_exit(7s) is none
+      replace(edit process, start_previewer()).close_input()
+      expect index.decode(process.stdout()).extent() == Extent { width, height: 4 }
+    }
+
+    expect saving.wait_for_exit(100ms) == 0 and saving.stderr() == ""
+
+    // The ink was elsewhere on the narrower sheet, but ends where it began.
+    expect saving.stdout().starts_with("changed 1 icon, drew 1 picture, moved 0\n")
+    expect ok("list") == "ink 1x1+3+0\npen 4x3+0+1\n"
+    expect ok("check") == "checked 2 pictures\n"
+  })
+}
+
+test "a previewer that doesn't follow stops a detour while the sheet has its size" with scenarios {
+  with_tool(() => {
+    need_a_detour()
+    before = (ok("list"), read_file("a/sheet-4.rgba"))
+    process = start_previewer()
+    expect run_command("a save --max-side 4 pen.pam")
+      == CommandResult { exit_code: 1, stderr: full_while_held_at(4) }
+    expect (ok("list"), read_file("a/sheet-4.rgba")) == before
+    expect ok("reclaim").contains("on a sheet of 4x4")
+
+    process.close_input()
+    expect process.wait_for_exit(1s) == 0
+    expect ok("save --max-side 4 pen.pam").contains("on a sheet of 4x4")
+  })
+}
+
+test "a previewer that stops following halfway leaves the old icons on a narrower sheet"
+    with scenarios {
+  with_tool(() => {
+    need_a_detour()
+    var process = start_previewer()
+    saving = start_command("a save --max-side 4 --wait 10s pen.pam")
+    expect saving.wait_for_exit(7s) is none
+    replace(edit process, start_previewer()).close_input()
+    expect saving.wait_for_exit(11s) == 1
+    expect saving.stderr()
+      == "iconsheet: sheet-4.rgba is still held; run `save` again once its previewer has gone\n"
+    expect ok("export pen") == square(3, "a") and ok("reclaim").contains("on a sheet of 3x4")
+
+    process.close_input()
+    expect process.wait_for_exit(1s) == 0
+    expect ok("save --max-side 4 pen.pam").contains("on a sheet of 4x4")
+  })
+}
+
+test "pictures that fill a sheet at its limit can't be redrawn without overwriting them"
+    with scenarios {
+  with_tool(() => {
+    fill_small_sheet()
+    write_file("pen.pam", square(2, "b"))
+    before = files_in("a")
+    expect run_command("a save --max-side 2 pen.pam") == full_at(2)
+    expect files_in("a") == before
+  })
+}

@@ -2,6 +2,8 @@
 part saving_within
 
 import error
+import system
+import ./atlas
 import ./growth { Room }
 import ./icon { Icon }
 import ./index { Digest, Index }
@@ -271,3 +273,8 @@ fn after_moves(before: Index, step: [Move]) -> Index {
 }
 
 pub fn too_large() -> error.Error { error.other("the sheet would be larger than a file can be") }
+
+pub fn still_held(width: Side, command: LogLine) -> error.Error {
+  name = system.unquoted_line(atlas.sheet_name(width))
+  error.other("{name} is still held; run `{command}` again once its previewer has gone")
+}

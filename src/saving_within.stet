@@ -15,7 +15,7 @@ fn make_room_within(
 
   next = changes.on_free_sheet(writer, limit)
     else wait_for_room(edit writer, changes, limit, patience)
-    else fail full(writer, limit)
+    else take_detour(edit writer, changes, limit, patience)
   moved = next.pictures.count((digest, place) => {
     not changes.fresh.has(digest) and places[digest] != place
   })
@@ -35,6 +35,30 @@ fn wait_for_room(edit writer: Saver, changes: Changes, limit: Side, patience: Du
   var uncounted: Size = 0
   make_room(edit writer, changes, limit, patience, edit uncounted)
     else changes.on_free_sheet(writer, limit)
+}
+
+// A sheet is named by its width, so a new one can be as wide as the present one only after the old
+// icons have gone to a narrower sheet.
+fn take_detour(edit writer: Saver, changes: Changes, limit: Side, patience: Duration) -> Index {
+  width = writer.current.width
+  next = changes.on_new_sheet(writer.current, Extent { width, height: limit })
+    else fail full(writer, limit)
+  detour = Changes { icons: Map(), fresh: Map() }.on_free_sheet(writer, limit)
+    else fail full(writer, limit)
+
+  // A previewer that doesn't follow would block the way back. Switching to a copy of the index
+  // shows that while the sheet still has its size.
+  writer.commit(copy writer.current, Map())
+  if not writer.wait_for_sheets([width, detour.width], Clock.monotonic() + patience) {
+    fail Refusal.full_while_held(limit)
+  }
+
+  writer.commit(detour, Map())
+  if not writer.wait_for_sheets([width], Clock.monotonic() + patience) {
+    fail still_held(width, "save")
+  }
+
+  next
 }
 
 fn full(writer: Saver, limit: Side) -> Refusal {
