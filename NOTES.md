@@ -42,7 +42,7 @@
 - With `--max-side N`, a step of growth stops at N, and a sheet that's N tall grows sideways. If that
   leaves no room, the save goes to a new sheet without the pictures that it replaces. That has the
   greatest free width up to N, and is no shorter than the old one. The other pictures keep their
-  places if they can, and are otherwise repacked, which may miss a way to fit them.
+  places if they can, and are otherwise repacked in many orders, which may still miss a way to fit.
 - If no free width is enough, that save gives previewers `--wait` to let go of earlier indexes, and
   tries again. Then, to keep the present width, it takes the old icons to a narrower sheet and back.
   It first replaces the index with a copy, and says "full" if a previewer doesn't follow that. If one

@@ -1,4 +1,5 @@
 // Lays out all of a sheet's areas again, as tightly as it can, or within a given size.
+import random
 import ./packing
 import ./rect { Extent, Rect, Side, max_side, pixels_in }
 
@@ -7,6 +8,13 @@ const theme_size = 200
 
 // How many layouts count as equally compact, so that there's a choice of widths.
 const max_finalists = 8
+
+// How many of the largest areas are tried in other orders, and in how many orders at most.
+const max_shuffled = 16
+const max_orders = 1000
+
+// A try at packing costs a pass over the areas for each height. This bounds the cost of a search.
+const search_budget = 4_000_000
 
 // A sheet's size, and the new place of each area, in the order that they were given.
 pub data Layout { sheet: Extent, areas: List<Rect> }
@@ -64,6 +72,33 @@ pub fn refilled(bounds: Extent, staying: [Rect], freed: [Rect], wanted: [Extent]
   }
 
   packed_around(bounds, List.filled(sizes.size, none), sizes)
+    else packed_in_any_order(bounds, sizes)
+}
+
+// Taking the tallest first can leave no room for a wide one, so this lets the largest few choose in
+// other orders. The seed is fixed, so that a search can be repeated.
+fn packed_in_any_order(bounds: Extent, sizes: [Extent]) -> List<Rect>? {
+  by_area = List.filled_by(sizes.size, i => i).sorted_by(i => -sizes[i].pixel_count())
+  cost = sizes.size * Set.of(sizes.map(size => size.height)).size
+  var rng = random.new(0)
+  for attempt in 0..min(search_budget / cost, max_orders) {
+    // The count varies, since a small one that chooses early may be in a large one's way.
+    var largest = copy by_area.first_items(1 + attempt % max_shuffled)
+    rng.shuffle(edit largest)
+
+    var homes = List<Rect?>.filled(sizes.size, none), taken = List<Rect>()
+    for i in largest {
+      area = packing.pack(bounds, taken, [sizes[i]])[0] else break
+      homes[i] = area
+      taken.push(area)
+    }
+
+    if taken.size == largest.size and packed_around(bounds, homes, sizes) is some(areas) {
+      return areas
+    }
+  }
+
+  none
 }
 
 // Gives each size its home, if that's within `bounds`, and packs the others into the gaps.
@@ -127,9 +162,8 @@ fn widths_to_try(areas: [Rect]) -> List<Side> {
   least = max(ideal / 2, widest)
   most = min(2 * max(ideal, widest), max_side)
 
-  // Each try costs a pass over the areas for each height. A large sheet needs few tries, since
-  // little of it is near an edge.
-  steps = (4_000_000 / areas.size / heights.size).clamp(8, 64)
+  // A large sheet needs few tries, since little of it is near an edge.
+  steps = (search_budget / areas.size / heights.size).clamp(8, 64)
   Set.of(List.filled_by(steps + 1, i => Side(least + (most - least) * i / steps))).keys()
 }
 

@@ -183,3 +183,14 @@ test "everything is repacked if the gaps are too small" {
     == areas_of([(2, 0, 2, 1), (0, 0, 2, 1)])
   expect refilled(row, staying, [], [Extent { width: 3, height: 1 }]) is none
 }
+
+test "areas that don't fit with the tallest first are tried in other orders" {
+  sheet = Extent { width: 12, height: 13 }
+  large =
+    [(1, 6), (3, 7), (3, 7), (7, 3), (7, 4)].map(((width, height)) => Extent { width, height })
+  sizes = large + List.filled(each(0, 59), Extent { width: 1, height: 1 })
+  expect packing.pack_all(sheet, [], sizes) is none
+
+  areas = refilled(sheet, [], [], sizes) else panic("no layout")
+  Layout { sheet, areas }.expect_to_hold(in_a_column(sizes))
+}
