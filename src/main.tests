@@ -1186,3 +1186,24 @@ test "pictures that fill a sheet at its limit can't be redrawn without overwriti
     expect files_in("a") == before
   })
 }
+
+test "whatever fails while a save goes to a new sheet, the icons are the old ones or the new"
+    with scenarios {
+  with_tool(() => {
+    need_a_detour()
+    if each(true, false) { write_file("pen.pam", square(3, "b")) }
+    check_all_or_nothing("a save --max-side 4 pen.pam", reads: ["a export pen", "a export ink"])
+  })
+}
+
+test "a save at its limit and another command act as if one ran after the other" with scenarios {
+  with_tool(() => {
+    need_a_detour()
+    write_file("jar.pam", square(2, "c"))
+    check_concurrent(
+      "a save --max-side 4 pen.pam",
+      each("a save --max-side 4 jar.pam", "a export pen"),
+      reads: ["a export pen", "a export jar"],
+    )
+  })
+}

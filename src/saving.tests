@@ -6,9 +6,9 @@ import ./previewer
 
 with Fs, Disk, FileInfo, FileControl = FakeDisk.new()
 
-fn save_in_both(edit model: Looks, icons: [Icon]) {
+fn save_in_both(edit model: Looks, icons: [Icon], limit: Side? = none) {
   var writer = Saver.open("a")
-  _ = save(edit writer, copy icons, 0s)
+  _ = save(edit writer, copy icons, 0s, limit)
   for icon in icons { model[icon.name] = icon.sizes }
 }
 
@@ -19,11 +19,13 @@ fn remove_in_both(edit model: Looks, name: Str) {
 }
 
 // Each way that a save finds room, and a picture that needs it on the sheet of `fragmented_atlas`.
-table Way | width: Int | height: Int | moved: Int | sheet: Str {
-  gap     | 1          | 2           | 0          | "4x2"
-  move    | 2          | 2           | 1          | "4x2"
-  taller  | 4          | 2           | 0          | "4x3"
-  wider   | 5          | 1           | 0          | "5x2"
+table Way | width: Int | height: Int | limit: Side? | moved: Int | sheet: Str {
+  gap     | 1          | 2           | none         | 0          | "4x2"
+  move    | 2          | 2           | none         | 1          | "4x2"
+  taller  | 4          | 2           | none         | 0          | "4x3"
+  wider   | 5          | 1           | none         | 0          | "5x2"
+  repack  | 2          | 4           | 4            | 1          | "3x4"
+  detour  | 3          | 4           | 4            | 2          | "4x4"
 }
 
 fn Way.icon(self) -> Icon {
@@ -51,7 +53,7 @@ test "each way of finding room is taken" {
   _ = fragmented_atlas()
   way = each(Way.all)
   var writer = Saver.open("a")
-  expect save(edit writer, [way.icon()], 0s).moved == way.moved
+  expect save(edit writer, [way.icon()], 0s, way.limit).moved == way.moved
   expect writer.current.extent().text() == way.sheet
 }
 
@@ -81,7 +83,7 @@ test "a save that a full disk stopped is cleared up while the disk is still full
   // The disk fills at every few bytes of the draft, and of each row of pixels.
   room = 3 * each(0..=250)
   Fs.free_bytes = room
-  save_in_both(edit model, [way.icon()]) catch io.Error { reason: :full, .. } {
+  save_in_both(edit model, [way.icon()], way.limit) catch io.Error { reason: :full, .. } {
     expect room < 750  // So no write was left out.
   }
 
@@ -89,16 +91,17 @@ test "a save that a full disk stopped is cleared up while the disk is still full
   expect_tidy(model)
 
   Fs.free_bytes = 1000
-  save_in_both(edit model, [way.icon()])
+  save_in_both(edit model, [way.icon()], way.limit)
   expect_tidy(model)
 }
 
 test "whichever call fails, a save keeps no rows or sheet that it hasn't switched to" {
   var model = fragmented_atlas()
-  icon = each(Way.all).icon()
+  way = each(Way.all)
+  icon = way.icon()
   calls = each(0..=200)
   Fs.failing_calls = [calls]
-  save_in_both(edit model, [icon]) catch io.Error(_) {
+  save_in_both(edit model, [icon], way.limit) catch io.Error(_) {
     expect calls < 200  // So no call was left out.
   }
 
@@ -133,12 +136,14 @@ test "if clearing up fails too, a save reports the first error, and the next sav
 // `check_all_or_nothing` tries too few ways of losing changes to keep a folder's later change and
 // lose its earlier one, as when the index names a sheet whose own name wasn't synced.
 test "whichever unsynced changes a power cut loses, a save is whole or hasn't happened" {
+  set_time_limit(120s)
   var model = fragmented_atlas()
-  icon = each(Way.all).icon()
-  changes = each(0..=40)
+  way = each(Way.all)
+  icon = way.icon()
+  changes = each(0..=60)
   Disk.power_loss_after = changes
-  save_in_both(edit model, [icon]) catch io.Error(_) {
-    expect changes < 40  // So no change was left out.
+  save_in_both(edit model, [icon], way.limit) catch io.Error(_) {
+    expect changes < 60  // So no change was left out.
   }
 
   Disk.restart(each(0..32))

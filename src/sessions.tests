@@ -23,9 +23,13 @@ type Thin = Int where 0 <= it <= 1
 // Every picture fits in these, and they're few enough to be held often.
 type Width = Int where 7 <= it <= 10
 
+// Sheets reach these after a few saves, and some pictures don't fit.
+type Limit = Int where 6 <= it <= 10
+
 type Step =
   | save_one(Drawing)
   | save_two(Drawing, Drawing)
+  | save_within(Drawing, Limit)
   | remove(Name)
   | compact(Width?)
   | hold
@@ -41,7 +45,7 @@ type Holds = List<(Hold, Looks)>
 
 fn Step.icons(self) -> List<Icon> {
   match self {
-    :save_one(drawing) => [icon_of(drawing)]
+    :save_one(drawing) | :save_within(drawing, _) => [icon_of(drawing)]
     :save_two(a, b) => if a.0 == b.0 { [icon_of(a)] } else { [icon_of(a), icon_of(b)] }
     :remove(_) | :compact(_) | :hold | :release_any => []
   }
@@ -54,12 +58,14 @@ fn Step.applied_to(self, before: Looks) -> Looks {
   after
 }
 
-fn take_step(step: Step, before: Looks, edit holds: Holds) {
+// Returns how the icons should look afterward.
+fn take_step(step: Step, before: Looks, edit holds: Holds) -> Looks {
   match step {
     :save_one(_) | :save_two(_, _) => {
       var writer = Saver.open("a")
       _ = saving.save(edit writer, step.icons(), 0s)
     }
+    :save_within(_, limit) => if not save_within(limit, step.icons()) { return copy before }
     :remove(name) => {
       var writer = Saver.open("a")
       removed = saving.remove(edit writer, [name.name])
@@ -69,6 +75,28 @@ fn take_step(step: Step, before: Looks, edit holds: Holds) {
     :hold => holds.push((previewer.hold("a"), copy before))
     :release_any => if not holds.is_empty() { _ = holds.remove(Sim.below(holds.size)) }
   }
+
+  step.applied_to(before)
+}
+
+// Returns false if the save was refused.
+fn save_within(limit: Limit, icons: [Icon]) -> Bool {
+  var writer = Saver.open("a")
+  before = copy writer.current
+  summary = saving.save(edit writer, copy icons, 0s, limit) catch saving.Refusal(refusal) {
+    expect (refusal is :over_limit(_, _)) == (max(before.width, before.height) > limit)
+    expect writer.current.extent() == before.extent()
+    return false
+  }
+
+  expect max(writer.current.width, writer.current.height) <= limit
+  moved = writer.current.pictures.count(
+    (digest, place) => (before.pictures.get(digest) else place) != place
+  )
+
+  // One of the first few moves may be of a picture that the save then replaces.
+  expect summary.moved == moved or moved < summary.moved <= 8
+  true
 }
 
 fn compact(width: Width?, held_widths: [Int]) {
@@ -100,8 +128,7 @@ test "every index, current or held, shows the icons as they were saved" (
   atlas.create("a", Index(Extent { width: 6, height: 6 }, padding))
   var expected: Looks = Map(), holds: Holds = []
   for step in steps {
-    take_step(step, expected, edit holds)
-    expected = step.applied_to(expected)
+    expected = take_step(step, expected, edit holds)
     expect current_looks() == expected
     for (hold, looks) in holds { expect looks_of(hold.index) == looks }
   }
@@ -133,9 +160,9 @@ test "failures and power cuts leave the old icons or the new, and spare every ho
       :power_cut => Disk.power_loss_after = Sim.below(40)
     }
 
-    wanted = step.applied_to(shown)
-    var has_failed = false
-    take_step(step, shown, edit holds) catch _ { has_failed = true }
+    var wanted = step.applied_to(shown), has_failed = false
+    { wanted = take_step(step, shown, edit holds) } catch _ { has_failed = true }
+
     expect mishap is not :nothing or not has_failed
     if has_failed {
       allowed.push(wanted)
@@ -174,11 +201,11 @@ test "whichever files a copy shares with the atlas, no change to the atlas shows
 ) with Fs, Disk, FileInfo, FileControl = FakeDisk.new() {
   atlas.create("a", Index(Extent { width: 4, height: 4 }, 0))
   var holds: Holds = []
-  for step in earlier { take_step(step, current_looks(), edit holds) }
+  for step in earlier { _ = take_step(step, current_looks(), edit holds) }
 
   // So the copy may have drafts, rows and sheets that the next saver clears up.
   Disk.power_loss_after = Sim.below(40)
-  take_step(:save_one(last), current_looks(), edit holds) catch io.Error(_) {}
+  _ = take_step(:save_one(last), current_looks(), edit holds) catch io.Error(_) {}
   holds.clear()
   Disk.restart(Sim.below(1000))
 
@@ -189,7 +216,7 @@ test "whichever files a copy shares with the atlas, no change to the atlas shows
 
   copied = files_in("b")
   for step in later {
-    take_step(step, current_looks(), edit holds) catch e { expect "{e}".contains("hard link") }
+    _ = take_step(step, current_looks(), edit holds) catch e { expect "{e}".contains("hard link") }
     expect files_in("b") == copied
   }
 }
@@ -206,13 +233,15 @@ fn start_previewer(looks: Looks) -> Previewer {
   Previewer { process, seen: index.decode(process.stdout()), looks }
 }
 
-// Runs a saver, and may kill it before one of its file operations. Returns whether it got to its
-// end.
-fn run_change(step: Step, is_killed: Bool, held_widths: [Int]) -> Bool {
+type Ending = finished | refused | killed
+
+// Runs a saver, and may kill it before one of its file operations.
+fn run_change(step: Step, is_killed: Bool, held_widths: [Int]) -> Ending {
   var command: Text = match step {
     :remove(name) => "a remove {name.name}"
     :compact(none) => "a compact --wait 50ms"
     :compact(some(width)) => "a compact --wait 50ms --width {width}"
+    :save_within(_, limit) => "a save --wait 50ms --max-side {limit}"
     else => "a save --wait 50ms"
   }
 
@@ -231,8 +260,10 @@ fn run_change(step: Step, is_killed: Bool, held_widths: [Int]) -> Bool {
   )
   is_stopped =
     step is :compact(width) and held_widths.any(held => is_stopped_by(held, width, result.stderr))
-  expect killed is not none or result.exit_code == if is_stopped { 1 } else { 0 }
-  killed is none
+  is_refused = step is :save_within(_, _)
+    and (result.stderr.contains("the sheet is full") or result.stderr.contains("already over"))
+  expect killed is not none or result.exit_code == if is_stopped or is_refused { 1 } else { 0 }
+  if is_refused { :refused } else if killed is none { :finished } else { :killed }
 }
 
 test "killed savers leave the old icons or the new, and spare every previewer" (
@@ -243,7 +274,7 @@ test "killed savers leave the old icons or the new, and spare every previewer" (
     expect run_command("a init --width 6 --height 6 --padding {padding}").exit_code == 0
     var shown: Looks = Map(), previewers = List<Previewer>()
     for (step, is_killed) in steps {
-      var has_finished = true
+      var ending = Ending.finished
       match step {
         :hold => previewers.push(start_previewer(shown))
         :release_any => if not previewers.is_empty() {
@@ -251,14 +282,18 @@ test "killed savers leave the old icons or the new, and spare every previewer" (
           if is_killed { process.signal(:kill) } else { process.close_input() }
           expect process.wait_for_exit(1s) is not none
         }
-        :save_one(_) | :save_two(_, _) | :remove(_) | :compact(_) => {
-          has_finished =
-            run_change(step, is_killed, previewers.map(each_one => each_one.seen.width))
+        :save_one(_) | :save_two(_, _) | :save_within(_, _) | :remove(_) | :compact(_) => {
+          ending = run_change(step, is_killed, previewers.map(each_one => each_one.seen.width))
         }
       }
 
       now = on_disk(current_looks)
-      expect now == step.applied_to(shown) or (not has_finished and now == shown)
+      match ending {
+        :finished => expect now == step.applied_to(shown)
+        :refused => expect now == shown
+        :killed => expect now == step.applied_to(shown) or now == shown
+      }
+
       shown = now
       for each_one in previewers {
         expect on_disk(() => looks_of(each_one.seen)) == each_one.looks
