@@ -57,6 +57,8 @@ pub fn smaller_than(sheet: Extent, areas: [Rect], widths_in_use: [Side]) -> Layo
 // Returns an area within `bounds` for each of `staying`, and then for each of `wanted`, if it finds
 // a way. Those that stay keep their places if they can, and the others take those of `freed`.
 pub fn refilled(bounds: Extent, staying: [Rect], freed: [Rect], wanted: [Extent]) -> List<Rect>? {
+  claim if result is some(areas) { packing.end_by(areas, bounds.height) }
+
   sizes = staying.map(area => area.extent()) + wanted
   var homes = List<Rect?>(), spare = freed.group_by(area => area.extent())
   for area in staying { homes.push(area) }
@@ -67,8 +69,8 @@ pub fn refilled(bounds: Extent, staying: [Rect], freed: [Rect], wanted: [Extent]
   if packed_around(bounds, homes, sizes) is some(areas) { return areas }
 
   if homes.all(home => home is not none) {
-    closed = closed_up(homes.filter_map(home => home))
-    if bounds.contains(closed.sheet) { return closed.areas }
+    closed = closed_up(homes.filter_map(home => home)).areas.map(area => some(area))
+    if packed_around(bounds, closed, sizes) is some(areas) { return areas }
   }
 
   packed_around(bounds, List.filled(sizes.size, none), sizes)
@@ -78,6 +80,8 @@ pub fn refilled(bounds: Extent, staying: [Rect], freed: [Rect], wanted: [Extent]
 // Taking the tallest first can leave no room for a wide one, so this lets the largest few choose in
 // other orders. The seed is fixed, so that a search can be repeated.
 fn packed_in_any_order(bounds: Extent, sizes: [Extent]) -> List<Rect>? {
+  claim if result is some(areas) { packing.end_by(areas, bounds.height) }
+
   by_area = List.filled_by(sizes.size, i => i).sorted_by(i => -sizes[i].pixel_count())
   cost = sizes.size * Set.of(sizes.map(size => size.height)).size
   var rng = random.new(0)
@@ -103,6 +107,8 @@ fn packed_in_any_order(bounds: Extent, sizes: [Extent]) -> List<Rect>? {
 
 // Gives each size its home, if that's within `bounds`, and packs the others into the gaps.
 fn packed_around(bounds: Extent, homes: [Rect?], sizes: [Extent]) -> List<Rect>? {
+  claim if result is some(areas) { packing.end_by(areas, bounds.height) }
+
   var areas = List<Rect?>(), homeless = List<Int>()
   for i, home in homes {
     fits = home is some(area) and area.right() <= bounds.width and area.bottom() <= bounds.height

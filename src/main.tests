@@ -1207,3 +1207,14 @@ test "a save at its limit and another command act as if one ran after the other"
     )
   })
 }
+
+test "a detour keeps a picture that no icon names yet, and that the save uses" with scenarios {
+  with_tool(() => {
+    need_a_detour()
+    var edited = index.decode(read_file("a/index.json") else panic("there's no index"))
+    _ = edited.icons.swap_remove("ink")
+    write_file("a/index.json", edited.encode())
+    expect ok("save --max-side 4 pen.pam ink.pam").starts_with("changed 2 icons, drew 1 picture")
+    expect ok("check") == "checked 2 pictures\n"
+  })
+}

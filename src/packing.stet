@@ -59,6 +59,10 @@ fn Strip.gaps(self, sheet_width: Side) -> List<(Int, Int)> {
 // Returns a vacant area for each of `wanted`, or none for one that fits in no gap. The tallest
 // choose first, and each goes as high as it can.
 pub fn pack(sheet: Extent, taken: [Rect], wanted: [Extent]) -> List<Rect?> {
+  claim every spot in result {
+    if spot is some(area) { area.bottom() <= sheet.height }
+  }
+
   var found = List<Rect?>.filled(wanted.size, none), by_top = copy taken
   order = List.filled_by(wanted.size, i => i).sorted_by(i => (-wanted[i].height, wanted[i].width))
   for same_height in order.chunks_by(i => wanted[i].height) {
@@ -72,8 +76,14 @@ pub fn pack(sheet: Extent, taken: [Rect], wanted: [Extent]) -> List<Rect?> {
   found
 }
 
+pub spec fn end_by(areas: [Rect], height: Int) -> Bool {
+  every area in areas { area.bottom() <= height }
+}
+
 // Like `pack`, but returns none unless every one fits.
 pub fn pack_all(sheet: Extent, taken: [Rect], wanted: [Extent]) -> List<Rect>? {
+  claim if result is some(areas) { end_by(areas, sheet.height) }
+
   areas = pack(sheet, taken, wanted).filter_map(area => area)
   if areas.size == wanted.size { areas } else { none }
 }
@@ -91,6 +101,8 @@ fn pack_one_height(
   wanted: [Extent],
   take waiting: List<Int>,
 ) -> List<(Int, Rect)> {
+  claim every pair in result { pair.1.bottom() <= sheet.height }
+
   height = wanted[waiting[0]].height
   var placed = List<(Int, Rect)>(), strip = Strip(by_top, height)
   while not waiting.is_empty() and strip.top + height <= sheet.height {

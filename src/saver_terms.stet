@@ -119,7 +119,7 @@ pub spec fn are_keyed_by_digest(fresh: Map<Digest, Picture>) -> Bool {
 }
 
 // Whether each place in `next` is the size of its fresh picture, or else of its current place.
-spec fn keeps_sizes(current: Index, next: Index, fresh: Map<Digest, Picture>) -> Bool {
+pub spec fn keeps_sizes(current: Index, next: Index, fresh: Map<Digest, Picture>) -> Bool {
   every digest, place in next.pictures {
     if fresh.get(digest) is some(picture) {
       place.extent() == picture.extent

@@ -51,6 +51,26 @@ spec fn are_digests_of(digests: [Digest], sizes: [Picture]) -> Bool {
   digests.size == sizes.size and every i, picture in sizes { pam.has_digest(picture, digests[i]) }
 }
 
+// Whether `next` has these icons in place of those in `before`, and a place of the right size for
+// each picture.
+spec fn Changes.are_made(self, before: Index, next: Index) -> Bool {
+  next.padding == before.padding and saver.keeps_sizes(before, next, @fresh) and every name: Text {
+    next.icons.get(name) == if @icons.has(name) { @icons.get(name) } else { before.icons.get(name) }
+  }
+}
+
+// Whether committing `next` would make the changes within the limit.
+spec fn is_ready(writer: Saver, changes: Changes, limit: Side, next: Index) -> Bool {
+  changes.are_made(writer.current, next)
+    and saver.can_switch_to(writer, next.extent())
+    and next.extent().is_within(limit)
+}
+
+// Whether the two have the same icons, on sheets of the same size.
+spec fn is_only_rearranged(before: Index, after: Index) -> Bool {
+  identical(after.icons, before.icons) and after.extent() == before.extent()
+}
+
 // All the icons switch in one commit, which comes after those of any moves. `patience` is how long
 // previewers get to let go of the areas that the moves leave, and `limit` is the longest side that
 // the sheet may have.
@@ -202,11 +222,17 @@ fn make_room(
   patience: Duration,
   edit moved: Size,
 ) -> Index? {
+  proved require writer.current.extent().is_within(limit)
   claim if succeeds and result is some(next) {
-    next.extent().contains(writer.current.extent()) and saver.can_switch_to(writer, next.extent())
+    next.extent().contains(writer.current.extent()) and is_ready(writer, changes, limit, next)
   }
 
-  claim if succeeds { identical(writer.current.icons, old writer.current.icons) }
+  claim if succeeds { is_only_rearranged(old writer.current, writer.current) }
+  claim before Saver.commit(saver, next, _) {
+    is_only_rearranged(old writer.current, saver.current)
+      and is_only_rearranged(old writer.current, next)
+  }
+
   claim if succeeds { Saver.commit never failed }
 
   sheet = writer.current.extent()
@@ -234,6 +260,8 @@ fn Changes.areas_wanted(self, current: Index) -> List<Extent>? {
 }
 
 fn Changes.applied_to(self, before: Index, room: Room) -> Index {
+  claim @are_made(before, result) and result.extent() == room.sheet
+
   var next = Index { ..before, width: room.sheet.width, height: room.sheet.height }
   place_fresh(edit next, @fresh, room.areas)
   next.set_icons(@icons)
@@ -247,7 +275,7 @@ fn follow(edit writer: Saver, plan: Plan, deadline: MonotonicTime, edit moved: S
   claim if succeeds { Saver.commit never failed }
 
   for step in plan.steps {
-    invariant identical(writer.current.icons, old writer.current.icons)
+    invariant is_only_rearranged(old writer.current, writer.current)
 
     writer.commit(after_moves(writer.current, step), Map())
     moved += step.size

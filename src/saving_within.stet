@@ -10,6 +10,19 @@ fn make_room_within(
   patience: Duration,
   edit moved: Size,
 ) -> Index {
+  proved require writer.current.extent().is_within(limit)
+  claim if succeeds { is_ready(writer, changes, limit, result) }
+  claim if succeeds {
+    identical(writer.current.icons, old writer.current.icons) and Saver.commit never failed
+  }
+
+  claim if fails Refusal(_) { is_only_rearranged(old writer.current, writer.current) }
+  claim before Saver.commit(saver, next, _) {
+    identical(saver.current.icons, old writer.current.icons)
+      and identical(next.icons, old writer.current.icons)
+      and next.extent().is_within(limit)
+  }
+
   places = copy writer.current.pictures
   if make_room(edit writer, changes, limit, patience, edit moved) is some(next) { return next }
 
@@ -26,6 +39,19 @@ fn make_room_within(
 // Previewers may hold the only width or the only gaps that are enough, so this tries again once
 // they've had time to follow.
 fn wait_for_room(edit writer: Saver, changes: Changes, limit: Side, patience: Duration) -> Index? {
+  proved require writer.current.extent().is_within(limit)
+  claim if succeeds and result is some(next) { is_ready(writer, changes, limit, next) }
+  claim if succeeds {
+    is_only_rearranged(old writer.current, writer.current) and Saver.commit never failed
+  }
+
+  claim if fails Refusal(_) { is_only_rearranged(old writer.current, writer.current) }
+  claim before Saver.commit(saver, next, _) {
+    identical(saver.current.icons, old writer.current.icons)
+      and identical(next.icons, old writer.current.icons)
+      and next.extent().is_within(limit)
+  }
+
   if writer.held.is_empty() { return none }
   if changes.on_new_sheet(writer.current, Extent { width: limit, height: limit }) is none {
     fail Refusal.full(limit)
@@ -40,11 +66,23 @@ fn wait_for_room(edit writer: Saver, changes: Changes, limit: Side, patience: Du
 // A sheet is named by its width, so a new one can be as wide as the present one only after the old
 // icons have gone to a narrower sheet.
 fn take_detour(edit writer: Saver, changes: Changes, limit: Side, patience: Duration) -> Index {
+  proved require writer.current.extent().is_within(limit)
+  claim if succeeds { is_ready(writer, changes, limit, result) }
+  claim if succeeds {
+    identical(writer.current.icons, old writer.current.icons) and Saver.commit never failed
+  }
+
+  claim if fails Refusal(_) { is_only_rearranged(old writer.current, writer.current) }
+  claim before Saver.commit(saver, next, _) {
+    identical(saver.current.icons, old writer.current.icons)
+      and identical(next.icons, old writer.current.icons)
+      and next.extent().is_within(limit)
+  }
+
   width = writer.current.width
   next = changes.on_new_sheet(writer.current, Extent { width, height: limit })
     else fail full(writer, limit)
-  detour = Changes { icons: Map(), fresh: Map() }.on_free_sheet(writer, limit)
-    else fail full(writer, limit)
+  detour = carried_over(writer, limit) else fail full(writer, limit)
 
   // A previewer that doesn't follow would block the way back. Switching to a copy of the index
   // shows that while the sheet still has its size.
@@ -61,18 +99,32 @@ fn take_detour(edit writer: Saver, changes: Changes, limit: Side, patience: Dura
   next
 }
 
+// Returns the current index, with every picture on the widest sheet that can be made now.
+fn carried_over(writer: Saver, limit: Side) -> Index? {
+  sheet = Extent { width: try writer.free_width_up_to(limit), height: limit }
+  writer.current.rearranged(sheet, try layout.refilled(sheet, writer.current.areas(), [], []))
+}
+
 fn full(writer: Saver, limit: Side) -> Refusal {
   if writer.held.is_empty() { :full(limit) } else { :full_while_held(limit) }
 }
 
 // Returns the index that makes the changes on the widest sheet that can be made now.
 fn Changes.on_free_sheet(self, writer: Saver, limit: Side) -> Index? {
+  proved require writer.current.height <= limit
+  claim if result is some(next) { is_ready(writer, self, limit, next) }
+
   width = try writer.free_width_up_to(limit)
   @on_new_sheet(writer.current, Extent { width, height: limit })
 }
 
 // The sheet is as wide as `bounds`, and has only the rows that it had or needs.
 fn Changes.on_new_sheet(self, before: Index, bounds: Extent) -> Index? {
+  proved require before.height <= bounds.height
+  claim if result is some(next) {
+    @are_made(before, next) and next.width == bounds.width and next.height <= bounds.height
+  }
+
   var staying = copy before
   staying.set_icons(@icons)
   staying.pictures.retain((digest, _) => not @fresh.has(digest))
