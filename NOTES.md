@@ -49,8 +49,8 @@
   follows that but not the next switch, it fails with "held", and the atlas stays narrower.
 - Pictures that need all N columns, before the save and after it, can't go to a new sheet. They get
   only the gaps, the eight moves and more rows.
-- After a save has gone to such a new sheet, `moved` counts each picture once, and only if it ends in
-  another place than it began. A damaged one that's drawn again counts as drawn, and not as moved.
+- If enlarging left no room, `moved` counts each picture once, and only if it ends in another place
+  than it began. A damaged one that's drawn again counts as drawn, and not as moved.
 - Without `--width`, `compact` tries a range of widths, and may miss the smallest sheet. With 200
   pictures or more, it prefers one that's 90% packed, with neither side more than twice the other,
   to a smaller one that isn't.

@@ -32,7 +32,7 @@ iconsheet atlas remove pen
 | Command | What it does |
 |-|-|
 | `init` | Makes an atlas in a new or empty folder. |
-| `save FILE...` | Adds these icons, or replaces all of their sizes, in one switch. After moving pictures, it gives previewers `--wait` (1s) to follow, and enlarges the sheet if they don't. |
+| `save FILE...` | Adds these icons, or replaces all of their sizes, in one switch. After moving pictures, it gives previewers `--wait` (1s) to follow, and enlarges the sheet if they don't. `--max-side N` keeps both of its sides within N. |
 | `remove NAME...` | Removes these icons in one switch. |
 | `reclaim` | Wipes what a killed save or a departed previewer left, and says how tightly the sheet is packed. `save` and `remove` do this too. |
 | `compact` | Repacks every picture onto a tight sheet, or onto one that's exactly `--width` wide. |
@@ -43,12 +43,39 @@ iconsheet atlas remove pen
 It exits with 1 for a failure, and 2 for a wrong command line. If its output can't be written, it
 may exit with 101, or 141 for a closed pipe, after it has made its change.
 
+## Staying within a graphics card's limit
+
+If your card takes no texture with a side over 8192, say so on every save, since the limit isn't
+remembered:
+
+```sh
+iconsheet atlas save --max-side 8192 *.pam
+```
+
+The sheet then grows no further than 8192x8192. If that leaves no room, the save copies the pictures
+to a new sheet within the limit, where the new ones get the room of those that they replace. That
+may move any number of pictures, and needs disk space for both sheets. The width changes, usually by
+a pixel, and previewers have to load the new sheet. Restyling 2,000 icons that fill 79% took 1 s.
+
+- **"already"** means that a side is over the limit before the save. Run `compact --width 8192`,
+  and check the height that it prints. `compact` has no limit of its own, so if the sheet is 8192
+  wide already, it may pass through a wider one. `--width 8191` avoids that.
+- **"full"** means that it found no way to fit the pictures, padding included. Your icons and the
+  sheet's size are as they were. Remove some icons, or if the message blames a previewer, save again
+  once that has followed.
+- **Leave a column to spare.** A sheet is named by its width, so a new one needs another. If the
+  pictures need all 8192 columns, both before the save and after it, new ones have to fit beside the
+  old, and even a redraw may be "full".
+- **"held"** is rare. If only the new pictures need every column, the save takes the old ones to a
+  narrower sheet and back, and gives previewers `--wait` each time. If one stops following halfway,
+  the old icons stay on the narrower sheet. Save again once that one has gone.
+
 ## Compacting
 
-Only `compact` makes the sheet smaller. Run it when the report shows much of the sheet vacant, as
-after a restyle or a large removal, and you don't expect to fill it again soon. Previewers can keep
-running. If it finds no smaller sheet, and `--width` asks for no other width, it prints
-`already compact`, and leaves the index alone.
+`compact` makes the sheet smaller. Run it when the report shows much of the sheet vacant, as after a
+restyle or a large removal, and you don't expect to fill it again soon. Previewers can keep running.
+If it finds no smaller sheet, and `--width` asks for no other width, it prints `already compact`,
+and leaves the index alone.
 
 - **Time.** It copies every picture, while other savers wait. That took 1 to 2 s for 2,000 icons in
   seven sizes, 3 s for 200,000 small pictures, and 30 s for 14,000 of a thousand different heights.
@@ -130,6 +157,8 @@ say, every saver to take its turn, and two different pictures never to have one 
   icon's list alone. One commit does all of that, and the others change no icon's list. `remove`
   takes just the icons that it names, in one commit. Decoding PAM, taking an icon's name from its
   file's, working out a picture's key and writing the index as JSON are only tested.
+- No commit of a save with `--max-side N` has a side over N. If the save is refused as "full" or
+  "already" over, every icon's list and the sheet's size are as they were.
 - No commit of `compact` changes an icon's list or the padding, or brings a new picture. If it
   succeeds, the sheet is as wide as `--width` says, or without that has no more area than before.
 - Before the switch, each new picture has been drawn in its place, byte for byte and with
@@ -142,12 +171,14 @@ say, every saver to take its turn, and two different pictures never to have one 
 
 **Only tested**
 - That a save succeeds at all: finding room, planning moves and waiting for previewers.
+- When a save with `--max-side` is refused, that a redraw needs no more room, and what it counts as
+  moved.
 - That `compact` succeeds at all, how tight and how square its sheet is, that repeating it changes
   nothing, and how it waits for previewers.
 - That those writes and syncs are enough for a kill, a power cut, or a full or failing disk to leave
   all the old icons or all the new ones. These are simulated at each file operation of a save, a
-  move, an enlargement, a removal and a compaction. Random sessions mix them with holds that end in
-  any order, and are compared with a model.
+  move, an enlargement, a save at its limit, a removal and a compaction. Random sessions mix them
+  with holds that end in any order, and are compared with a model.
 - That a save which works after a failed one survives a power cut. This needs a sheet with no holes.
   A sparse copy has holes, and so does a sheet from a version that didn't write out its blank rows.
   While no saver or previewer is running, replace such a sheet by a `cp --sparse=never` copy.
