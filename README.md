@@ -128,51 +128,56 @@ folder itself may be replaced, open it first, and open both files through it, wi
 ## What's proved and what's tested
 
 The proofs are about the calls that the program makes. They trust the system to do what those calls
-say, every saver to take its turn, and two different pictures never to have one SHA-256.
+say, every saver to take its turn, and two different pictures never to have one SHA-256. A *saver*
+is any `save`, `remove`, `reclaim` or `compact`. A *switch* replaces the index, and an index is
+*held* while a previewer has it locked.
 
-**Proved**
-- No write touches a pixel, or its padding, that the current index or a held one names. The saver
-  ensures that by a check before each area is written. No resize leaves a sheet shorter than such an
-  index says, and no removal takes the current index, a held one or the sheet of either. The program
-  has no other way to change a file that's there, apart from switching the index, restoring a sheet,
-  and `init` in a folder that has no index.
-- Neither a save nor `compact` tries to make a sheet of a width that it has found held.
+**Proved: pixels that are in use are safe**
+- No write touches a pixel, or its padding, that the current index or a held one names. This is
+  checked before each area is written. No sheet is cut shorter than such an index says, and neither
+  that index nor its sheet is removed. The program has no other way to change a file that's there,
+  apart from a switch, restoring a sheet, and `init` in a folder that has no index.
+- A saver looks for holds when its turn begins, after each switch, and before it wipes, trims or
+  removes anything. It counts each earlier index as held, unless it can lock it exclusively. `hold`
+  and the commands that read use an index that was still current once they had locked it. That locks
+  are kept for long enough, and that savers and previewers never race, is only tested.
+- Neither a save nor `compact` tries to make a new sheet as wide as one that it has found held.
+- No two rectangles share a pixel, padding included, all are on the sheet, and every size of every
+  icon has one. This is checked whenever an index is read or written, and the check is proved never
+  to pass an index that breaks it.
+- A command keeps to one atlas, even if the folder is moved or a link to it is changed.
+- A saver opens the sheet for writing only after it has looked for a second hard link, and found
+  none. That a command which is refused for this has changed nothing else is only tested.
+
+**Proved: each command changes just what it should**
+- `save` gives each icon just the pictures that were decoded from its file, all in one switch, and
+  every other icon keeps its own. `remove` takes just the icons that it names, in one switch.
+  Decoding PAM, taking an icon's name from its file's, working out a picture's key and writing the
+  index as JSON are only tested.
+- A save with `--max-side N` never switches to a sheet that has a side over N. If it says "full" or
+  "already", every icon has the same pictures, perhaps in other places, and the sheet has the same
+  size. Another failure, such as "held", may leave the sheet at another size within N.
+- `compact` never changes which pictures an icon has, or the padding. If it succeeds, the sheet is
+  as wide as `--width` says, or without that has no more area than before.
+- Before a switch, each new picture has been drawn in its place, byte for byte and with transparent
+  padding. One that moves, or goes to another sheet, keeps its size, and has been drawn with the
+  bytes from its old place. Nothing else is drawn.
+
+**Proved: the steps that guard against failures**
+- A switch comes only after the new index has been saved as a draft, its sheet has been flushed, and
+  a new sheet's name has been synced. Nothing is drawn between that flush and the switch. If one of
+  these steps fails, or the switch does, the command tries no further switch.
+- After such a failure, a saver clears up only once it has read the index again, and found that it
+  wasn't switched. An `init` that fails clears up only once it has looked again, and found no index.
+  That they give any space back is only tested.
 - Restoring a sheet writes only zeros, and only past the end of the file as it was found. If it
   fails, it cuts off no more than it added.
-- A save or a `compact` that fails gives space back by the same steps as `reclaim`, and only once it
-  has read the index again, and found that it wasn't switched. An `init` that fails clears up only
-  once it has looked again, and found no index. That they give all of it back is only tested.
-- A command opens the atlas's folder once, and reaches its files only through that. So it keeps to
-  one atlas, even if the folder is moved or a link to it is changed.
-- A saver opens the sheet for writing only after it has looked for a second name, and found none.
-  That a refused command has changed nothing else is only tested.
-- When its turn begins, after each switch, and before it wipes, trims or removes anything, the saver
-  lists the earlier indexes. It counts each as held, unless it gets an exclusive lock on it. `hold`
-  and the commands that read use an index that was still current once they had locked it. That locks
-  are kept for long enough, and that the two sides together leave no race, is only tested.
-- In each index that's used or written, no two rectangles share a pixel, padding included, all are
-  on the sheet, and every size of every icon has one. This is checked on every read and commit, and
-  the check is proved never to pass an index that breaks it.
-- `save` gives each icon just the pictures that were decoded from its file, and leaves every other
-  icon's list alone. One commit does all of that, and the others change no icon's list. `remove`
-  takes just the icons that it names, in one commit. Decoding PAM, taking an icon's name from its
-  file's, working out a picture's key and writing the index as JSON are only tested.
-- No commit of a save with `--max-side N` has a side over N. If the save is refused as "full" or
-  "already" over, every icon's list and the sheet's size are as they were.
-- No commit of `compact` changes an icon's list or the padding, or brings a new picture. If it
-  succeeds, the sheet is as wide as `--width` says, or without that has no more area than before.
-- Before the switch, each new picture has been drawn in its place, byte for byte and with
-  transparent padding. One that moves, or goes to another sheet, keeps its size, and has been drawn
-  with the bytes that were read from its old place. Nothing else is drawn.
-- The index is switched only after the new one has been saved as a draft, its sheet has been
-  flushed, and a new sheet's name has been synced. Nothing is drawn after that flush. A commit that
-  succeeds switches the index exactly once, and neither a save nor `compact` makes a commit after
-  one has failed.
 
 **Only tested**
 - That a save succeeds at all: finding room, planning moves and waiting for previewers.
 - When a save with `--max-side` is refused, that a redraw needs no more room, and what it counts as
   moved.
+- That the file of a new or enlarged sheet is as long as its index says.
 - That `compact` succeeds at all, how tight and how square its sheet is, that repeating it changes
   nothing, and how it waits for previewers.
 - That those writes and syncs are enough for a kill, a power cut, or a full or failing disk to leave
