@@ -65,3 +65,62 @@ all the old ones, so no rule stands in the way.
 
 Also seen: adding 131 icons to 14,000 pictures of a thousand heights, which filled 89% of 8192x8192,
 took 50 s. Other saves of that atlas took 4 to 20 s, and those of ordinary themes under 3 s.
+
+## 2027-01-09, of fce7494
+
+The code is the same as above, so that bug and those gaps still stand.
+
+**Tried, with the built program.** No icon was damaged, and nothing panicked.
+- Nine small saves, moves, enlargements, saves at a limit, removals and compactions, with each open,
+  read, write, flush, lock, swap and removal failed or killed in turn by `strace`: 1,673 runs. Each
+  left the old icons or the new, and running it again finished the job and left no stray file.
+- Power cuts after each of those calls, by replaying the trace on a model of a disk that loses any
+  writes and names that aren't flushed. The command was run again on each of the 483 states found.
+- 13,000 random compactions, with holds and restored sheets, against that ticket's rules. Themes of
+  200 to 700 icons, with paddings from 0 to 255, ended at least 98% packed.
+- Odd PAM headers, pixels that look like a header, icons named `help` or `@2x`, closed standard
+  streams, a new sheet's group and attributes, and atlases that were built up over many saves.
+- Not tried: a real power cut, or a real failing flush on a sparse sheet.
+
+### Bug: adding one large picture to a big atlas takes minutes
+
+```python
+import os, random, subprocess
+def run(*args): subprocess.run(["iconsheet", "atlas", *args], check=True)
+def pic(name, w, h):
+    header = b"P7\nWIDTH %d\nHEIGHT %d\nDEPTH 4\nMAXVAL 255\nENDHDR\n" % (w, h)
+    with open(f"{name}.pam", "wb") as file: file.write(header + os.urandom(w * h * 4))
+    return f"{name}.pam"
+side = random.Random(1).randint
+run("init")
+for at in range(0, 200_000, 5000):
+    run("save", *(pic(i, side(8, 32), side(8, 32)) for i in range(at, at + 5000)))
+run("remove", *map(str, range(0, 200_000, 3)))   # 7632x14907, 43.3% vacant
+run("save", pic("logo", 2048, 2048))
+```
+
+**Right answer.** The last save takes seconds. README.md gives 1 s for changing one icon among
+200,000 pictures, and 7 s for replacing them all. On a copy of this atlas, `compact` took 9 s, and
+the same save then took 1 s.
+
+**What it did.** The release build computed for 3 min 23 s on an idle machine, during which no other
+saver can have its turn. It then moved nothing and added rows, and the atlas was right.
+
+Square icons show it too. With 50,000 in sizes 16, 22, 24 and 32, saved 1,000 at a time, and every
+third removed, adding a 1024x1024 picture took 29 s, and a 2048x2048 one 101 s. With 2,000 icons in
+seven sizes, the worst seen was 7 s.
+
+### More gaps that could hurt a user, for the owner to decide
+7. **README.md's ways to copy an atlas can leave no usable copy, with no warning.**
+   - If `atlas` is a symbolic link, which NOTES.md allows, `flock atlas cp -a atlas copy` copies only
+     the link. An icon that was then removed from `atlas` was gone from `copy` too.
+   - Run a second time, it copies into `copy/atlas`. `copy` keeps the old icons, and passes `check`.
+   - If the line that separates hard links fails partway, as on a full disk, running it again puts
+     the partial copy in the place of `two`. The whole atlas is then in `two/two`.
+8. **All the moves of a save share one `--wait`,** though `--help` says that it's "how long
+   previewers get to follow a move". A 96x64 sheet with padding 0 had two 32x32 icons down its
+   middle, and two 64x32 icons were saved. With a previewer that takes 0.6 s to follow each switch,
+   the save made both moves and still grew the sheet to 96x100. At 0.4 s it stayed 96x64.
+9. **Putting back a copy's files while a previewer runs can block saves, with an unclear message.**
+   Copy an atlas, start `hold`, save an icon, and run `mv copy/* atlas/`. The next save fails with
+   `"atlas/side-1.json": it already exists`. It worked once that previewer had gone.
