@@ -92,7 +92,11 @@ and leaves the index alone.
 
 ## Copying and mending
 
-To copy an atlas, use `flock atlas cp -a atlas copy`, which waits for savers.
+To copy an atlas, use this, which waits for savers:
+
+```sh
+flock atlas cp -a atlas copy
+```
 
 **Hard links.** The sheet is changed in place, so while it has a second name, as after
 `cp -al one two`, `save`, `remove`, `reclaim` and `compact` refuse both atlases. A link that's made
