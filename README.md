@@ -92,19 +92,36 @@ and leaves the index alone.
 
 ## Copying and mending
 
-To copy an atlas, use this, which waits for savers:
+This copies `atlas` to `copy`, once savers have finished. It follows links, and the copy gets its
+name only when it's whole. If `copy` is there already, other than as an empty folder, it fails and
+leaves that alone, so give each backup its own name. A kill may leave a `copy.XXXXXX` to remove.
 
 ```sh
-flock atlas cp -a atlas copy
+sh -ec '
+  exec 3< atlas/.; flock 3
+  part=$(mktemp -d copy.XXXXXX)
+  tidy() { rm -rf "$part"; }; trap tidy EXIT
+  cp -RLp --sparse=never /dev/fd/3/. "$part"
+  sync -f "$part"; mv -T "$part" copy; sync -f copy'
 ```
 
 **Hard links.** The sheet is changed in place, so while it has a second name, as after
 `cp -al one two`, `save`, `remove`, `reclaim` and `compact` refuse both atlases. A link that's made
 while one of them is running may not be noticed. To separate the two and keep both, stop the
-previewers of `two`, and give it files of its own:
+previewers of `two`, and give it files of its own. This replaces them one at a time, so `two` stays
+whole, and if it fails you can run it again. It needs the folder's own name, and not a link to it.
 
 ```sh
-cp -a --sparse=never two two.new && sync && rm -r two && mv two.new two
+sh -ec '
+  if [ -L two ]; then echo "two is a symbolic link" >&2; exit 1; fi
+  cd ./two; exec 3< .; flock 3
+  trap "rm -f .part" EXIT
+  for file in ./*; do
+    if [ -d "$file" ]; then continue; fi
+    cp -p --sparse=never --remove-destination "$file" .part
+    sync .part; mv .part "$file"
+  done
+  sync .'
 ```
 
 **A sheet that's short or missing,** as after an interrupted copy. `check` names the icons that are
@@ -199,6 +216,8 @@ is any `save`, `remove`, `reclaim` or `compact`. A *switch* replaces the index, 
 - Holds and turns under simulated races, and with real previewers beside savers that get killed.
 - That a command which lacks a permission changes no icon, and that the time for changing many
   pictures stays near that for saving them at first.
+- The commands above for copying an atlas and separating two, which are run as they're printed here,
+  with links, repeats, failures and kills. They haven't been tried with a power cut.
 - Reclaiming space, mending a damaged picture, the report, and what `list`, `export` and `check`
   print.
 

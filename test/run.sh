@@ -37,7 +37,7 @@ square 4 > "$latin1"
 "$PROGRAM" atlas reclaim | grep -q '1 icon and 2 pictures'
 test "$("$PROGRAM" atlas check)" = "checked 2 pictures"
 
-# A hard-linked copy stops savers, until README.md's steps have separated the two.
+# A hard-linked copy stops savers, until the two are separated. copying.py tries README.md's way.
 cp -a atlas one
 cp -al one two
 for folder in one two; do "$PROGRAM" $folder remove pen 2>&1 | grep -q 'hard link'; done
