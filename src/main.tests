@@ -27,11 +27,12 @@ fn ok(arguments: Str) -> Text {
   result.stdout
 }
 
-// A square PAM picture whose bytes are all this letter, so that it's text too.
-fn square(side: Int, letter: Str) -> Text {
-  "P7\nWIDTH {side}\nHEIGHT {side}\nDEPTH 4\nMAXVAL 255\nTUPLTYPE RGB_ALPHA\nENDHDR\n"
-    + letter.repeat(side * side * 4)
+fn rgba(width: Int, height: Int, pixels: Str) -> Text {
+  "P7\nWIDTH {width}\nHEIGHT {height}\nDEPTH 4\nMAXVAL 255\nTUPLTYPE RGB_ALPHA\nENDHDR\n{pixels}"
 }
+
+// A square PAM picture whose bytes are all this letter, so that it's text too.
+fn square(side: Int, letter: Str) -> Text { rgba(side, side, letter.repeat(side * side * 4)) }
 
 // Writes an icon's file, and saves it.
 fn put(name: Str, sizes: Str) -> Text {
@@ -130,6 +131,25 @@ test "one bad file stops the whole save" with scenarios {
     write_file(file, contents)
     expect run_command("a save pen.pam {file}") == refusal("{file}: {reason}")
     expect run_command("a export pen") == refusal("there's no icon named pen")
+  })
+}
+
+test "blanks after a picture are ignored, and anything else there stops the save" with scenarios {
+  with_tool(() => {
+    _ = ok("init --width 4 --height 2 --padding 0")
+    (small, large) = (rgba(1, 1, "\n\r\t "), rgba(2, 1, " AAABBB\n"))
+    expect put("pen", "{small}\r\n{large} \t\n").lines() == [
+      "changed 1 icon, drew 2 pictures, moved 0",
+      "reclaimed 0 areas of 0 pixels",
+      "1 icon and 2 pictures on a sheet of 4x2: 37.5% packed, 0.0% held, 62.5% vacant",
+    ]
+    expect ok("export pen") == small + large
+
+    write_file("junk.pam", square(1, "J") + "\nx")
+    expect run_command("a save junk.pam")
+      == refusal("junk.pam: what comes after a picture isn't another picture")
+    write_file("blank.pam", "\n")
+    expect run_command("a save blank.pam") == refusal("blank.pam: it isn't a PAM picture")
   })
 }
 
