@@ -17,6 +17,43 @@ test "pictures read back as they were written" (
   expect decode(pictures.flat_map(picture => picture.encode())) == pictures
 }
 
+table Blank       | byte: u8 {
+  space           | ' '
+  tab             | '\t'
+  carriage_return | '\r'
+  newline         | '\n'
+}
+
+// A picture's bytes, which are all blanks themselves, and the blanks that follow it.
+type Spaced = ([Blank; 4], List<Blank>)
+
+test "blanks after pictures change none of them" (first: Spaced, rest: [Spaced]) {
+  var file = List<u8>(), pictures = List<Picture>()
+  for (bytes, blanks) in [first] + rest {
+    picture = Picture { extent: Extent { width: 1, height: 1 }, pixels: bytes.map(it => it.byte) }
+    file.append(picture.encode() + blanks.map(blank => blank.byte))
+    pictures.push(picture)
+  }
+
+  expect decode(file) == pictures
+}
+
+test "any other byte after a picture is refused, and so is a blank before the first" {
+  (picture, byte) = (sample(1, 1, 0).encode(), u8(each(0..256)))
+  expect decode(concat([[byte], picture])) fails :not_pam
+  if Blank.all.any(blank => blank.byte == byte) { return }
+
+  file = concat([picture, each("", " \n"), [byte], if each(true, false) { picture } else { [] }])
+  message = {
+    _ = decode(file)
+    ""
+  } catch problem {
+    problem.message
+  }
+
+  expect message.contains("after")
+}
+
 test "gray and RGB pictures become RGBA" {
   expect decode(one_pixel("DEPTH 1\nMAXVAL 255", [9]))[0].pixels == [9, 9, 9, 255]
   expect decode(one_pixel("DEPTH 2\nMAXVAL 255", [9, 4]))[0].pixels == [9, 9, 9, 4]
