@@ -9,7 +9,8 @@ Btrfs.
 Build it with `stet release -o out/iconsheet`, and put out/ on your PATH.
 
 An icon is a file NAME.pam that has one 8-bit [PAM](https://netpbm.sourceforge.net/doc/pam.html)
-picture for each of its sizes, one after another.
+picture for each of its sizes, one after another. Spaces, tabs, carriage returns and newlines after
+a picture are ignored, and anything else between or after them stops the save.
 
 ```sh
 square() {

@@ -6,6 +6,11 @@ import ./rect { Extent, Side }
 
 pub const bytes_per_pixel = 4
 
+const magic = "P7\n"
+
+// These are ignored after a picture.
+const blank_bytes = ascii_set(" \t\r\n")
+
 // `pixels` has red, green, blue and alpha for each pixel, row by row.
 pub data Picture { extent: Extent, pixels: List<u8> }
   where pixels.size == extent.width * extent.height * bytes_per_pixel
@@ -15,6 +20,7 @@ pub table Problem | message: Str {
   bad_header      | "its header needs a valid WIDTH, HEIGHT, DEPTH and MAXVAL"
   unsupported     | "only gray or RGB pictures with 8 bits a channel can be used"
   cut_short       | "it ends partway through a picture"
+  junk_after      | "what comes after a picture isn't another picture"
 }
 
 // Each case's number of channels is its position, counting from 1.
@@ -51,20 +57,22 @@ pub spec fn has_digest(picture: Picture, digest: Str) -> Bool {
 pub fn decode(file: [u8]) -> List<Picture> {
   var pictures = List<Picture>(), at: Size = 0
   loop {
+    if not file[at..].starts_with(magic) {
+      fail if pictures.is_empty() { Problem.not_pam } else { Problem.junk_after }
+    }
+
+    at += magic.size
     header = read_header(file, edit at)
     size = header.extent.pixel_count() * header.channels.depth()
     if size > file.size - at { fail Problem.cut_short }
     pixels = to_rgba(file[at..at + size], header.channels)
     pictures.push(Picture { extent: header.extent, pixels })
-    at += size
+    at = file.skip(at + size, blank_bytes)
     if at == file.size { return pictures }
   }
 }
 
 fn read_header(file: [u8], edit at: Size) -> Header {
-  if not file[at..].starts_with("P7\n") { fail Problem.not_pam }
-  at += 3
-
   var fields = Map<List<u8>, List<u8>>()
   loop {
     length = file[at..].find('\n') else fail Problem.cut_short

@@ -44,14 +44,7 @@ test "any other byte after a picture is refused, and so is a blank before the fi
   if Blank.all.any(blank => blank.byte == byte) { return }
 
   file = concat([picture, each("", " \n"), [byte], if each(true, false) { picture } else { [] }])
-  message = {
-    _ = decode(file)
-    ""
-  } catch problem {
-    problem.message
-  }
-
-  expect message.contains("after")
+  expect decode(file) fails :junk_after
 }
 
 test "gray and RGB pictures become RGBA" {
@@ -63,7 +56,7 @@ test "gray and RGB pictures become RGBA" {
 test "what can't be saved exactly is refused" {
   expect decode("") fails :not_pam
   expect decode("P6\n1 1\n255\nabc") fails :not_pam
-  expect decode(one_pixel("DEPTH 1\nMAXVAL 255", "ab")) fails :not_pam
+  expect decode(one_pixel("DEPTH 1\nMAXVAL 255", "ab")) fails :junk_after
   expect decode(one_pixel("DEPTH 1", "a")) fails :bad_header
   expect decode(one_pixel("WIDTH 2\nDEPTH 1\nMAXVAL 255", "a")) fails :bad_header
   expect decode("P7\nWIDTH 0\nHEIGHT 1\nDEPTH 1\nMAXVAL 255\nENDHDR\n") fails :bad_header
