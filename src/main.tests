@@ -887,6 +887,26 @@ test "a hold on the very width that's needed stops compact, until it ends" with 
   })
 }
 
+test "a compaction that keeps the width shows previewers no wider sheet" with scenarios {
+  with_tool(() => {
+    write_scattered_dots()
+    _ = start_previewer()
+    expect warned("compact --width 2", "held") == (1, [])
+    expect ok("reclaim").contains("on a sheet of 1x5")
+  })
+}
+
+test "a picture that needs every column is compacted by way of a wider sheet" with scenarios {
+  with_tool(() => {
+    strip = ("strip", "S".repeat(16), Rect { x: 0, y: 1, width: 4, height: 1 })
+    write_atlas(Extent { width: 4, height: 3 }, 0, [strip], blank(4) + strip.1 + blank(4))
+    expect ok("compact --width 4").lines() == [
+      "compacted 4x3 to 4x1",
+      "1 icon and 1 picture on a sheet of 4x1: 100.0% packed, 0.0% held, 0.0% vacant",
+    ]
+  })
+}
+
 test "compact restores a short sheet first" with scenarios {
   with_tool(() => {
     copy_partly("CCCCBB")
