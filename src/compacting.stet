@@ -10,12 +10,33 @@ import ./saving
 // `left_behind` has the widths of the old sheets that previewers still hold.
 pub type Outcome = already_compact | compacted(left_behind: List<Side>)
 
+// Whether the sheet has this width, and each narrower one is held or too narrow for some picture.
+spec fn has_no_narrower(writer: Saver, width: Side) -> Bool {
+  width == writer.current.width and every narrower in 1..width {
+    (any earlier in writer.held { earlier.width == narrower })
+      or any _, place in writer.current.pictures {
+        place.width + 2 * writer.current.padding > narrower
+      }
+  }
+}
+
 // `patience` is how long previewers get to follow each switch.
 pub fn compact(edit writer: Saver, width: Side?, patience: Duration) -> Outcome {
   spec before = old writer.current
   claim if succeeds and width is some(asked) { writer.current.width == asked }
   claim if succeeds and width is none {
     writer.current.width * writer.current.height <= before.width * before.height
+  }
+
+  // No previewer is shown a sheet wider than the final one, unless there's no other way there.
+  claim before Saver.commit(_, next, _) {
+    if width is some(asked) { next.width <= asked or has_no_narrower(old writer, asked) }
+  }
+
+  claim before Saver.commit(_, next, _) {
+    any choose_layout(_, _) returned some(last) {
+      next.width <= last.sheet.width or has_no_narrower(old writer, last.sheet.width)
+    }
   }
 
   // No commit changes an icon's list or the padding, or brings pixels of its own. So each picture
