@@ -30,6 +30,9 @@
     pixels that the index names, whatever compactions and saves follow.
 15. A save with `--max-side N` never switches to a sheet that has a side over N.
 16. A save that's refused as "full" or "already" over its limit leaves every icon as it was.
+17. `compact --width N` never switches to a sheet wider than N, unless the sheet is N wide, and a
+    picture with its padding needs every column, or previewers hold every narrower width that would
+    do.
 
 ## Other rules
 - The sizes of an icon switch together, and needn't lie side by side on the sheet.
@@ -59,8 +62,9 @@
 - If closing up the vacant rows and columns gives a smaller sheet than repacking, `compact` does
   that, with the same preference. So a long sheet of 200 pictures or more may be "already compact"
   with a vacant row or column, if no squarish one is smaller.
-- To keep the present width, `compact` switches twice, by way of a sheet of another width, and gives
-  previewers `--wait` each time. If it stops in between, the atlas stays at that other width.
+- To keep the present width, `compact` switches twice, and gives previewers `--wait` each time. The
+  sheet in between has the greatest free width below that, or if none will do, the least above it.
+  It doesn't wait for a narrower width to come free. If it stops in between, the atlas stays there.
 - A `compact` that doesn't switch neither waits for previewers nor warns about them.
 - A sheet takes up its whole size on the disk, vacant areas included, so `init` or an enlargement
   fails if there's no room for that.

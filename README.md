@@ -59,8 +59,8 @@ may move any number of pictures, and needs disk space for both sheets. The width
 a pixel, and previewers have to load the new sheet. Restyling 2,000 icons that fill 79% took 1 s.
 
 - **"already"** means that a side is over the limit before the save. Run `compact --width 8192`,
-  and check the height that it prints. `compact` has no limit of its own, so if the sheet is 8192
-  wide already, it may pass through a wider one. `--width 8191` avoids that.
+  and check the height that it prints, since `compact` has no limit on height. It shows previewers
+  no wider sheet, apart from the two cases under "Keeping the width" below.
 - **"full"** means that it found no way to fit the pictures, padding included. Your icons and the
   sheet's size are as they were. Remove some icons, or if the message blames a previewer, save again
   once that has followed.
@@ -86,8 +86,10 @@ and leaves the index alone.
   removed as soon as they have. If one stays behind, `compact` warns, and the first saver after it
   has gone removes the old sheet.
 - **Keeping the width** takes two copies, by way of a sheet of another width, since a sheet is named
-  by its width. If a previewer goes on holding a sheet of the width that's needed, `compact` fails
-  with "held", and may leave the atlas at that other width. Run it again once that one has gone.
+  by its width. That sheet is narrower, and may be taller. It's wider only if a picture, with its
+  padding, needs every column, or previewers hold every narrower width that would do. If a previewer
+  goes on holding a sheet of the width that's needed, `compact` fails with "held", and may leave the
+  atlas at that other width. Run it again once that one has gone.
 - **The next save** will probably enlarge the sheet by a quarter, since there are few gaps to draw
   in. `--width` isn't remembered.
 
@@ -181,6 +183,9 @@ is any `save`, `remove`, `reclaim` or `compact`. A *switch* replaces the index, 
   size. Another failure, such as "held", may leave the sheet at another size within N.
 - `compact` never changes which pictures an icon has, or the padding. If it succeeds, the sheet is
   as wide as `--width` says, or without that has no more area than before.
+- `compact` never switches to a sheet wider than `--width`, or than the one that it has chosen to
+  end with, unless it's keeping the width, and each narrower one was held when it looked, or is too
+  narrow for a picture with its padding.
 - Before a switch, each new picture has been drawn in its place, byte for byte and with transparent
   padding. One that moves, or goes to another sheet, keeps its size, and has been drawn with the
   bytes from its old place. Nothing else is drawn.

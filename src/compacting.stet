@@ -1,7 +1,6 @@
 // Compacting: choosing a tight sheet, and switching to it while previewers keep running. Every
 // picture is copied to a new file, so the old sheet stays as it is for as long as it's held.
 import error
-import ./index { Index }
 import ./layout { Layout }
 import ./rect { Side }
 import ./saver { Saver }
@@ -53,9 +52,8 @@ pub fn compact(edit writer: Saver, width: Side?, patience: Duration) -> Outcome 
 
   // A sheet is named by its width, so the present one has to go before another can have that name.
   if next.width == writer.current.width {
-    needed = tight.areas.map(area => area.right()).max() else 1
-    detour = writer.free_width_from(needed) else fail saving.too_large()
-    writer.commit(Index { ..next, width: detour }, Map())
+    detour = choose_detour(writer, tight) else fail saving.too_large()
+    writer.commit(writer.current.rearranged(detour.sheet, detour.areas), Map())
   }
 
   if not writer.wait_for_sheets([next.width], Clock.monotonic() + patience) {
@@ -78,4 +76,25 @@ fn choose_layout(writer: Saver, asked: Side?) -> Layout? {
 
   found = layout.at_width(areas, width) else fail saving.too_large()
   if width == current.width and found.sheet.height >= current.height { none } else { found }
+}
+
+// Returns the layout to pass through on the way to `tight`, which has the present width. A
+// previewer may be unable to load a wider sheet, so that's the last resort.
+fn choose_detour(writer: Saver, tight: Layout) -> Layout? {
+  spec width = writer.current.width
+  claim if result is some(found) {
+    found.sheet.width != width
+      and saver.can_switch_to(writer, found.sheet)
+      and (found.sheet.width < width or has_no_narrower(writer, width))
+  }
+
+  current = writer.current
+  if writer.free_width_up_to(current.width) is some(narrower)
+      and current.pictures.all((_, place) => current.area_of(place).width <= narrower) {
+    return layout.at_width(tight.areas, narrower)
+  }
+
+  var wider = copy tight
+  wider.sheet.width = try writer.free_width_from(current.width)
+  wider
 }

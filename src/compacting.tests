@@ -5,12 +5,13 @@ import ./model { Drawing, Looks, current_looks, expect_tidy, icon_of, looks_of, 
 import ./previewer
 import ./rect { Extent }
 import ./atlas
+import ./index
 
 with Fs, Disk, FileInfo, FileControl = FakeDisk.new()
 
 // Leaves a shared picture and two others, on a sheet of 9 by 16.
 fn loose_atlas() -> Looks {
-  atlas.create("a", Index(Extent { width: 9, height: 16 }, 1))
+  atlas.create("a", index.Index(Extent { width: 9, height: 16 }, 1))
   drawings: List<Drawing> = [(:pen, 2, 1, 1, true), (:ink, 2, 1, 1, false), (:jar, 1, 3, 2, false)]
   icons = drawings.map(icon_of)
   var writer = Saver.open("a")

@@ -882,7 +882,7 @@ test "a hold on the very width that's needed stops compact, until it ends" with 
 
     process.close_input()
     expect process.wait_for_exit(1s) == 0
-    expect ok("compact --width 2").starts_with("compacted 3x3 to 2x3\n")
+    expect ok("compact --width 2").starts_with("compacted 1x5 to 2x3\n")
     expect names_in_atlas() == ["index.json", "sheet-2.rgba"]
   })
 }
@@ -893,6 +893,26 @@ test "a compaction that keeps the width shows previewers no wider sheet" with sc
     _ = start_previewer()
     expect warned("compact --width 2", "held") == (1, [])
     expect ok("reclaim").contains("on a sheet of 1x5")
+  })
+}
+
+test "the sheet in between is wider only if each narrower one is held or too narrow"
+    with scenarios {
+  with_tool(() => {
+    // The pen needs 4 columns with its padding.
+    write_lone_pen()
+    (held, between) = each(("", 5), ("4", 5), ("5", 4), ("4 5", 7), ("4 5 7", 8))
+    for width in held.words() {
+      _ = run_command("a compact --width {width}")
+      _ = start_previewer()
+    }
+
+    _ = run_command("a compact --width 6")
+    _ = put("jar", square(4, "j"))
+    _ = ok("remove jar")
+    _ = start_previewer()
+    expect warned("compact --width 6", "held") == (1, [])
+    expect ok("reclaim").contains("on a sheet of {between}x3")
   })
 }
 

@@ -130,6 +130,10 @@ pub fn Saver.free_width_up_to(self, most: Side) -> Side? {
     width <= most and width != @current.width and every earlier in @held { earlier.width != width }
   }
 
+  claim every passed in (result else 0) + 1..=most {
+    passed == @current.width or any earlier in @held { earlier.width == passed }
+  }
+
   in_use = @widths_in_use()
   var width = most
   while in_use.has(width) { width = try Side.of(width - 1) }
