@@ -1,0 +1,50 @@
+#!/usr/bin/env python3
+"""Finding room on a large, fragmented sheet takes about as much work as saving a small icon does.
+
+The atlas has 60,000 pictures, or as many as the first argument says.
+"""
+import os
+import random
+import resource
+import shutil
+import subprocess
+import sys
+
+PROGRAM = os.environ["PROGRAM"]
+COUNT = int(sys.argv[1]) if len(sys.argv) > 1 else 60_000
+MAX_RATIO = 15
+side = random.Random(1).randint
+
+
+def cpu_seconds(*arguments):
+    """Leaves out the system's time, which goes to writing pixels."""
+    before = resource.getrusage(resource.RUSAGE_CHILDREN).ru_utime
+    subprocess.run([PROGRAM, *arguments], check=True, stdout=subprocess.DEVNULL)
+    return resource.getrusage(resource.RUSAGE_CHILDREN).ru_utime - before
+
+
+def draw(name, width, height):
+    with open(f"{name}.pam", "wb") as file:
+        file.write(b"P7\nWIDTH %d\nHEIGHT %d\nDEPTH 4\nMAXVAL 255\nENDHDR\n" % (width, height))
+        file.write(os.urandom(width * height * 4))
+    return f"{name}.pam"
+
+
+def expect_quick(sizes, *options):
+    """Saves pictures of these sizes to a copy of the atlas."""
+    shutil.copytree("atlas", "copy")
+    files = [draw(f"new{i}", *size) for i, size in enumerate(sizes)]
+    seconds = cpu_seconds("copy", "save", *options, *files)
+    print(f"{len(sizes)} like {sizes[0]} took {seconds:.1f} s, against {small:.1f}", flush=True)
+    assert seconds < MAX_RATIO * small
+    shutil.rmtree("copy")
+
+
+# Each save packs on its own, so the pictures end in nearly every row and column.
+cpu_seconds("atlas", "init")
+for at in range(0, COUNT, 5000):
+    cpu_seconds("atlas", "save", *(draw(at + i, side(8, 32), side(8, 32)) for i in range(5000)))
+cpu_seconds("atlas", "remove", *map(str, range(0, COUNT, 3)))
+small = cpu_seconds("atlas", "save", draw("small", 8, 8))
+
+expect_quick([(2048, 2048)])
