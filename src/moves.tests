@@ -1,3 +1,6 @@
+import random
+import ./rect
+
 type Spot = Int where 0 <= it <= 7
 type Small = Int where 1 <= it <= 3
 type Large = Int where 2 <= it <= 5
@@ -74,5 +77,49 @@ test "every step of a plan writes only to vacant areas" (
   for area in planned.areas {
     expect_vacant(area, in_use)
     in_use.push(area)
+  }
+}
+
+// Tries every position, and returns the fewest dots under one that's clear of the held areas.
+fn fewest_in_the_way(dots: [Rect], held: [Rect], wanted: Extent) -> Int? {
+  var counts = List<Int>()
+  for y in 0..=10 - wanted.height {
+    for x in 0..=10 - wanted.width {
+      window = Rect { x, y, width: wanted.width, height: wanted.height }
+      if held.any(area => area.overlaps(window)) { continue }
+      counts.push(dots.count(dot => dot.overlaps(window)))
+    }
+  }
+
+  counts.min()
+}
+
+type Percent = Int where 10 <= it <= 80
+
+test "a plan is found wherever eight dots or fewer are in the way, and moves the fewest" (
+  seed: u8,
+  density: Percent,
+  drawn: [(Spot, Spot, Small, Small); 2],
+  width: Large,
+  height: Large,
+) {
+  var held = List<Rect>(), dots = List<Rect>(), rng = random.new(seed)
+  for (x, y, across, down) in drawn {
+    area = Rect { x, y, width: across, height: down }
+    if not held.any(other => other.overlaps(area)) { held.push(area) }
+  }
+
+  for at in 0..100 {
+    dot = Rect { x: at % 10, y: at / 10, width: 1, height: 1 }
+    if rng.below(100) < density and not held.any(area => area.overlaps(dot)) { dots.push(dot) }
+  }
+
+  wanted = Extent { width, height }
+  planned = plan(Extent { width: 10, height: 10 }, dots, held, [wanted])
+  has_room = rect.pixels_in(held + dots) + width * height <= 100
+  if has_room and fewest_in_the_way(dots, held, wanted) is some(fewest) and fewest <= 8 {
+    expect planned?.steps.flatten().size == fewest
+  } else {
+    expect planned is none
   }
 }

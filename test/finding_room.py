@@ -48,3 +48,11 @@ cpu_seconds("atlas", "remove", *map(str, range(0, COUNT, 3)))
 small = cpu_seconds("atlas", "save", draw("small", 8, 8))
 
 expect_quick([(2048, 2048)])
+
+# The work mustn't grow with the number of pictures that a new one spans, whatever its shape.
+for width in (1, 70, 600, 3000):
+    for height in (1, 70, 600, 3000):
+        expect_quick([(width, height)])
+
+# Each height takes a pass of its own over the sheet.
+expect_quick([(side(40, 100), side(1000, 3000)) for _ in range(20)])
