@@ -2,8 +2,9 @@
 //
 // A picture is only ever copied to an area that's vacant, so that its old pixels are there until
 // the move has been committed. The area that it leaves can be used from the next step on.
-import ./packing { Strip }
+import ./packing
 import ./rect { Extent, Rect }
+import ./windows
 
 // A save that would need more moves than this enlarges the sheet.
 const max_moves = 8
@@ -15,9 +16,6 @@ pub data Move { from: Rect, to: Rect }
 
 // Each of `steps` is one commit. After them, `areas` has a vacant area for each that was wanted.
 pub data Plan { steps: List<List<Move>>, areas: List<Rect> }
-
-// A place for a wanted area, and the areas that would have to leave it.
-data Window { area: Rect, occupants: List<Rect> }
 
 // `held` has the areas that moving wouldn't free. Returns a plan with no steps if the gaps are
 // large enough already, and none if it finds no plan.
@@ -64,60 +62,36 @@ fn open_space(
   moves_left: Int,
 ) -> (Rect, List<Move>)? {
   taken = (fixed.keys() + movable.keys()).sorted_by(area => area.y)
-  var candidates = windows(sheet, taken, fixed, wanted, moves_left)
-  candidates.sort_by_int(window => window.occupants.sum(area => area.pixel_count()))
+  var fits_no_gap: List<Extent> = [wanted], tried = Set<Rect>()
 
-  var fits_no_gap: List<Extent> = [wanted], attempts = 0
-  for window in candidates {
-    sizes = window.occupants.map(area => area.extent())
-    if sizes.any(size => fits_no_gap.any(other => size.contains(other))) { continue }
+  // Each search leaves out the windows that earlier attempts have shown to be hopeless.
+  loop {
+    stuck = fixed.keys() + movable.filter(area => is_too_large(area, fits_no_gap)).keys()
+    loose = movable.filter(area => not is_too_large(area, fits_no_gap)).keys()
+    candidates = windows.cheapest(sheet, loose, stuck, wanted, moves_left, max_attempts)
+    if candidates.all(window => tried.has(window)) { return none }
 
-    if packing.pack_all(sheet, (copy taken) + [window.area], sizes) is some(targets) {
-      step = List.filled_by(sizes.size, i => Move { from: window.occupants[i], to: targets[i] })
-      return (window.area, step)
-    }
-
-    attempts += 1
-    if attempts == max_attempts { break }
-    if sizes.max_by(size => size.pixel_count()) is some(largest)
-        and packing.pack_all(sheet, taken, [largest]) is none {
-      fits_no_gap.push(largest)
-    }
-  }
-
-  none
-}
-
-// Returns the windows whose occupants may all move. It only tries those that start at the sheet's
-// edge or at an area's, since any other can slide up and left to one without gaining an occupant.
-fn windows(
-  sheet: Extent,
-  by_top: [Rect],
-  fixed: Set<Rect>,
-  wanted: Extent,
-  max_occupants: Int,
-) -> List<Window> {
-  var found = List<Window>(), strip = Strip(by_top, wanted.height)
-  while strip.top + wanted.height <= sheet.height {
-    var lefts = strip.crossing.map(area => area.right()), occupants = List<Rect>(), entered = 0
-    lefts.push(0)
-    lefts.sort()
-    lefts.dedup()
-    for x in lefts {
-      if x + wanted.width > sheet.width { break }
-      while strip.crossing.get(entered) is some(area) and area.x < x + wanted.width {
-        occupants.push(area)
-        entered += 1
+    for window in candidates {
+      occupants = taken.filter(area => area.overlaps(window)).sorted_by(area => area.x)
+      if occupants.any(area => is_too_large(area, fits_no_gap)) or not tried.add(window) {
+        continue
       }
 
-      occupants.retain(area => area.right() > x)
-      if occupants.size > max_occupants or occupants.any(area => fixed.has(area)) { continue }
-      area = Rect { x, y: strip.top, width: wanted.width, height: wanted.height }
-      found.push(Window { area, occupants })
+      sizes = occupants.map(area => area.extent())
+      if packing.pack_all(sheet, (copy taken) + [window], sizes) is some(targets) {
+        step = List.filled_by(sizes.size, i => Move { from: occupants[i], to: targets[i] })
+        return (window, step)
+      }
+
+      if tried.size == max_attempts { return none }
+      if sizes.max_by(size => size.pixel_count()) is some(largest)
+          and packing.pack_all(sheet, taken, [largest]) is none {
+        fits_no_gap.push(largest)
+      }
     }
-
-    if not strip.slide() { break }
   }
+}
 
-  found
+fn is_too_large(area: Rect, fits_no_gap: [Extent]) -> Bool {
+  fits_no_gap.any(size => area.extent().contains(size))
 }
