@@ -1,58 +1,69 @@
 // Finds vacant areas on a sheet. An area is a picture's rectangle together with its padding.
 import ./rect { Coordinate, Extent, Rect, Side }
 
-// A strip across the sheet that slides down it. `crossing` has the taken areas that reach into the
-// strip, from left to right.
-pub type Strip {
-  pub readonly top: Coordinate = 0,
-  pub readonly crossing: List<Rect> = [],
+// A strip across the sheet that slides down it. A tall one may cross most of the taken areas, so it
+// keeps only their `outline`: how far down each column is taken, from left to right.
+type Strip {
+  top: Coordinate = 0,
+  outline: List<Stretch>,
   height: Side,
   by_top: [Rect],
   entered: Size = 0,
 }
 
+// The columns from `left` up to the next stretch are taken as far down as `bottom`.
+data Stretch { left: Int, bottom: Int }
+
 // `by_top` has the taken areas, from top to bottom.
-pub fn Strip.new(by_top: [Rect], height: Side) -> Strip {
-  var strip = Strip { height, by_top }
+fn Strip.new(by_top: [Rect], height: Side) -> Strip {
+  var strip = Strip { outline: [Stretch { left: 0, bottom: 0 }], height, by_top }
   strip.slide_to(0)
   strip
 }
 
-// Slides down until an area has left the strip, since no gap can widen before that. Returns false
-// if there's none to leave.
-pub fn Strip.slide(edit self) -> Bool {
-  leaving = @crossing.min_by(area => area.bottom()) else return false
-  @slide_to(leaving.bottom())
+// Slides down until a column has come free, since no gap can widen before that. Returns false if
+// none is taken.
+fn Strip.slide(edit self) -> Bool {
+  bottoms =
+    @outline.filter_map(stretch => if stretch.bottom > @top { stretch.bottom } else { none })
+  @slide_to(bottoms.min() else return false)
   true
 }
 
 fn Strip.slide_to(edit self, top: Coordinate) {
   @top = top
   while @by_top.get(@entered) is some(area) and area.y < top + @height {
-    @crossing.push(area)
+    @add(area)
     @entered += 1
   }
 
-  @crossing.retain(area => area.bottom() > top)
-
-  // Most of the sheet may enter a tall strip at once, which is too much to insert one by one.
-  @crossing.sort_by(area => area.x)
+  // This leaves each gap as one stretch.
+  @outline.dedup_by(stretch => max(stretch.bottom, top))
 }
 
 fn Strip.add(edit self, area: Rect) {
-  at = @crossing.partition_point(other => other.x <= area.x)
-  @crossing.insert(at, area)
+  first = @split_at(area.x)
+  past = @split_at(area.right())
+  for edit stretch in @outline[first..past] { stretch.bottom = max(stretch.bottom, area.bottom()) }
+}
+
+// Makes a stretch begin at this column, and returns its position.
+fn Strip.split_at(edit self, left: Int) -> Int {
+  at = @outline.partition_point(stretch => stretch.left <= left)
+  if @outline[at - 1].left == left { return at - 1 }
+  @outline.insert(at, Stretch { left, bottom: @outline[at - 1].bottom })
+  at
 }
 
 // Returns where each vacant stretch of the strip begins and ends.
 fn Strip.gaps(self, sheet_width: Side) -> List<(Int, Int)> {
-  var gaps = List<(Int, Int)>(), left = 0
-  for area in @crossing {
-    if area.x > left { gaps.push((left, area.x)) }
-    left = max(left, area.right())
+  var gaps = List<(Int, Int)>()
+  for i, stretch in @outline {
+    if stretch.bottom <= @top {
+      gaps.push((stretch.left, @outline.get(i + 1)?.left else sheet_width))
+    }
   }
 
-  if sheet_width > left { gaps.push((left, sheet_width)) }
   gaps
 }
 
