@@ -1278,3 +1278,38 @@ test "a detour keeps a picture that no icon names yet, and that the save uses" w
     expect ok("check") == "checked 2 pictures\n"
   })
 }
+
+// Leaves a strip across the middle of a sheet that's 11 wide, and nine dots around it. Writes a
+// slab that has all ten in its way, wherever it goes.
+fn crowd_sheet(height: Int = 11) {
+  strip = ("strip", "S".repeat(44), Rect { x: 0, y: 5, width: 11, height: 1 })
+  var pictures: List<(Text, Text, Rect)> = [strip]
+  spots = [(0, 2), (5, 2), (10, 3), (2, 4), (7, 4), (1, 6), (6, 7), (9, 7), (4, 8)]
+  for i, letter in "bcdefghij".char_list() {
+    pictures.push(("{letter}", "{letter}".repeat(4), dot_at(spots[i].0, spots[i].1)))
+  }
+
+  var pixels = ""
+  for (_, bytes, place) in pictures.sorted_by(picture => (picture.2.y, picture.2.x)) {
+    pixels.add(blank(11 * place.y + place.x - pixels.size / 4) + bytes)
+  }
+
+  pixels.add(blank(11 * height - pixels.size / 4))
+  write_atlas(Extent { width: 11, height }, 0, pictures, pixels)
+  write_file("slab.pam", gray(11, 9, "X"))
+}
+
+test "at its limit, a save clears a place though a picture needs every column" with scenarios {
+  with_tool(() => {
+    crowd_sheet()
+    expect ok("save --max-side 11 slab.pam").lines() == [
+      "changed 1 icon, drew 1 picture, moved 10",
+      "reclaimed 10 areas of 20 pixels",
+      "11 icons and 11 pictures on a sheet of 11x11: 98.3% packed, 0.0% held, 1.6% vacant",
+    ]
+
+    write_file("slab.pam", gray(11, 9, "Y"))
+    expect run_command("a save --max-side 11 slab.pam") == full_at(11)
+    expect ok("check") == "checked 11 pictures\n"
+  })
+}
