@@ -1,8 +1,10 @@
 import io
+import random
 import system { FakeDisk }
 import ./atlas
 import ./model { Looks, current_looks, expect_tidy, icon_of, picture_of, surplus_bytes }
 import ./previewer
+import ./rect { pixels_in }
 
 with Fs, Disk, FileInfo, FileControl = FakeDisk.new()
 
@@ -216,4 +218,61 @@ test "pixels that a failed wipe left never show in a later picture's padding" {
 
   save_in_both(edit model, [icon_of((:ink, 1, 1, 2, false))])
   expect current_looks() == model
+}
+
+// No two numbers give the same picture.
+fn numbered_icon(number: Int, width: Int, height: Int) -> Icon {
+  var picture = picture_of(width, height, 1)
+  (picture.pixels[0], picture.pixels[1]) = (u8(1 + number % 255), u8(1 + number / 255))
+  Icon { name: "{number}", sizes: [picture] }
+}
+
+// Makes a sheet that's 32 wide, with a strip across it, and small pictures strewn over 45% of it.
+fn strewn_atlas(edit rng: random.Rng) -> Looks {
+  sheet = Extent { width: 32, height: if rng.below(2) == 0 { 32 } else { 16 + rng.below(16) } }
+  longest = 1 + rng.below(3)
+  var places: List<Rect> = [Rect { x: 0, y: rng.below(sheet.height), width: 32, height: 1 }]
+  while 100 * pixels_in(places) < 45 * sheet.pixel_count() {
+    (width, height) = (1 + rng.below(longest), 1 + rng.below(longest))
+    place = Rect {
+      x: rng.below(33 - width),
+      y: rng.below(sheet.height + 1 - height),
+      width,
+      height,
+    }
+
+    if not places.any(other => other.overlaps(place)) { places.push(place) }
+  }
+
+  var next = Index(sheet, 0), fresh = Map<Digest, Picture>(), model: Looks = Map()
+  atlas.create("a", next)
+  for number, place in places {
+    Icon { name, sizes } = numbered_icon(number, place.width, place.height)
+    digest = sizes[0].digest()
+    (next.pictures[digest], next.icons[name]) = (place, [digest])
+    (fresh[digest], model[name]) = (sizes[0], sizes)
+  }
+
+  var writer = Saver.open("a")
+  writer.commit(next, fresh)
+  model
+}
+
+test "however a sheet at its limit is fragmented, a save that leaves a third vacant works" {
+  set_time_limit(120s)
+  var rng = random.new(each(0..60))
+  var model = strewn_atlas(edit rng)
+
+  // One large picture, a few or many, of which some replace small ones.
+  longest = [4, 8, 20][rng.below(3)]
+  var icons = List<Icon>(), room = 2 * 32 * 32 / 3 - pixels_in(Saver.open("a").current.areas())
+  loop {
+    (width, height) = (longest - rng.below(longest / 2), min(longest, 14) - rng.below(3))
+    if width * height > room { break }
+    room -= width * height
+    icons.push(numbered_icon(1 + 40 * icons.size, width, height))
+  }
+
+  save_in_both(edit model, icons, limit: 32)
+  expect_tidy(model)
 }
