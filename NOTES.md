@@ -1,11 +1,7 @@
 # Notes
 
 ## Open questions about the spec
-- With `--max-side N`, redrawing icons in their sizes is meant to need no more room. That can't hold
-  on a sheet that's N wide, if the pictures fit no narrower sheet and the new ones don't fit beside
-  the old. A sheet is named by its width, so the save would have to overwrite current pixels (rule
-  1), drop icons for a while (rule 5) or pass through a wider sheet (rule 15). It says "full".
-  Should the index name its sheet's file? That would mend this, but every previewer would change.
+None.
 
 ## Rules that must always hold
 1. The pixels that the current index names are never overwritten.
@@ -33,6 +29,8 @@
 17. `compact --width N` never switches to a sheet wider than N, unless the sheet is N wide, and a
     picture with its padding needs every column, or previewers hold every narrower width that would
     do.
+18. However many pictures a save moves, and however it ends, no current or held pixel is
+    overwritten, and I have all the old icons or all the new.
 
 ## Other rules
 - The sizes of an icon switch together, and needn't lie side by side on the sheet.
@@ -48,10 +46,15 @@
   places if they can, and are otherwise repacked in many orders, which may still miss a way to fit.
 - If no free width is enough, that save gives previewers `--wait` to let go of earlier indexes, and
   tries again. Then, to keep the present width, it takes the old icons to a narrower sheet and back.
-  It first replaces the index with a copy, and says "full" if a previewer doesn't follow that. If one
-  follows that but not the next switch, it fails with "held", and the atlas stays narrower.
-- Pictures that need all N columns, before the save and after it, can't go to a new sheet. They get
-  only the gaps, the eight moves and more rows.
+  It first replaces the index with a copy, and gives that way up if a previewer doesn't follow. If
+  one follows that but not the next switch, it fails with "held", and the atlas stays narrower.
+- Only if no new sheet will do, that save moves any number of pictures on the present one, in one
+  switch or several, with `--wait` for each. A picture that fits no gap may have a place cleared for
+  it in turn. Held pictures stay where they are. With no plan for all of its pictures, it makes none
+  of these moves, and if a previewer doesn't follow one, it says "full", and keeps those it made.
+- If that plan needs more rows, the sheet becomes N tall. If the moves need them, the save first
+  replaces the index with a copy, and says "full" if a previewer doesn't follow that. If one follows
+  that but not a move, it fails with "held", and the atlas stays taller.
 - If enlarging left no room, `moved` counts each picture once, and only if it ends in another place
   than it began. A damaged one that's drawn again counts as drawn, and not as moved.
 - Without `--width`, `compact` tries a range of widths, and may miss the smallest sheet. With 200

@@ -58,18 +58,25 @@ to a new sheet within the limit, where the new ones get the room of those that t
 may move any number of pictures, and needs disk space for both sheets. The width changes, usually by
 a pixel, and previewers have to load the new sheet. Restyling 2,000 icons that fill 79% took 1 s.
 
+If no new sheet will do, as when a picture needs every column, the save clears a place on the
+present one, by moving the pictures there into gaps, however many they are. Previewers get `--wait`
+to follow each switch.
+
 - **"already"** means that a side is over the limit before the save. Run `compact --width 8192`,
   and check the height that it prints, since `compact` has no limit on height. It shows previewers
   no wider sheet, apart from the two cases under "Keeping the width" below.
 - **"full"** means that it found no way to fit the pictures, padding included. Your icons and the
-  sheet's size are as they were. Remove some icons, or if the message blames a previewer, save again
-  once that has followed.
-- **Leave a column to spare.** A sheet is named by its width, so a new one needs another. If the
-  pictures need all 8192 columns, both before the save and after it, new ones have to fit beside the
-  old, and even a redraw may be "full".
-- **"held"** is rare. If only the new pictures need every column, the save takes the old ones to a
-  narrower sheet and back, and gives previewers `--wait` each time. If one stops following halfway,
-  the old icons stay on the narrower sheet. Save again once that one has gone.
+  sheet's size are as they were. If the message blames a previewer, save again once that has
+  followed. Otherwise run `compact --width 8192` and save again, before you remove any icons. There
+  are two limits to what a save can find:
+  - **A tight fit may be missed,** since it doesn't try every arrangement. In random trials, it
+    missed none that left the sheet under 80% packed, and about two in five of those from 90% to 95%.
+  - **If the pictures need all 8192 columns,** both before the save and after it, new ones have to
+    fit beside the old, so even a redraw may be "full". A sheet is named by its width, and a new one
+    needs another. Leave a column to spare, if you can.
+- **"held"** is rare. It means that a previewer followed one switch and not the next, after the save
+  had taken the old icons to a narrower sheet, or added rows for the pictures that it moves. The old
+  icons stay on that sheet. Save again once that previewer has gone.
 
 ## Compacting
 

@@ -60,6 +60,8 @@ pub fn refilled(bounds: Extent, staying: [Rect], freed: [Rect], wanted: [Extent]
   claim if result is some(areas) { packing.end_by(areas, bounds.height) }
 
   sizes = staying.map(area => area.extent()) + wanted
+  if not sizes.all(size => bounds.contains(size)) { return none }
+
   var homes = List<Rect?>(), spare = freed.group_by(area => area.extent())
   for area in staying { homes.push(area) }
 

@@ -6,20 +6,31 @@ import ./packing
 import ./rect { Extent, Rect }
 import ./windows
 
-// A save that would need more moves than this enlarges the sheet.
-const max_moves = 8
+// A save that would need more moves than this enlarges the sheet, if it can.
+const few_moves = 8
 
-// Each attempt at emptying a window costs a pass over the sheet.
+// An attempt at emptying a window costs a pass over the sheet for each height in it. So one with
+// more heights than `few_moves` counts as several.
 const max_attempts = 32
 
 pub data Move { from: Rect, to: Rect }
+
+pub fn paired(sources: [Rect], targets: [Rect]) -> List<Move> {
+  List.filled_by(sources.size, i => Move { from: sources[i], to: targets[i] })
+}
 
 // Each of `steps` is one commit. After them, `areas` has a vacant area for each that was wanted.
 pub data Plan { steps: List<List<Move>>, areas: List<Rect> }
 
 // `held` has the areas that moving wouldn't free. Returns a plan with no steps if the gaps are
 // large enough already, and none if it finds no plan.
-pub fn plan(sheet: Extent, in_use: [Rect], held: [Rect], wanted: [Extent]) -> Plan? {
+pub fn plan(
+  sheet: Extent,
+  in_use: [Rect],
+  held: [Rect],
+  wanted: [Extent],
+  max_moves: Int = few_moves,
+) -> Plan? {
   var fixed = Set.of(held), movable = Set.of(in_use).difference(fixed)
   if not packing.has_enough_pixels(sheet, fixed.keys() + movable.keys(), wanted) { return none }
 
@@ -62,7 +73,7 @@ fn open_space(
   moves_left: Int,
 ) -> (Rect, List<Move>)? {
   taken = (fixed.keys() + movable.keys()).sorted_by(area => area.y)
-  var fits_no_gap: List<Extent> = [wanted], tried = Set<Rect>()
+  var fits_no_gap: List<Extent> = [wanted], tried = Set<Rect>(), attempts = 0
 
   // Each search leaves out the windows that earlier attempts have shown to be hopeless.
   loop {
@@ -79,11 +90,11 @@ fn open_space(
 
       sizes = occupants.map(area => area.extent())
       if packing.pack_all(sheet, (copy taken) + [window], sizes) is some(targets) {
-        step = List.filled_by(sizes.size, i => Move { from: occupants[i], to: targets[i] })
-        return (window, step)
+        return (window, paired(occupants, targets))
       }
 
-      if tried.size == max_attempts { return none }
+      attempts += Set.of(sizes.map(size => size.height)).size.ceil_div(few_moves)
+      if attempts >= max_attempts { return none }
       if sizes.max_by(size => size.pixel_count()) is some(largest)
           and packing.pack_all(sheet, taken, [largest]) is none {
         fits_no_gap.push(largest)

@@ -305,7 +305,8 @@ fn Saver.draw(self, onto: Sheet, kept: Kept, next: Index, fresh: Map<Digest, Pic
 
 // Returns true once no previewer holds any of these areas, or false at the deadline.
 pub fn Saver.wait_for_release(edit self, areas: [Rect], deadline: MonotonicTime) -> Bool {
-  while @held_areas().any(area => areas.has(area)) {
+  awaited = Set.of(areas)
+  while @held_areas().any(area => awaited.has(area)) {
     if not @look_again(deadline) { return false }
   }
 

@@ -4,6 +4,7 @@ part saving_within
 import error
 import system
 import ./atlas
+import ./clearing
 import ./growth { Room }
 import ./icon { Icon }
 import ./index { Digest, Index }
@@ -291,10 +292,11 @@ fn after_moves(before: Index, step: [Move]) -> Index {
     result.pictures.get(digest)?.extent() == before.pictures.get(digest)?.extent()
   }
 
+  targets = Map.of(step, move => (move.from, move.to))
   var after = copy before
   for digest, place in before.pictures {
-    move = step.first_where(each_move => each_move.from == before.area_of(place)) else continue
-    after.pictures[digest] = before.place_in(move.to, place.extent())
+    target = targets.get(before.area_of(place)) else continue
+    after.pictures[digest] = before.place_in(target, place.extent())
   }
 
   after

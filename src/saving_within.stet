@@ -29,6 +29,8 @@ fn make_room_within(
   next = changes.on_free_sheet(writer, limit)
     else wait_for_room(edit writer, changes, limit, patience)
     else take_detour(edit writer, changes, limit, patience)
+    else clear_room(edit writer, changes, limit, patience)
+    else fail full(writer, limit)
   moved = next.pictures.count((digest, place) => {
     not changes.fresh.has(digest) and places[digest] != place
   })
@@ -53,7 +55,10 @@ fn wait_for_room(edit writer: Saver, changes: Changes, limit: Side, patience: Du
   }
 
   if writer.held.is_empty() { return none }
-  if changes.on_new_sheet(writer.current, Extent { width: limit, height: limit }) is none {
+
+  // There's no point in waiting if there would be no room even with nothing held.
+  if changes.on_new_sheet(writer.current, Extent { width: limit, height: limit }) is none
+      and changes.plan_clearing(writer.current, [], limit) is none {
     fail Refusal.full(limit)
   }
 
@@ -64,15 +69,15 @@ fn wait_for_room(edit writer: Saver, changes: Changes, limit: Side, patience: Du
 }
 
 // A sheet is named by its width, so a new one can be as wide as the present one only after the old
-// icons have gone to a narrower sheet.
-fn take_detour(edit writer: Saver, changes: Changes, limit: Side, patience: Duration) -> Index {
+// icons have gone to a narrower sheet. Returns none if they can't.
+fn take_detour(edit writer: Saver, changes: Changes, limit: Side, patience: Duration) -> Index? {
   proved require writer.current.extent().is_within(limit)
-  claim if succeeds { is_ready(writer, changes, limit, result) }
+  claim if succeeds and result is some(next) { is_ready(writer, changes, limit, next) }
   claim if succeeds {
     identical(writer.current.icons, old writer.current.icons) and Saver.commit never failed
   }
 
-  claim if fails Refusal(_) { is_only_rearranged(old writer.current, writer.current) }
+  claim if succeeds and result is none { is_only_rearranged(old writer.current, writer.current) }
   claim before Saver.commit(saver, next, _) {
     identical(saver.current.icons, old writer.current.icons)
       and identical(next.icons, old writer.current.icons)
@@ -80,16 +85,13 @@ fn take_detour(edit writer: Saver, changes: Changes, limit: Side, patience: Dura
   }
 
   width = writer.current.width
-  next = changes.on_new_sheet(writer.current, Extent { width, height: limit })
-    else fail full(writer, limit)
-  detour = carried_over(writer, limit) else fail full(writer, limit)
+  detour = try carried_over(writer, limit)
+  next = try changes.on_new_sheet(writer.current, Extent { width, height: limit })
 
   // A previewer that doesn't follow would block the way back. Switching to a copy of the index
   // shows that while the sheet still has its size.
   writer.commit(copy writer.current, Map())
-  if not writer.wait_for_sheets([width, detour.width], Clock.monotonic() + patience) {
-    fail Refusal.full_while_held(limit)
-  }
+  if not writer.wait_for_sheets([width, detour.width], Clock.monotonic() + patience) { return none }
 
   writer.commit(detour, Map())
   if not writer.wait_for_sheets([width], Clock.monotonic() + patience) {
@@ -97,6 +99,69 @@ fn take_detour(edit writer: Saver, changes: Changes, limit: Side, patience: Dura
   }
 
   next
+}
+
+// If no new sheet will do, this moves as many pictures as it takes on the present one. Previewers
+// get `patience` to follow each switch.
+fn clear_room(edit writer: Saver, changes: Changes, limit: Side, patience: Duration) -> Index? {
+  proved require writer.current.extent().is_within(limit)
+  claim if succeeds and result is some(next) { is_ready(writer, changes, limit, next) }
+  claim if succeeds {
+    identical(writer.current.icons, old writer.current.icons) and Saver.commit never failed
+  }
+
+  claim before Saver.commit(_, _, _) { Saver.commit never failed }
+  claim if succeeds and result is none { is_only_rearranged(old writer.current, writer.current) }
+  claim before Saver.commit(saver, next, _) {
+    identical(saver.current.icons, old writer.current.icons)
+      and identical(next.icons, old writer.current.icons)
+      and next.extent().is_within(limit)
+  }
+
+  before = writer.current.extent()
+  plan = try changes.plan_clearing(writer.current, writer.held_areas(), limit)
+
+  // Rows can't be taken back once they've been switched to. As before a detour, a copy of the index
+  // shows whether previewers follow, while the sheet still has its size.
+  all_moves = plan.steps.flatten()
+  sheet = with_rows_for(before, all_moves.map(move => move.to), limit)
+  if sheet != before {
+    writer.commit(copy writer.current, Map())
+    if not await_moves(edit writer, all_moves, patience) { return none }
+  }
+
+  for step in plan.steps {
+    invariant identical(writer.current.icons, old writer.current.icons)
+    invariant writer.current.extent() == before or writer.current.extent() == sheet
+
+    writer.commit(Index { ..after_moves(writer.current, step), height: sheet.height }, Map())
+    if not await_moves(edit writer, step, patience) {
+      if sheet != before { fail still_held(sheet.width, "save") }
+      return none
+    }
+  }
+
+  last = with_rows_for(writer.current.extent(), plan.areas, limit)
+  changes.applied_to(writer.current, Room { sheet: last, areas: plan.areas })
+}
+
+fn Changes.plan_clearing(self, current: Index, held: [Rect], limit: Side) -> Plan? {
+  bounds = Extent { width: current.width, height: limit }
+  clearing.plan(bounds, current.areas(), held, try @areas_wanted(current))
+}
+
+// Returns the sheet as it is if that has all of the areas, and otherwise as tall as it may be.
+fn with_rows_for(sheet: Extent, areas: [Rect], limit: Side) -> Extent {
+  claim result == sheet or result == Extent { ..sheet, height: limit }
+
+  if areas.all(area => area.bottom() <= sheet.height) { return sheet }
+  Extent { ..sheet, height: limit }
+}
+
+fn await_moves(edit writer: Saver, step: [Move], patience: Duration) -> Bool {
+  claim identical(writer.current, old writer.current)
+
+  writer.wait_for_release(step.map(move => move.from), Clock.monotonic() + patience)
 }
 
 // Returns the current index, with every picture on the widest sheet that can be made now.
