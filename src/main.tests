@@ -1313,3 +1313,79 @@ test "at its limit, a save clears a place though a picture needs every column" w
     expect ok("check") == "checked 11 pictures\n"
   })
 }
+
+test "previewers get a wait for each switch that clears a place" with scenarios {
+  with_tool(() => {
+    // The shorter sheet needs rows for its moves, and so first switches to a copy of its index.
+    (height, switches) = each((11, 1), (9, 2))
+    crowd_sheet(height)
+    var process = start_previewer()
+    saving = start_command("a save --max-side 11 --wait 10s slab.pam")
+    for _ in 0..switches {
+      expect saving.wait_for_exit(7s) is none
+      replace(edit process, start_previewer()).close_input()
+    }
+
+    expect saving.wait_for_exit(1s) == 0
+    expect saving.stdout().starts_with("changed 1 icon, drew 1 picture, moved 10\n")
+    expect ok("check") == "checked 11 pictures\n"
+  })
+}
+
+test "a previewer that doesn't follow keeps its pixels, and the sheet its size" with scenarios {
+  with_tool(() => {
+    height = each(11, 9)
+    crowd_sheet(height)
+    ink = ink_on("sheet-11.rgba")
+    process = start_previewer()
+    for _ in 0..2 {
+      expect run_command("a save --max-side 11 slab.pam")
+        == CommandResult { exit_code: 1, stderr: full_while_held_at(11) }
+      expect ok("reclaim").contains("10 icons and 10 pictures on a sheet of 11x{height}")
+      expect ink_on("sheet-11.rgba").starts_with(ink)
+    }
+
+    saving = start_command("a save --max-side 11 --wait 1m slab.pam")
+    expect saving.wait_for_exit(30s) is none
+    process.close_input()
+    expect saving.wait_for_exit(1s) == 0
+    expect ok("check") == "checked 11 pictures\n"
+  })
+}
+
+test "a previewer that stops following after rows were added leaves the old icons on them"
+    with scenarios {
+  with_tool(() => {
+    crowd_sheet(height: 9)
+    var process = start_previewer()
+    saving = start_command("a save --max-side 11 --wait 10s slab.pam")
+    expect saving.wait_for_exit(7s) is none
+    replace(edit process, start_previewer()).close_input()
+    expect saving.wait_for_exit(11s) == 1
+    expect saving.stderr()
+      == "iconsheet: sheet-11.rgba is still held; run `save` again once its previewer has gone\n"
+    expect ok("reclaim").contains("10 icons and 10 pictures on a sheet of 11x11")
+
+    process.close_input()
+    expect process.wait_for_exit(1s) == 0
+    expect ok("save --max-side 11 slab.pam").starts_with("changed 1 icon, drew 1 picture, moved 0")
+  })
+}
+
+test "whatever fails while a place is cleared, the icons are the old ones or the new"
+    with scenarios {
+  with_tool(() => {
+    crowd_sheet(each(11, 9))
+    reads: List<Text> = ["a export slab", "a export strip", "a check"]
+    check_all_or_nothing("a save --max-side 11 slab.pam", reads: reads)
+  })
+}
+
+test "a save that clears a place and another command act as if one ran after the other"
+    with scenarios {
+  with_tool(() => {
+    crowd_sheet()
+    other = each("a remove strip", "a export strip")
+    check_concurrent("a save --max-side 11 slab.pam", other, reads: ["a export slab", "a check"])
+  })
+}

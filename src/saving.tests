@@ -2,7 +2,7 @@ import io
 import random
 import system { FakeDisk }
 import ./atlas
-import ./model { Looks, current_looks, expect_tidy, icon_of, picture_of, surplus_bytes }
+import ./model { Looks, current_looks, expect_tidy, icon_of, looks_of, picture_of, surplus_bytes }
 import ./previewer
 import ./rect { pixels_in }
 
@@ -258,21 +258,53 @@ fn strewn_atlas(edit rng: random.Rng) -> Looks {
   model
 }
 
-test "however a sheet at its limit is fragmented, a save that leaves a third vacant works" {
-  set_time_limit(120s)
-  var rng = random.new(each(0..60))
-  var model = strewn_atlas(edit rng)
-
-  // One large picture, a few or many, of which some replace small ones.
+// Returns one large picture, a few or many, of which some replace small ones. With all that's on
+// the sheet, they'd fill at most two thirds of 32 by 32.
+fn large_icons(edit rng: random.Rng) -> List<Icon> {
   longest = [4, 8, 20][rng.below(3)]
   var icons = List<Icon>(), room = 2 * 32 * 32 / 3 - pixels_in(Saver.open("a").current.areas())
   loop {
     (width, height) = (longest - rng.below(longest / 2), min(longest, 14) - rng.below(3))
-    if width * height > room { break }
+    if width * height > room { return icons }
     room -= width * height
     icons.push(numbered_icon(1 + 40 * icons.size, width, height))
   }
+}
+
+test "however a sheet at its limit is fragmented, a save that leaves a third vacant works" {
+  set_time_limit(120s)
+  var rng = random.new(each(0..60))
+  var model = strewn_atlas(edit rng)
+  save_in_both(edit model, large_icons(edit rng), limit: 32)
+  expect_tidy(model)
+}
+
+test "however many pictures move, and however it ends, a save is whole or hasn't happened" {
+  set_time_limit(120s)
+  var rng = random.new(each(0..120))
+  before = strewn_atlas(edit rng)
+  icons = large_icons(edit rng)
+  var after = copy before
+  for icon in icons { after[icon.name] = icon.sizes }
+
+  var holds = List<previewer.Hold>()
+  mishap = rng.below(4)
+  match mishap {
+    0 => holds.push(previewer.hold("a"))
+    1 => Fs.failing_calls = [rng.below(1200)]
+    2 => Fs.failing_changes = [rng.below(500)]
+    else => Disk.power_loss_after = rng.below(500)
+  }
+
+  var model = copy before
+  save_in_both(edit model, icons, limit: 32) catch _ {}
+  (Fs.failing_calls, Fs.failing_changes) = ([], [])
+  for hold in holds { expect looks_of(hold.index) == before }
+
+  holds.clear()
+  Disk.restart(rng.below(1000))
+  expect current_looks() == model or current_looks() == after
 
   save_in_both(edit model, icons, limit: 32)
-  expect_tidy(model)
+  expect_tidy(after, may_have_old_ink: mishap == 2)
 }
