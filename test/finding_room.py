@@ -1,8 +1,9 @@
 #!/usr/bin/env python3
-"""Finding room on a large, fragmented sheet takes about as much work as saving a small icon does.
+"""Finding room on a large, fragmented sheet takes not much more work than saving a small icon.
 
 The atlas has 60,000 pictures, or as many as the first argument says.
 """
+import math
 import os
 import random
 import resource
@@ -12,7 +13,6 @@ import sys
 
 PROGRAM = os.environ["PROGRAM"]
 COUNT = int(sys.argv[1]) if len(sys.argv) > 1 else 60_000
-MAX_RATIO = 15
 side = random.Random(1).randint
 
 
@@ -30,21 +30,26 @@ def draw(name, width, height):
     return f"{name}.pam"
 
 
-def expect_quick(sizes, *options):
+def expect_quick(sizes, *options, max_ratio=15):
     """Saves pictures of these sizes to a copy of the atlas."""
     shutil.copytree("atlas", "copy")
     files = [draw(f"new{i}", *size) for i, size in enumerate(sizes)]
     seconds = cpu_seconds("copy", "save", *options, *files)
     print(f"{len(sizes)} like {sizes[0]} took {seconds:.1f} s, against {small:.1f}", flush=True)
-    assert seconds < MAX_RATIO * small
+    assert seconds < max_ratio * small
     shutil.rmtree("copy")
 
 
-# Each save packs on its own, so the pictures end in nearly every row and column.
+def fragment(*others):
+    """Each save packs on its own, so the pictures end in nearly every row and column."""
+    for at in range(0, COUNT, 5000):
+        files = [draw(at + i, side(8, 32), side(8, 32)) for i in range(5000)]
+        cpu_seconds("atlas", "save", *files, *others)
+    cpu_seconds("atlas", "remove", *map(str, range(0, COUNT, 3)))
+
+
 cpu_seconds("atlas", "init")
-for at in range(0, COUNT, 5000):
-    cpu_seconds("atlas", "save", *(draw(at + i, side(8, 32), side(8, 32)) for i in range(5000)))
-cpu_seconds("atlas", "remove", *map(str, range(0, COUNT, 3)))
+fragment()
 small = cpu_seconds("atlas", "save", draw("small", 8, 8))
 
 expect_quick([(2048, 2048)])
@@ -56,3 +61,11 @@ for width in (1, 70, 600, 3000):
 
 # Each height takes a pass of its own over the sheet.
 expect_quick([(side(40, 100), side(1000, 3000)) for _ in range(20)])
+
+# With a strip that needs every column, a sheet at its limit can only clear places by moves.
+limit = math.isqrt(COUNT * 510)
+shutil.rmtree("atlas")
+cpu_seconds("atlas", "init", "--width", str(limit), "--height", str(limit))
+fragment(draw("strip", limit - 2, 30))
+for count, length in ((1, limit // 3), (4, limit // 8), (COUNT // 60, 64)):
+    expect_quick([(length, length)] * count, "--max-side", str(limit), max_ratio=30)
