@@ -67,8 +67,9 @@ to follow each switch.
   no wider sheet, apart from the two cases under "Keeping the width" below.
 - **"full"** means that it found no way to fit the pictures, padding included. Your icons and the
   sheet's size are as they were. If the message blames a previewer, save again once that has
-  followed. Otherwise run `compact --width 8192` and save again, before you remove any icons. There
-  are two limits to what a save can find:
+  followed. Otherwise run `compact --width 8192` and save again, before you remove any icons. If one
+  picture needs all 8192 columns, close your previewer first, since that passes through a wider
+  sheet. There are two limits to what a save can find:
   - **A tight fit may be missed,** since it doesn't try every arrangement. In random trials, it
     missed none that left the sheet under 80% packed, and about two in five of those from 90% to 95%.
   - **If the pictures need all 8192 columns,** both before the save and after it, new ones have to
@@ -216,8 +217,9 @@ is any `save`, `remove`, `reclaim` or `compact`. A *switch* replaces the index, 
   nothing, and how it waits for previewers.
 - That those writes and syncs are enough for a kill, a power cut, or a full or failing disk to leave
   all the old icons or all the new ones. These are simulated at each file operation of a save, a
-  move, an enlargement, a save at its limit, a removal and a compaction. Random sessions mix them
-  with holds that end in any order, and are compared with a model.
+  move, an enlargement, a save at its limit, a removal and a compaction, and at random ones of saves
+  that move many pictures. Random sessions mix them with holds that end in any order, and are
+  compared with a model.
 - That a save which works after a failed one survives a power cut. This needs a sheet with no holes.
   A sparse copy has holes, and so does a sheet from a version that didn't write out its blank rows.
   While no saver or previewer is running, replace such a sheet by a `cp --sparse=never` copy.
@@ -227,12 +229,16 @@ is any `save`, `remove`, `reclaim` or `compact`. A *switch* replaces the index, 
   kill or a failure, and that `check` names just the icons that were lost. If the power fails
   meanwhile, or a flush fails and its rows can't be cut off again, treat the sheet as a sparse copy.
 - Holds and turns under simulated races, and with real previewers beside savers that get killed.
-- That a command which lacks a permission changes no icon, and that the time for changing many
-  pictures stays near that for saving them at first.
+- That a command which lacks a permission changes no icon, that the time for changing many pictures
+  stays near that for saving them at first, and that a large picture finds room about as quickly as
+  a small one.
 - The commands above for copying an atlas and separating two, which are run as they're printed here,
   with links, repeats, failures and kills. They haven't been tried with a power cut.
 - Reclaiming space, mending a damaged picture, the report, and what `list`, `export` and `check`
   print.
 
 With 200,000 pictures (120 MB of pixels), the first save took 3 s, changing one icon 1 s, and
-replacing them all 7 s. A save keeps the pictures that it's given in memory.
+replacing them all 7 s. On a fragmented sheet of 133,000, adding one of 2048x2048 took 1 s, or 2 s at
+the limit, where it moved 4,400. Adding a thousand or two of many different heights there took 20 to
+30 s. slow/finding_room.sh times saves at that size. A save keeps the pictures that it's given in
+memory.
