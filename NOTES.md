@@ -4,33 +4,28 @@
 None.
 
 ## Rules that must always hold
-1. The pixels that the current index names are never overwritten.
-2. While my previewer holds an index, its pixels stay as they are, however many saves follow.
-3. No two distinct rectangles overlap, padding included, and none leaves the sheet.
-4. I never see some sizes of an icon from one save and some from another.
-5. After a kill, a power cut or a failing disk, I have the icons from before the save or the ones
-   from after it. If the save said that it worked, I have the ones from after. That last part needs
-   a sheet with no holes. Savers accept one that has them, as a sparse copy does, and if a flush
-   fails there, a later save can say that it worked, and lose its picture in a power cut.
-6. Moving pictures or enlarging the sheet never changes how any icon looks.
-7. Space that no current or held index names comes back, even after a kill.
-8. If I put another atlas in my atlas's place, a command that's running doesn't touch it.
-9. Changing one atlas never damages a hard-linked copy that was made before the command began.
-10. Restoring a sheet never changes a byte that survived, and saving the icons that `check` named
-    makes the atlas whole.
-11. Giving space back never costs a pixel that the current index or a held one names.
-12. However `compact` ends, even by a kill, a power cut or a full disk, every icon has the same
-    sizes and pixels as before.
-13. Without `--width`, a `compact` that succeeds never leaves a sheet of larger area than it found.
-14. While my previewer holds an index, that index's sheet keeps its name, its full length and the
-    pixels that the index names, whatever compactions and saves follow.
-15. A save with `--max-side N` never switches to a sheet that has a side over N.
-16. A save that's refused as "full" or "already" over its limit leaves every icon as it was.
-17. `compact --width N` never switches to a sheet wider than N, unless the sheet is N wide, and a
+1. No pixel that the current index or a held one names is ever overwritten or given back, whatever
+   saves, moves and compactions follow, and however they end. While my previewer holds an index,
+   that index's sheet also keeps its name and its full length.
+2. No two distinct rectangles overlap, padding included, and none leaves the sheet.
+3. A save is all or nothing, however many pictures it moves, so I never see some sizes of an icon
+   from one save and some from another. However it ends, even by a kill, a power cut or a failing
+   disk, I have all the old icons or all the new, and the new ones if it said that it worked. That
+   last part needs a sheet with no holes. Savers accept one that has them, as a sparse copy does, and
+   if a flush fails there, a later save can say that it worked, and lose its picture in a power cut.
+4. Moving pictures, enlarging the sheet and compacting it never change an icon's sizes or pixels,
+   however they end, even by a kill, a power cut or a full disk.
+5. Space that no current or held index names comes back, even after a kill.
+6. If I put another atlas in my atlas's place, a command that's running doesn't touch it.
+7. Changing one atlas never damages a hard-linked copy that was made before the command began.
+8. Restoring a sheet never changes a byte that survived, and saving the icons that `check` named
+   makes the atlas whole.
+9. Without `--width`, a `compact` that succeeds never leaves a sheet of larger area than it found.
+10. `compact --width N` never switches to a sheet wider than N, unless the sheet is N wide, and a
     picture with its padding needs every column, or previewers hold every narrower width that would
     do.
-18. However many pictures a save moves, and however it ends, no current or held pixel is
-    overwritten, and I have all the old icons or all the new.
+11. A save with `--max-side N` never switches to a sheet that has a side over N.
+12. A save that's refused as "full" or "already" over its limit leaves every icon as it was.
 
 ## Other rules
 - The sizes of an icon switch together, and needn't lie side by side on the sheet.
