@@ -1389,3 +1389,107 @@ test "a save that clears a place and another command act as if one ran after the
     check_concurrent("a save --max-side 11 slab.pam", other, reads: ["a export slab", "a check"])
   })
 }
+
+// Leaves a block that needs every column of a sheet of 25 by 25, above two rows in which every
+// other pixel is in use. Writes two bars of this length, which each need a step of moves.
+fn need_two_steps(length: Int) {
+  block = ("block", "#".repeat(25 * 23 * 4), Rect { x: 0, y: 0, width: 25, height: 23 })
+  var pictures: List<(Text, Text, Rect)> = [block], pixels = copy block.1
+  for y in 23..25 {
+    for x in 1..25 by 2 {
+      name = "{y}{x.zero_pad(2)}"
+      pictures.push((name, name, dot_at(x, y)))
+      pixels.add(blank(1) + name)
+    }
+
+    pixels.add(blank(1))
+  }
+
+  write_atlas(Extent { width: 25, height: 25 }, 0, pictures, pixels)
+  write_file("bar.pam", gray(length, 1, "B"))
+  write_file("rod.pam", gray(length, 1, "R"))
+}
+
+test "the steps of a save's usual moves share one wait" with scenarios {
+  with_tool(() => {
+    need_two_steps(length: 5)
+    var process = start_previewer()
+    saving = start_command("a save --wait 10s bar.pam rod.pam")
+    expect saving.wait_for_exit(7s) is none
+    replace(edit process, start_previewer()).close_input()
+    expect saving.wait_for_exit(2s) is none
+    expect saving.wait_for_exit(2s) == 0
+    expect saving.stdout().starts_with("changed 2 icons, drew 2 pictures, moved 4\n")
+    expect saving.stdout().contains("on a sheet of 25x32")
+  })
+}
+
+test "each step that clears a place gets a wait of its own" with scenarios {
+  with_tool(() => {
+    need_two_steps(length: 11)
+    var process = start_previewer()
+    saving = start_command("a save --max-side 25 --wait 10s bar.pam rod.pam")
+    for _ in 0..2 {
+      expect saving.wait_for_exit(7s) is none
+      replace(edit process, start_previewer()).close_input()
+    }
+
+    expect saving.wait_for_exit(1s) == 0
+    expect saving.stdout().starts_with("changed 2 icons, drew 2 pictures, moved 10\n")
+  })
+}
+
+test "gray and RGB pictures that look the same are one picture, however it's used" with scenarios {
+  with_tool(() => {
+    _ = ok("init --width 4 --height 2 --padding 0")
+    rgb_header = "P7\nWIDTH 1\nHEIGHT 1\nDEPTH 3\nMAXVAL 255\nTUPLTYPE RGB\nENDHDR\n"
+    write_file("gray.pam", gray(1, 1, "A").replace("ENDHDR", "TUPLTYPE GRAYSCALE\nENDHDR"))
+    write_file("rgb.pam", rgb_header + "AAA")
+    write_file("old/rgb.pam", rgb_header + "BBB")
+    reclaimed = "reclaimed 0 areas of 0 pixels"
+    sheet = "1 picture on a sheet of 4x2: 12.5% packed, 0.0% held, 87.5% vacant"
+
+    expect ok("save rgb.pam gray.pam").lines()
+      == ["changed 2 icons, drew 1 picture, moved 0", reclaimed, "2 icons and {sheet}"]
+    expect ok("list") == "gray 1x1+0+0\nrgb 1x1+0+0\n"
+    expect ok("save gray.pam").lines()
+      == ["changed 0 icons, drew 0 pictures, moved 0", reclaimed, "2 icons and {sheet}"]
+    expect warned("save rgb.pam old/rgb.pam", "same") == (1, [])
+    expect warned("remove gray absent", "absent")
+      == (0, ["removed 1 icon", reclaimed, "1 icon and {sheet}"])
+
+    key = `"abc24a0f79a4975f39aae48cd1a16ecd923f907f094f7c4979b8a4c493d282f9"`
+    expect ok("hold")
+      == `{"generation":2,"width":4,"height":2,"padding":0,"pictures":{`
+        + key
+        + `:{"x":0,"y":0,"width":1,"height":1}},"icons":{"rgb":[`
+        + key
+        + "]}}\n"
+  })
+}
+
+test "the area that a move leaves is reported as reclaimed" with scenarios {
+  with_tool(() => {
+    dots: List<(Text, Text, Rect)> = [("pen", "PPPP", dot_at(0, 0)), ("ink", "IIII", dot_at(2, 0))]
+    write_atlas(Extent { width: 4, height: 2 }, 0, dots, "PPPP{blank(1)}IIII{blank(5)}")
+    expect put("jar", square(2, "J")).lines() == [
+      "changed 1 icon, drew 1 picture, moved 1",
+      "reclaimed 1 area of 1 pixel",
+      "3 icons and 3 pictures on a sheet of 4x2: 75.0% packed, 0.0% held, 25.0% vacant",
+    ]
+  })
+}
+
+test "with no previewer, a save goes to a narrower sheet and back, and reports no move"
+    with scenarios {
+  with_tool(() => {
+    pen = ("pen", "P".repeat(36), Rect { x: 0, y: 0, width: 3, height: 3 })
+    pixels = "{"P".repeat(12)}IIII{"P".repeat(12)}{blank(1)}{"P".repeat(12)}{blank(5)}"
+    write_atlas(Extent { width: 4, height: 4 }, 0, [pen, ("ink", "IIII", dot_at(3, 0))], pixels)
+    expect put_within(4, "pen", rgba(4, 3, "Q".repeat(48))).lines() == [
+      "changed 1 icon, drew 1 picture, moved 0",
+      "reclaimed 0 areas of 0 pixels",
+      "2 icons and 2 pictures on a sheet of 4x4: 81.2% packed, 0.0% held, 18.7% vacant",
+    ]
+  })
+}
