@@ -2,9 +2,9 @@
 // picture is copied to a new file, so the old sheet stays as it is for as long as it's held.
 import error
 import ./layout { Layout }
+import ./messages
 import ./rect { Side }
 import ./saver { Saver }
-import ./saving
 
 // `left_behind` has the widths of the old sheets that previewers still hold.
 pub type Outcome = already_compact | compacted(left_behind: List<Side>)
@@ -52,12 +52,12 @@ pub fn compact(edit writer: Saver, width: Side?, patience: Duration) -> Outcome 
 
   // A sheet is named by its width, so the present one has to go before another can have that name.
   if next.width == writer.current.width {
-    detour = choose_detour(writer, tight) else fail saving.too_large()
+    detour = choose_detour(writer, tight) else fail messages.too_large()
     writer.commit(writer.current.rearranged(detour.sheet, detour.areas), Map())
   }
 
   if not writer.wait_for_sheets([next.width], Clock.monotonic() + patience) {
-    fail saving.still_held(next.width, "compact")
+    fail messages.still_held(next.width, "compact")
   }
 
   writer.commit(next, Map())
@@ -74,7 +74,7 @@ fn choose_layout(writer: Saver, asked: Side?) -> Layout? {
     fail error.other("a width of {width} is too narrow: a picture needs {widest} with its padding")
   }
 
-  found = layout.at_width(areas, width) else fail saving.too_large()
+  found = layout.at_width(areas, width) else fail messages.too_large()
   if width == current.width and found.sheet.height >= current.height { none } else { found }
 }
 

@@ -6,6 +6,7 @@ import ./previewer
 import ./rect { Extent }
 import ./atlas
 import ./index
+import ./saving
 
 with Fs, Disk, FileInfo, FileControl = FakeDisk.new()
 

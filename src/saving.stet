@@ -1,14 +1,12 @@
 // Saving icons: working out which pictures are new, finding room for them, and committing.
 part saving_within
 
-import error
-import system
-import ./atlas
 import ./clearing
 import ./growth { Room }
 import ./icon { Icon }
 import ./index { Digest, Index }
 import ./layout
+import ./messages
 import ./moves { Move, Plan }
 import ./pam { Picture }
 import ./rect { Extent, Rect, Side, max_side }
@@ -114,7 +112,7 @@ pub fn save(
   next = if limit is some(most) {
     make_room_within(edit writer, changes, most, patience, edit moved)
   } else {
-    make_room(edit writer, changes, max_side, patience, edit moved) else fail too_large()
+    make_room(edit writer, changes, max_side, patience, edit moved) else fail messages.too_large()
   }
 
   writer.commit(next, changes.fresh)
@@ -300,11 +298,4 @@ fn after_moves(before: Index, step: [Move]) -> Index {
   }
 
   after
-}
-
-pub fn too_large() -> error.Error { error.other("the sheet would be larger than a file can be") }
-
-pub fn still_held(width: Side, command: LogLine) -> error.Error {
-  name = system.unquoted_line(atlas.sheet_name(width))
-  error.other("{name} is still held; run `{command}` again once its previewer has gone")
 }

@@ -26,7 +26,7 @@ fn make_room_within(
   places = copy writer.current.pictures
   if make_room(edit writer, changes, limit, patience, edit moved) is some(next) { return next }
 
-  next = changes.on_free_sheet(writer, limit)
+  next = changes.on_widest_free_sheet(writer, limit)
     else wait_for_room(edit writer, changes, limit, patience)
     else take_detour(edit writer, changes, limit, patience)
     else clear_room(edit writer, changes, limit, patience)
@@ -57,7 +57,7 @@ fn wait_for_room(edit writer: Saver, changes: Changes, limit: Side, patience: Du
   if writer.held.is_empty() { return none }
 
   // There's no point in waiting if there would be no room even with nothing held.
-  if changes.on_new_sheet(writer.current, Extent { width: limit, height: limit }) is none
+  if changes.laid_out_within(writer.current, Extent { width: limit, height: limit }) is none
       and changes.plan_clearing(writer.current, [], limit) is none {
     fail Refusal.full(limit)
   }
@@ -65,7 +65,7 @@ fn wait_for_room(edit writer: Saver, changes: Changes, limit: Side, patience: Du
   _ = writer.wait_for_sheets(writer.held_widths(), Clock.monotonic() + patience)
   var uncounted: Size = 0
   make_room(edit writer, changes, limit, patience, edit uncounted)
-    else changes.on_free_sheet(writer, limit)
+    else changes.on_widest_free_sheet(writer, limit)
 }
 
 // A sheet is named by its width, so a new one can be as wide as the present one only after the old
@@ -86,7 +86,7 @@ fn take_detour(edit writer: Saver, changes: Changes, limit: Side, patience: Dura
 
   width = writer.current.width
   detour = try carried_over(writer, limit)
-  next = try changes.on_new_sheet(writer.current, Extent { width, height: limit })
+  next = try changes.laid_out_within(writer.current, Extent { width, height: limit })
 
   // A previewer that doesn't follow would block the way back. Switching to a copy of the index
   // shows that while the sheet still has its size.
@@ -95,7 +95,7 @@ fn take_detour(edit writer: Saver, changes: Changes, limit: Side, patience: Dura
 
   writer.commit(detour, Map())
   if not writer.wait_for_sheets([width], Clock.monotonic() + patience) {
-    fail still_held(width, "save")
+    fail messages.still_held(width, "save")
   }
 
   next
@@ -136,7 +136,7 @@ fn clear_room(edit writer: Saver, changes: Changes, limit: Side, patience: Durat
 
     writer.commit(Index { ..after_moves(writer.current, step), height: sheet.height }, Map())
     if not await_moves(edit writer, step, patience) {
-      if sheet != before { fail still_held(sheet.width, "save") }
+      if sheet != before { fail messages.still_held(sheet.width, "save") }
       return none
     }
   }
@@ -175,16 +175,17 @@ fn full(writer: Saver, limit: Side) -> Refusal {
 }
 
 // Returns the index that makes the changes on the widest sheet that can be made now.
-fn Changes.on_free_sheet(self, writer: Saver, limit: Side) -> Index? {
+fn Changes.on_widest_free_sheet(self, writer: Saver, limit: Side) -> Index? {
   proved require writer.current.height <= limit
   claim if result is some(next) { is_ready(writer, self, limit, next) }
 
   width = try writer.free_width_up_to(limit)
-  @on_new_sheet(writer.current, Extent { width, height: limit })
+  @laid_out_within(writer.current, Extent { width, height: limit })
 }
 
-// The sheet is as wide as `bounds`, and has only the rows that it had or needs.
-fn Changes.on_new_sheet(self, before: Index, bounds: Extent) -> Index? {
+// Returns the index that makes the changes on a new sheet, whether or not its width is free. The
+// sheet is as wide as `bounds`, and has only the rows that it had or needs.
+fn Changes.laid_out_within(self, before: Index, bounds: Extent) -> Index? {
   proved require before.height <= bounds.height
   claim if result is some(next) {
     @are_made(before, next) and next.width == bounds.width and next.height <= bounds.height
