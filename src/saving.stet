@@ -18,6 +18,15 @@ pub data Summary { changed: Size = 0, drawn: Size = 0, moved: Size = 0 }
 // The icons whose lists of pictures change, and the pictures that have to be drawn.
 data Changes { icons: Map<Text, List<Digest>>, fresh: Map<Digest, Picture> }
 
+// The index that makes a save's changes, and how many pictures it reports as moved.
+data Prepared { next: Index, moved: Size }
+
+// How long previewers get to follow the steps of a plan.
+type Waiting = until(deadline: MonotonicTime) | after_each_step(patience: Duration)
+
+// How far a plan got. It's complete once previewers have followed its last step.
+data Progress { moved: Size, is_complete: Bool }
+
 // Why a save can't keep within its limit.
 pub type Refusal =
   | over_limit(sheet: Extent, limit: Side)
@@ -108,11 +117,10 @@ pub fn save(
   changes = changes_for(writer, icons)
   if changes.icons.is_empty() and changes.fresh.is_empty() { return Summary {} }
 
-  var moved: Size = 0
-  next = if limit is some(most) {
-    make_room_within(edit writer, changes, most, patience, edit moved)
+  Prepared { next, moved } = if limit is some(most) {
+    make_room_within(edit writer, changes, most, patience)
   } else {
-    make_room(edit writer, changes, max_side, patience, edit moved) else fail messages.too_large()
+    make_room(edit writer, changes, max_side, patience) else fail messages.too_large()
   }
 
   writer.commit(next, changes.fresh)
@@ -213,16 +221,10 @@ pub fn remove(edit writer: Saver, names: [Text]) -> Int {
 }
 
 // Uses the gaps if it can, then moves pictures, and then enlarges the sheet as far as `limit`.
-// Returns the index that makes the changes, or none if there's no room.
-fn make_room(
-  edit writer: Saver,
-  changes: Changes,
-  limit: Side,
-  patience: Duration,
-  edit moved: Size,
-) -> Index? {
+// Returns none if there's no room.
+fn make_room(edit writer: Saver, changes: Changes, limit: Side, patience: Duration) -> Prepared? {
   proved require writer.current.extent().is_within(limit)
-  claim if succeeds and result is some(next) {
+  claim if succeeds and result is some(Prepared { next, .. }) {
     next.extent().contains(writer.current.extent()) and is_ready(writer, changes, limit, next)
   }
 
@@ -236,9 +238,15 @@ fn make_room(
 
   sheet = writer.current.extent()
   wanted = try changes.areas_wanted(writer.current)
-  if moves.plan(sheet, writer.current.areas(), writer.held_areas(), wanted) is some(plan)
-      and follow(edit writer, plan, Clock.monotonic() + patience, edit moved) {
-    return changes.applied_to(writer.current, Room { sheet, areas: plan.areas })
+  var moved: Size = 0
+  if moves.plan(sheet, writer.current.areas(), writer.held_areas(), wanted) is some(plan) {
+    // The sheet may be able to grow instead, so these moves are worth only one wait between them.
+    progress = commit_steps(edit writer, plan, sheet.height, :until(Clock.monotonic() + patience))
+    moved = progress.moved
+    if progress.is_complete {
+      next = changes.applied_to(writer.current, Room { sheet, areas: plan.areas })
+      return Prepared { next, moved }
+    }
   }
 
   var room = try growth.enlarge_to_fit(sheet, writer.kept_areas(), wanted, limit)
@@ -248,7 +256,7 @@ fn make_room(
     if room.sheet.width > limit { return none }
   }
 
-  changes.applied_to(writer.current, room)
+  Prepared { next: changes.applied_to(writer.current, room), moved }
 }
 
 // Returns the size of each fresh picture with its padding, or none if one is too large for any
@@ -267,21 +275,38 @@ fn Changes.applied_to(self, before: Index, room: Room) -> Index {
   next
 }
 
-// Commits each step. Returns false if a previewer still holds an area that a step was to free.
-fn follow(edit writer: Saver, plan: Plan, deadline: MonotonicTime, edit moved: Size) -> Bool {
-  claim if succeeds { writer.current.extent() == (old writer.current).extent() }
-  claim if succeeds { identical(writer.current.icons, old writer.current.icons) }
-  claim if succeeds { Saver.commit never failed }
+// Commits each step, on a sheet of this height, and waits for previewers to let go of the areas
+// that it frees. It stops at a step that one of them doesn't follow.
+fn commit_steps(edit writer: Saver, plan: Plan, height: Side, waiting: Waiting) -> Progress {
+  proved require height >= writer.current.height
 
-  for step in plan.steps {
-    invariant is_only_rearranged(old writer.current, writer.current)
-
-    writer.commit(after_moves(writer.current, step), Map())
-    moved += step.size
-    if not writer.wait_for_release(step.map(move => move.from), deadline) { return false }
+  spec before = old writer.current
+  spec sheet = Extent { width: before.width, height }
+  claim if succeeds {
+    writer.current.extent() == before.extent() or writer.current.extent() == sheet
   }
 
-  true
+  claim if succeeds { identical(writer.current.icons, before.icons) }
+  claim if succeeds { Saver.commit never failed }
+
+  var moved: Size = 0
+  for step in plan.steps {
+    invariant identical(writer.current.icons, before.icons)
+    invariant writer.current.extent() == before.extent() or writer.current.extent() == sheet
+
+    writer.commit(Index { ..after_moves(writer.current, step), height }, Map())
+    moved += step.size
+    deadline = match waiting {
+      :until(shared_deadline) => shared_deadline
+      :after_each_step(patience) => Clock.monotonic() + patience
+    }
+
+    if not writer.wait_for_release(step.map(move => move.from), deadline) {
+      return Progress { moved, is_complete: false }
+    }
+  }
+
+  Progress { moved, is_complete: true }
 }
 
 fn after_moves(before: Index, step: [Move]) -> Index {

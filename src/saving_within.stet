@@ -2,16 +2,18 @@
 // be overwritten, so only on a new sheet can new pictures have the room of those that they replace.
 part of saving
 
-// Returns the index that makes the changes, on a sheet that has no side over `limit`.
+// What previewers have to let go of before a save can finish.
+type Needed = sheets(widths: List<Side>) | areas(List<Rect>)
+
+// Tries each way of finding room in turn, on a sheet that has no side over `limit`.
 fn make_room_within(
   edit writer: Saver,
   changes: Changes,
   limit: Side,
   patience: Duration,
-  edit moved: Size,
-) -> Index {
+) -> Prepared {
   proved require writer.current.extent().is_within(limit)
-  claim if succeeds { is_ready(writer, changes, limit, result) }
+  claim if succeeds { is_ready(writer, changes, limit, result.next) }
   claim if succeeds {
     identical(writer.current.icons, old writer.current.icons) and Saver.commit never failed
   }
@@ -24,18 +26,20 @@ fn make_room_within(
   }
 
   places = copy writer.current.pictures
-  if make_room(edit writer, changes, limit, patience, edit moved) is some(next) { return next }
+  if take make_room(edit writer, changes, limit, patience) is some(prepared) { return prepared }
 
   next = changes.on_widest_free_sheet(writer, limit)
     else wait_for_room(edit writer, changes, limit, patience)
     else take_detour(edit writer, changes, limit, patience)
     else clear_room(edit writer, changes, limit, patience)
     else fail full(writer, limit)
+
+  // By now a picture may have moved several times, or come back, so only where it ends counts.
   moved = next.pictures.count((digest, place) => {
     not changes.fresh.has(digest) and places[digest] != place
   })
 
-  next
+  Prepared { next, moved }
 }
 
 // Previewers may hold the only width or the only gaps that are enough, so this tries again once
@@ -63,8 +67,7 @@ fn wait_for_room(edit writer: Saver, changes: Changes, limit: Side, patience: Du
   }
 
   _ = writer.wait_for_sheets(writer.held_widths(), Clock.monotonic() + patience)
-  var uncounted: Size = 0
-  make_room(edit writer, changes, limit, patience, edit uncounted)
+  make_room(edit writer, changes, limit, patience)?.next
     else changes.on_widest_free_sheet(writer, limit)
 }
 
@@ -88,10 +91,8 @@ fn take_detour(edit writer: Saver, changes: Changes, limit: Side, patience: Dura
   detour = try carried_over(writer, limit)
   next = try changes.laid_out_within(writer.current, Extent { width, height: limit })
 
-  // A previewer that doesn't follow would block the way back. Switching to a copy of the index
-  // shows that while the sheet still has its size.
-  writer.commit(copy writer.current, Map())
-  if not writer.wait_for_sheets([width, detour.width], Clock.monotonic() + patience) { return none }
+  // A previewer that doesn't follow would block the way back.
+  if not try_a_switch(edit writer, :sheets([width, detour.width]), patience) { return none }
 
   writer.commit(detour, Map())
   if not writer.wait_for_sheets([width], Clock.monotonic() + patience) {
@@ -101,8 +102,7 @@ fn take_detour(edit writer: Saver, changes: Changes, limit: Side, patience: Dura
   next
 }
 
-// If no new sheet will do, this moves as many pictures as it takes on the present one. Previewers
-// get `patience` to follow each switch.
+// If no new sheet will do, this moves as many pictures as it takes on the present one.
 fn clear_room(edit writer: Saver, changes: Changes, limit: Side, patience: Duration) -> Index? {
   proved require writer.current.extent().is_within(limit)
   claim if succeeds and result is some(next) { is_ready(writer, changes, limit, next) }
@@ -121,28 +121,36 @@ fn clear_room(edit writer: Saver, changes: Changes, limit: Side, patience: Durat
   before = writer.current.extent()
   plan = try changes.plan_clearing(writer.current, writer.held_areas(), limit)
 
-  // Rows can't be taken back once they've been switched to. As before a detour, a copy of the index
-  // shows whether previewers follow, while the sheet still has its size.
+  // Rows can't be taken back once they've been switched to.
   all_moves = plan.steps.flatten()
   sheet = with_rows_for(before, all_moves.map(move => move.to), limit)
-  if sheet != before {
-    writer.commit(copy writer.current, Map())
-    if not await_moves(edit writer, all_moves, patience) { return none }
+  if sheet != before
+      and not try_a_switch(edit writer, :areas(all_moves.map(move => move.from)), patience) {
+    return none
   }
 
-  for step in plan.steps {
-    invariant identical(writer.current.icons, old writer.current.icons)
-    invariant writer.current.extent() == before or writer.current.extent() == sheet
-
-    writer.commit(Index { ..after_moves(writer.current, step), height: sheet.height }, Map())
-    if not await_moves(edit writer, step, patience) {
-      if sheet != before { fail messages.still_held(sheet.width, "save") }
-      return none
-    }
+  // This is the last resort, so a previewer that follows every switch in time mustn't make it fail,
+  // however many steps there are.
+  if not commit_steps(edit writer, plan, sheet.height, :after_each_step(patience)).is_complete {
+    if sheet != before { fail messages.still_held(sheet.width, "save") }
+    return none
   }
 
   last = with_rows_for(writer.current.extent(), plan.areas, limit)
   changes.applied_to(writer.current, Room { sheet: last, areas: plan.areas })
+}
+
+// Switches to a copy of the index, and returns whether previewers then let go of what's needed.
+// That shows whether they follow, while the save can still give up with the sheet at its old size.
+fn try_a_switch(edit writer: Saver, needed: Needed, patience: Duration) -> Bool {
+  claim if succeeds { saver.is_committed(writer.current, old writer.current) }
+
+  writer.commit(copy writer.current, Map())
+  deadline = Clock.monotonic() + patience
+  match needed {
+    :sheets(widths) => writer.wait_for_sheets(widths, deadline)
+    :areas(areas) => writer.wait_for_release(areas, deadline)
+  }
 }
 
 fn Changes.plan_clearing(self, current: Index, held: [Rect], limit: Side) -> Plan? {
@@ -156,12 +164,6 @@ fn with_rows_for(sheet: Extent, areas: [Rect], limit: Side) -> Extent {
 
   if areas.all(area => area.bottom() <= sheet.height) { return sheet }
   Extent { ..sheet, height: limit }
-}
-
-fn await_moves(edit writer: Saver, step: [Move], patience: Duration) -> Bool {
-  claim identical(writer.current, old writer.current)
-
-  writer.wait_for_release(step.map(move => move.from), Clock.monotonic() + patience)
 }
 
 // Returns the current index, with every picture on the widest sheet that can be made now.
