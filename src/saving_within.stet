@@ -5,6 +5,32 @@ part of saving
 // What previewers have to let go of before a save can finish.
 type Needed = sheets(widths: List<Side>) | areas(List<Rect>)
 
+// Each way of finding room claims the next two terms first, and then anything that's special to it.
+
+// Whether a commit on the way keeps the icons of `before`, is within the limit, and follows no
+// commit that failed.
+spec fn is_interim(before: Index, writer: Saver, next: Index, limit: Side) -> Bool {
+  identical(writer.current.icons, before.icons)
+    and identical(next.icons, before.icons)
+    and next.extent().is_within(limit)
+    and Saver.commit never failed
+}
+
+// Whether no commit failed, the icons are still those of `before`, and either what was found is
+// ready to commit, or the sheet still has its size.
+spec fn is_safe_outcome(
+  before: Index,
+  writer: Saver,
+  changes: Changes,
+  limit: Side,
+  found: Index?,
+) -> Bool {
+  Saver.commit never failed and identical(writer.current.icons, before.icons) and match found {
+    some(next) => is_ready(writer, changes, limit, next)
+    none => is_only_rearranged(before, writer.current)
+  }
+}
+
 // Tries each way of finding room in turn, on a sheet that has no side over `limit`.
 fn make_room_within(
   edit writer: Saver,
@@ -13,17 +39,13 @@ fn make_room_within(
   patience: Duration,
 ) -> Prepared {
   proved require writer.current.extent().is_within(limit)
-  claim if succeeds { is_ready(writer, changes, limit, result.next) }
+  claim before Saver.commit(saver, next, _) { is_interim(old writer.current, saver, next, limit) }
   claim if succeeds {
-    identical(writer.current.icons, old writer.current.icons) and Saver.commit never failed
+    is_safe_outcome(old writer.current, writer, changes, limit, result.next)
   }
 
+  // A refusal leaves the sheet at its size.
   claim if fails Refusal(_) { is_only_rearranged(old writer.current, writer.current) }
-  claim before Saver.commit(saver, next, _) {
-    identical(saver.current.icons, old writer.current.icons)
-      and identical(next.icons, old writer.current.icons)
-      and next.extent().is_within(limit)
-  }
 
   places = copy writer.current.pictures
   if take make_room(edit writer, changes, limit, patience) is some(prepared) { return prepared }
@@ -46,17 +68,13 @@ fn make_room_within(
 // they've had time to follow.
 fn wait_for_room(edit writer: Saver, changes: Changes, limit: Side, patience: Duration) -> Index? {
   proved require writer.current.extent().is_within(limit)
-  claim if succeeds and result is some(next) { is_ready(writer, changes, limit, next) }
+  claim before Saver.commit(saver, next, _) { is_interim(old writer.current, saver, next, limit) }
   claim if succeeds {
-    is_only_rearranged(old writer.current, writer.current) and Saver.commit never failed
+    is_safe_outcome(old writer.current, writer, changes, limit, result)
   }
 
-  claim if fails Refusal(_) { is_only_rearranged(old writer.current, writer.current) }
-  claim before Saver.commit(saver, next, _) {
-    identical(saver.current.icons, old writer.current.icons)
-      and identical(next.icons, old writer.current.icons)
-      and next.extent().is_within(limit)
-  }
+  // Unlike the later ways, this one leaves the sheet at its size even if it finds room.
+  claim if succeeds or fails Refusal(_) { is_only_rearranged(old writer.current, writer.current) }
 
   if writer.held.is_empty() { return none }
 
@@ -75,16 +93,9 @@ fn wait_for_room(edit writer: Saver, changes: Changes, limit: Side, patience: Du
 // icons have gone to a narrower sheet. Returns none if they can't.
 fn take_detour(edit writer: Saver, changes: Changes, limit: Side, patience: Duration) -> Index? {
   proved require writer.current.extent().is_within(limit)
-  claim if succeeds and result is some(next) { is_ready(writer, changes, limit, next) }
+  claim before Saver.commit(saver, next, _) { is_interim(old writer.current, saver, next, limit) }
   claim if succeeds {
-    identical(writer.current.icons, old writer.current.icons) and Saver.commit never failed
-  }
-
-  claim if succeeds and result is none { is_only_rearranged(old writer.current, writer.current) }
-  claim before Saver.commit(saver, next, _) {
-    identical(saver.current.icons, old writer.current.icons)
-      and identical(next.icons, old writer.current.icons)
-      and next.extent().is_within(limit)
+    is_safe_outcome(old writer.current, writer, changes, limit, result)
   }
 
   width = writer.current.width
@@ -105,17 +116,9 @@ fn take_detour(edit writer: Saver, changes: Changes, limit: Side, patience: Dura
 // If no new sheet will do, this moves as many pictures as it takes on the present one.
 fn clear_room(edit writer: Saver, changes: Changes, limit: Side, patience: Duration) -> Index? {
   proved require writer.current.extent().is_within(limit)
-  claim if succeeds and result is some(next) { is_ready(writer, changes, limit, next) }
+  claim before Saver.commit(saver, next, _) { is_interim(old writer.current, saver, next, limit) }
   claim if succeeds {
-    identical(writer.current.icons, old writer.current.icons) and Saver.commit never failed
-  }
-
-  claim before Saver.commit(_, _, _) { Saver.commit never failed }
-  claim if succeeds and result is none { is_only_rearranged(old writer.current, writer.current) }
-  claim before Saver.commit(saver, next, _) {
-    identical(saver.current.icons, old writer.current.icons)
-      and identical(next.icons, old writer.current.icons)
-      and next.extent().is_within(limit)
+    is_safe_outcome(old writer.current, writer, changes, limit, result)
   }
 
   before = writer.current.extent()
@@ -144,6 +147,9 @@ fn clear_room(edit writer: Saver, changes: Changes, limit: Side, patience: Durat
 // That shows whether they follow, while the save can still give up with the sheet at its old size.
 fn try_a_switch(edit writer: Saver, needed: Needed, patience: Duration) -> Bool {
   claim if succeeds { saver.is_committed(writer.current, old writer.current) }
+  claim if succeeds and result and needed is :sheets(widths) {
+    every earlier in writer.held { not widths.has(earlier.width) }
+  }
 
   writer.commit(copy writer.current, Map())
   deadline = Clock.monotonic() + patience
@@ -168,6 +174,8 @@ fn with_rows_for(sheet: Extent, areas: [Rect], limit: Side) -> Extent {
 
 // Returns the current index, with every picture on the widest sheet that can be made now.
 fn carried_over(writer: Saver, limit: Side) -> Index? {
+  claim if result is some(next) { next.width != writer.current.width }
+
   sheet = Extent { width: try writer.free_width_up_to(limit), height: limit }
   writer.current.rearranged(sheet, try layout.refilled(sheet, writer.current.areas(), [], []))
 }
