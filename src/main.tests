@@ -741,39 +741,48 @@ test "a save that fills the disk gives back the rows or the sheet that it added"
   })
 }
 
-// Writes an atlas whose pictures are at these places, and whose icon "twin", if it has an icon "a",
-// shares that one's picture. Each picture is listed by its icon's name and its bytes.
-fn write_atlas(sheet: Extent, padding: Padding, pictures: [(Text, Text, Rect)], pixels: Str) {
+// An icon of one size: its name, its picture's bytes, and that picture's place.
+type Placed = (Text, Text, Rect)
+
+// Writes an atlas that has just these icons, on a sheet that's otherwise transparent.
+fn write_atlas(sheet: Extent, padding: Padding, icons: [Placed]) {
   var written = Index { ..Index(sheet, padding), generation: 3 }
-  for (name, bytes, place) in pictures {
+  var pixels = List.filled(4 * sheet.pixel_count(), u8(0))
+  for (name, bytes, place) in icons {
     digest = Picture { extent: place.extent(), pixels: copy bytes.bytes }.digest()
     written.pictures[digest] = place
     written.icons[name] = [digest]
+    for y in 0..place.height {
+      start = 4 * ((place.y + y) * sheet.width + place.x)
+      pixels[start..start + 4 * place.width].copy_from(bytes.bytes.chunk(y, 4 * place.width))
+    }
   }
 
-  if written.icons.get("a") is some(digests) { written.icons["twin"] = digests }
   write_file("a/index.json", written.encode())
   write_file("a/sheet-{sheet.width}.rgba", pixels)
 }
 
-fn blank(pixels: Int) -> Text { "\0".repeat(4 * pixels) }
+// An icon of one pixel, whose bytes are all this letter.
+fn dot(name: Str, letter: Str, x: Int, y: Int) -> Placed { (name, letter.repeat(4), dot_at(x, y)) }
 
 fn write_lone_pen() {
   pen = ("pen", "AAAABBBB", Rect { x: 3, y: 3, width: 2, height: 1 })
-  write_atlas(Extent { width: 6, height: 5 }, 1, [pen], blank(21) + "AAAABBBB" + blank(7))
+  write_atlas(Extent { width: 6, height: 5 }, 1, [pen])
 }
 
-// Five dots on a sheet of 2 by 6, of which d is damaged.
+// Five dots on a sheet of 2 by 6. The icon twin shares a's, and d's is damaged.
 fn write_scattered_dots() {
-  dots: List<(Text, Text, Rect)> = [
-    ("a", "AAAA", dot_at(1, 0)),
-    ("b", "BBBB", dot_at(0, 2)),
-    ("c", "CCCC", dot_at(1, 3)),
-    ("d", "DDDD", dot_at(0, 5)),
-    ("e", "EEEE", dot_at(1, 5)),
+  dots = [
+    dot("a", "A", 1, 0),
+    dot("b", "B", 0, 2),
+    dot("c", "C", 1, 3),
+    dot("d", "D", 0, 5),
+    dot("e", "E", 1, 5),
+    dot("twin", "A", 1, 0),
   ]
-  pixels = "{blank(1)}AAAA{blank(2)}BBBB{blank(2)}CCCC{blank(2)}XDDDEEEE"
-  write_atlas(Extent { width: 2, height: 6 }, 0, dots, pixels)
+  write_atlas(Extent { width: 2, height: 6 }, 0, dots)
+  pixels = read_file("a/sheet-2.rgba") else panic("there's no sheet")
+  write_file("a/sheet-2.rgba", pixels.replace("DDDD", "XDDD"))
 }
 
 fn names_in_atlas() -> List<Text> { files_in("a").map(file => file.0) }
@@ -919,7 +928,7 @@ test "the sheet in between is wider only if each narrower one is held or too nar
 test "a picture that needs every column is compacted by way of a wider sheet" with scenarios {
   with_tool(() => {
     strip = ("strip", "S".repeat(16), Rect { x: 0, y: 1, width: 4, height: 1 })
-    write_atlas(Extent { width: 4, height: 3 }, 0, [strip], blank(4) + strip.1 + blank(4))
+    write_atlas(Extent { width: 4, height: 3 }, 0, [strip])
     expect ok("compact --width 4").lines() == [
       "compacted 4x3 to 4x1",
       "1 icon and 1 picture on a sheet of 4x1: 100.0% packed, 0.0% held, 0.0% vacant",
@@ -937,7 +946,7 @@ test "compact restores a short sheet first" with scenarios {
 
 test "an empty atlas is compacted to one row" with scenarios {
   with_tool(() => {
-    write_atlas(Extent { width: 3, height: 2 }, 1, [], blank(6))
+    write_atlas(Extent { width: 3, height: 2 }, 1, [])
     (options, sheet) = each(("", "1x1"), (" --width 3", "3x1"), (" --width 9", "9x1"))
     expect ok("compact{options}").lines() == [
       "compacted 3x2 to {sheet}",
@@ -1034,7 +1043,7 @@ test "a sheet grows as far as --max-side, which isn't remembered" with scenarios
 
 test "padding counts against --max-side" with scenarios {
   with_tool(() => {
-    write_atlas(Extent { width: 3, height: 2 }, 1, [], blank(6))
+    write_atlas(Extent { width: 3, height: 2 }, 1, [])
     write_file("big.pam", gray(8, 8, "B"))
     expect run_command("a save --max-side 9 big.pam") == full_at(9)
     expect ok("save --max-side 10 big.pam").contains("on a sheet of 10x10")
@@ -1097,13 +1106,12 @@ test "a damaged picture is mended in its own room, and doesn't count as moved" w
 test "at its limit, a save moves any number of pictures" with scenarios {
   with_tool(() => {
     // Each of twelve dots is in the way of any large picture.
-    var dots = List<(Text, Text, Rect)>(), pixels = blank(14)
+    var dots = List<Placed>()
     for i, letter in "bcdefghijklm".char_list() {
-      dots.push(("{letter}", "{letter}".repeat(4), dot_at(i + 1, i + 1)))
-      pixels.add(blank(i + 1) + "{letter}".repeat(4) + blank(12 - i))
+      dots.push(dot("{letter}", "{letter}", i + 1, i + 1))
     }
 
-    write_atlas(Extent { width: 14, height: 14 }, 0, dots, pixels + blank(14))
+    write_atlas(Extent { width: 14, height: 14 }, 0, dots)
     expect put_within(14, "jar", square(13, "z")).lines() == [
       "changed 1 icon, drew 1 picture, moved 12",
       "reclaimed 0 areas of 0 pixels",
@@ -1116,9 +1124,7 @@ test "at its limit, a save moves any number of pictures" with scenarios {
 test "a move that a previewer didn't follow counts only if the picture ends elsewhere"
     with scenarios {
   with_tool(() => {
-    dots: List<(Text, Text, Rect)> = [("b", "BBBB", dot_at(1, 1)), ("c", "CCCC", dot_at(0, 3))]
-    pixels = "{blank(5)}BBBB{blank(6)}CCCC{blank(3)}"
-    write_atlas(Extent { width: 4, height: 4 }, 0, dots, pixels)
+    write_atlas(Extent { width: 4, height: 4 }, 0, [dot("b", "B", 1, 1), dot("c", "C", 0, 3)])
     _ = start_previewer()
     report = put_within(4, "jar", square(3, "j"))
     expect ok("list") == "b 1x1+1+3\nc 1x1+0+3\njar 3x3+0+0\n"
@@ -1283,19 +1289,13 @@ test "a detour keeps a picture that no icon names yet, and that the save uses" w
 // slab that has all ten in its way, wherever it goes.
 fn crowd_sheet(height: Int = 11) {
   strip = ("strip", "S".repeat(44), Rect { x: 0, y: 5, width: 11, height: 1 })
-  var pictures: List<(Text, Text, Rect)> = [strip]
+  var icons: List<Placed> = [strip]
   spots = [(0, 2), (5, 2), (10, 3), (2, 4), (7, 4), (1, 6), (6, 7), (9, 7), (4, 8)]
   for i, letter in "bcdefghij".char_list() {
-    pictures.push(("{letter}", "{letter}".repeat(4), dot_at(spots[i].0, spots[i].1)))
+    icons.push(dot("{letter}", "{letter}", spots[i].0, spots[i].1))
   }
 
-  var pixels = ""
-  for (_, bytes, place) in pictures.sorted_by(picture => (picture.2.y, picture.2.x)) {
-    pixels.add(blank(11 * place.y + place.x - pixels.size / 4) + bytes)
-  }
-
-  pixels.add(blank(11 * height - pixels.size / 4))
-  write_atlas(Extent { width: 11, height }, 0, pictures, pixels)
+  write_atlas(Extent { width: 11, height }, 0, icons)
   write_file("slab.pam", gray(11, 9, "X"))
 }
 
@@ -1394,18 +1394,15 @@ test "a save that clears a place and another command act as if one ran after the
 // other pixel is in use. Writes two bars of this length, which each need a step of moves.
 fn need_two_steps(length: Int) {
   block = ("block", "#".repeat(25 * 23 * 4), Rect { x: 0, y: 0, width: 25, height: 23 })
-  var pictures: List<(Text, Text, Rect)> = [block], pixels = copy block.1
+  var icons: List<Placed> = [block]
   for y in 23..25 {
     for x in 1..25 by 2 {
       name = "{y}{x.zero_pad(2)}"
-      pictures.push((name, name, dot_at(x, y)))
-      pixels.add(blank(1) + name)
+      icons.push((name, name, dot_at(x, y)))
     }
-
-    pixels.add(blank(1))
   }
 
-  write_atlas(Extent { width: 25, height: 25 }, 0, pictures, pixels)
+  write_atlas(Extent { width: 25, height: 25 }, 0, icons)
   write_file("bar.pam", gray(length, 1, "B"))
   write_file("rod.pam", gray(length, 1, "R"))
 }
@@ -1470,8 +1467,7 @@ test "gray and RGB pictures that look the same are one picture, however it's use
 
 test "the area that a move leaves is reported as reclaimed" with scenarios {
   with_tool(() => {
-    dots: List<(Text, Text, Rect)> = [("pen", "PPPP", dot_at(0, 0)), ("ink", "IIII", dot_at(2, 0))]
-    write_atlas(Extent { width: 4, height: 2 }, 0, dots, "PPPP{blank(1)}IIII{blank(5)}")
+    write_atlas(Extent { width: 4, height: 2 }, 0, [dot("pen", "P", 0, 0), dot("ink", "I", 2, 0)])
     expect put("jar", square(2, "J")).lines() == [
       "changed 1 icon, drew 1 picture, moved 1",
       "reclaimed 1 area of 1 pixel",
@@ -1484,8 +1480,7 @@ test "with no previewer, a save goes to a narrower sheet and back, and reports n
     with scenarios {
   with_tool(() => {
     pen = ("pen", "P".repeat(36), Rect { x: 0, y: 0, width: 3, height: 3 })
-    pixels = "{"P".repeat(12)}IIII{"P".repeat(12)}{blank(1)}{"P".repeat(12)}{blank(5)}"
-    write_atlas(Extent { width: 4, height: 4 }, 0, [pen, ("ink", "IIII", dot_at(3, 0))], pixels)
+    write_atlas(Extent { width: 4, height: 4 }, 0, [pen, dot("ink", "I", 3, 0)])
     expect put_within(4, "pen", rgba(4, 3, "Q".repeat(48))).lines() == [
       "changed 1 icon, drew 1 picture, moved 0",
       "reclaimed 0 areas of 0 pixels",
