@@ -2,46 +2,19 @@
 import file_details
 import sim
 import server/scenarios {
-  CommandResult, HostProcess, becomes_true, check_all_or_nothing, check_concurrent, main_host,
-  read_file, read_file_bytes, run_command, start_command, write_file,
+  CommandResult, becomes_true, check_all_or_nothing, check_concurrent, main_host, read_file,
+  read_file_bytes, run_command, start_command, write_file,
 }
-import ./pam { Picture }
+import ./model { on_disk }
 import ./rect { Rect }
-
-// The disk is kept in memory, and a saver restores a sheet to whatever size a damaged index says.
-fn with_tool(scene: fn()) {
-  scenarios.run(main, autostart: false, () => {
-    set_free_bytes(20_000_000)
-    scene()
-  })
+import ./commands/atlases {
+  Placed, dot, dot_at, fill_small_sheet, fragment_sheet, fragmented_reads, need_two_steps,
+  write_atlas,
 }
-
-fn set_free_bytes(count: Int) {
-  main_host().edit_disk(disk => { disk.free_bytes = count })
-}
-
-// Runs a command on the atlas in the folder a, expects it to succeed, and returns what it printed.
-fn ok(arguments: Str) -> Text {
-  result = run_command("a {arguments}")
-  expect (result.exit_code, result.stderr) == (0, "")
-  result.stdout
-}
-
-fn rgba(width: Int, height: Int, pixels: Str) -> Text {
-  "P7\nWIDTH {width}\nHEIGHT {height}\nDEPTH 4\nMAXVAL 255\nTUPLTYPE RGB_ALPHA\nENDHDR\n{pixels}"
-}
-
-// A square PAM picture whose bytes are all this letter, so that it's text too.
-fn square(side: Int, letter: Str) -> Text { rgba(side, side, letter.repeat(side * side * 4)) }
-
-// Writes an icon's file, and saves it.
-fn put(name: Str, sizes: Str) -> Text {
-  write_file("{name}.pam", sizes)
-  ok("save {name}.pam")
-}
-
-fn refusal(message: Str) -> CommandResult {
-  CommandResult { exit_code: 1, stderr: "iconsheet: {message}\n" }
+import ./commands/tool {
+  full_at, full_while_held_at, gray, ink_on, make_linked_copy, names_in_atlas, ok, put, put_within,
+  refusal, remove_file, rgba, set_free_bytes, snapshot_of, square, start_previewer, warned,
+  with_tool,
 }
 
 test "init makes an empty index and a transparent sheet" with scenarios {
@@ -190,12 +163,6 @@ test "a save reports what it reclaimed, and how tightly the sheet is packed" wit
   })
 }
 
-// The bytes of a sheet that aren't zero.
-fn ink_on(sheet: Str) -> Text {
-  pixels = read_file_bytes("a/{sheet}") else panic("there's no {sheet}")
-  pixels.filter(byte => byte != 0).utf8_lossy()
-}
-
 test "after a kill or a power cut, reclaim leaves only what the index names" with scenarios {
   with_tool(() => {
     _ = ok("init --width 8 --height 4")
@@ -209,12 +176,6 @@ test "after a kill or a power cut, reclaim leaves only what the index names" wit
     expect read_file("a/side-1.json") is none
     expect ok("reclaim").starts_with("reclaimed 0 areas")
   })
-}
-
-// Makes a sheet of 2 by 2 pixels that one icon fills.
-fn fill_small_sheet() {
-  _ = ok("init --width 2 --height 2 --padding 0")
-  _ = put("pen", square(2, "a"))
 }
 
 test "a full sheet gets taller in place, and wider in a new file" with scenarios {
@@ -272,12 +233,6 @@ test "whatever fails, a removal takes all of its icons or none" with scenarios {
     _ = put("ink", square(1, "b"))
     check_all_or_nothing("a remove pen ink", reads: ["a export pen", "a export ink"])
   })
-}
-
-fn start_previewer() -> HostProcess {
-  process = start_command("a hold")
-  expect becomes_true(1s, () => process.stdout().ends_with("\n"))
-  process
 }
 
 test "a held picture stays until its previewer ends or is killed" with scenarios {
@@ -356,20 +311,6 @@ test "wherever a reader pauses, it gets every size from one save" with scenarios
     expect exported == if operation <= 7 { last } else { first }
   })
 }
-
-// Leaves one pixel in use in each half of a sheet of 4 by 2, and writes an icon that needs a half.
-fn fragment_sheet() {
-  _ = ok("init --width 4 --height 2 --padding 0")
-  for (name, letter) in [("pen", "a"), ("gap", "x"), ("ink", "b")] {
-    _ = put(name, square(1, letter))
-  }
-
-  _ = ok("remove gap")
-  expect ok("list") == "ink 1x1+2+0\npen 1x1+0+0\n"
-  write_file("jar.pam", square(2, "c"))
-}
-
-const fragmented_reads: List<Text> = ["a export pen", "a export ink", "a export jar"]
 
 test "a move opens space, so that the sheet needn't grow" with scenarios {
   with_tool(() => {
@@ -468,10 +409,9 @@ test "a save fails, and changes no icon, on a disk that can't swap or lock" with
 
 // Moves the atlas to the folder old, and the one in the folder b into its place.
 fn replace_atlas() {
-  main_host().run_function(() => {
-    for (from, to) in [("a", "old"), ("b", "a")] {
-      io.rename("./{from}", "./{to}") catch e { panic("the atlas can't be moved: {e}") }
-    }
+  on_disk(() => {
+    io.rename("a", "old")
+    io.rename("b", "a")
   })
 }
 
@@ -497,15 +437,6 @@ test "a save spares an atlas that's put in its own one's place" with scenarios {
   })
 }
 
-// What the files in a folder hold.
-fn files_in(folder: Str) -> List<(Text, List<u8>)> {
-  main_host().run_function(() => {
-    io.list_names("./{folder}").map(name => (name, io.read("./{folder}/{name}"))) catch e {
-      panic("the atlas can't be read: {e}")
-    }
-  })
-}
-
 // Each of these succeeds on both the fragmented atlas and the other one.
 table Anywhere | arguments: Str {
   move         | "save jar.pam"
@@ -523,7 +454,7 @@ test "whenever its folder is replaced, a command works on just one atlas" with s
     fragment_sheet()
     make_other_atlas()
     write_file("key.pam", square(5, "d"))
-    (first, second) = (files_in("a"), files_in("b"))
+    (first, second) = (snapshot_of("a"), snapshot_of("b"))
     (result, replaced) = sim.pause_at_file_operation(
       operation,
       1m,
@@ -535,16 +466,12 @@ test "whenever its folder is replaced, a command works on just one atlas" with s
     if operation == 150 { expect replaced is none }  // So no operation was left out.
     if replaced is none { return }
 
-    expect files_in("old") == first or files_in("a") == second
+    expect snapshot_of("old") == first or snapshot_of("a") == second
     for folder in ["old", "a"] { expect run_command("{folder} check").exit_code == 0 }
   })
 }
 
-fn set_mode(path: Path, mode: Int) {
-  main_host().run_function(() => {
-    file_details.chmod(path, mode) catch e { panic("the mode can't be set: {e}") }
-  })
-}
+fn set_mode(path: Path, mode: Int) { on_disk(() => file_details.chmod(path, mode)) }
 
 test "a read-only index stops a save before the switch" with scenarios {
   with_tool(() => {
@@ -570,24 +497,8 @@ test "a command that lacks a permission changes no icon, and works once it's gra
 
     set_mode(path, 0o755)
     expect run_command("a {command.arguments}").exit_code == 0
-    expect files_in("a").size == 2
+    expect snapshot_of("a").size == 2
   })
-}
-
-// Gives each of the atlas's files a second name in the folder b, as `cp -al a b` does.
-fn make_linked_copy() {
-  main_host().run_function(() => {
-    {
-      io.make_folders("b")
-      for name in io.list_names("a") { file_details.make_hard_link("a/{name}", "b/{name}") }
-    } catch e {
-      panic("the atlas can't be linked: {e}")
-    }
-  })
-}
-
-fn remove_file(path: Path) {
-  main_host().run_function(() => io.remove(path) catch e { panic("it can't be removed: {e}") })
 }
 
 test "a saver refuses a sheet that has a hard link, until the other name is gone" with scenarios {
@@ -598,12 +509,12 @@ test "a saver refuses a sheet that has a hard link, until the other name is gone
     write_file("ink.pam", square(1, "b"))
     write_file("a/sheet-9.rgba", "left by a killed save")
     make_linked_copy()
-    before = files_in("a")
+    before = snapshot_of("a")
 
     result = run_command("a {command}")
     expect run_command("b check").stdout == "checked 1 picture\n"
     expect (result.exit_code, result.stdout) == (1, "") and result.stderr.contains("hard link")
-    expect files_in("a") == before
+    expect snapshot_of("a") == before
 
     expect (ok("list"), ok("export pen")) == ("pen 2x2+0+0\n", square(2, "a"))
     expect ok("hold") == read_file("a/index.json")
@@ -628,21 +539,12 @@ fn three_dots() -> Text {
   }.encode()
 }
 
-fn dot_at(x: Int, y: Int) -> Rect { Rect { x, y, width: 1, height: 1 } }
-
 // Makes that atlas as an interrupted copy leaves it, with these bytes of its sheet or with none.
 fn copy_partly(surviving: Str?) {
   write_file("a/index.json", three_dots())
   if surviving is some(bytes) { write_file("a/sheet-2.rgba", bytes) }
   write_file("a.pam", square(1, "A"))
   write_file("b.pam", square(1, "B"))
-}
-
-// Runs a command on the atlas in the folder a, and expects this word on standard error.
-fn warned(arguments: Str, word: Str) -> (Int, List<Text>) {
-  result = run_command("a {arguments}")
-  expect result.stderr.contains(word)
-  (result.exit_code, result.stdout.lines().map(line => "{line}"))
 }
 
 const three_dots_report =
@@ -682,7 +584,7 @@ test "a missing sheet has lost every icon, and a removal makes it again" with sc
   with_tool(() => {
     copy_partly(none)
     expect warned("check", "missing") == (1, ["a is damaged", "b is damaged", "c is damaged"])
-    expect files_in("a").size == 1
+    expect snapshot_of("a").size == 1
     expect warned("remove a b", "missing")
       == (
         0,
@@ -723,7 +625,7 @@ test "an init that fills the disk removes the files that it made" with scenarios
   with_tool(() => {
     set_free_bytes(100_000)
     expect warned("init --width 1000 --height 100", "the disk is full") == (1, [])
-    expect files_in("a").is_empty()
+    expect snapshot_of("a").is_empty()
     _ = ok("init --width 100 --height 100")
   })
 }
@@ -733,37 +635,13 @@ test "a save that fills the disk gives back the rows or the sheet that it added"
     _ = ok("init --width 40 --height 2 --padding 0")
     _ = put("pen", square(2, "a"))
     write_file("ink.pam", square(each(40, 41), "b"))
-    before = files_in("a")
+    before = snapshot_of("a")
 
     set_free_bytes(3000)
     expect warned("save ink.pam", "the disk is full") == (1, [])
-    expect files_in("a") == before
+    expect snapshot_of("a") == before
   })
 }
-
-// An icon of one size: its name, its picture's bytes, and that picture's place.
-type Placed = (Text, Text, Rect)
-
-// Writes an atlas that has just these icons, on a sheet that's otherwise transparent.
-fn write_atlas(sheet: Extent, padding: Padding, icons: [Placed]) {
-  var written = Index { ..Index(sheet, padding), generation: 3 }
-  var pixels = List.filled(4 * sheet.pixel_count(), u8(0))
-  for (name, bytes, place) in icons {
-    digest = Picture { extent: place.extent(), pixels: copy bytes.bytes }.digest()
-    written.pictures[digest] = place
-    written.icons[name] = [digest]
-    for y in 0..place.height {
-      start = 4 * ((place.y + y) * sheet.width + place.x)
-      pixels[start..start + 4 * place.width].copy_from(bytes.bytes.chunk(y, 4 * place.width))
-    }
-  }
-
-  write_file("a/index.json", written.encode())
-  write_file("a/sheet-{sheet.width}.rgba", pixels)
-}
-
-// An icon of one pixel, whose bytes are all this letter.
-fn dot(name: Str, letter: Str, x: Int, y: Int) -> Placed { (name, letter.repeat(4), dot_at(x, y)) }
 
 fn write_lone_pen() {
   pen = ("pen", "AAAABBBB", Rect { x: 3, y: 3, width: 2, height: 1 })
@@ -785,21 +663,19 @@ fn write_scattered_dots() {
   write_file("a/sheet-2.rgba", pixels.replace("DDDD", "XDDD"))
 }
 
-fn names_in_atlas() -> List<Text> { files_in("a").map(file => file.0) }
-
 test "compact chooses a width, or takes any that isn't too narrow" with scenarios {
   with_tool(() => {
     write_lone_pen()
     packed = "1 icon and 1 picture on a sheet of 4x3: 100.0% packed, 0.0% held, 0.0% vacant"
     expect ok("compact").lines() == ["compacted 6x5 to 4x3", packed]
-    before = files_in("a")
+    before = snapshot_of("a")
     expect ok("compact").lines() == ["already compact", packed]
     expect warned("compact --width 3", "narrow") == (1, [])
     for width in [0, -1, rect.max_side + 1] {
       expect run_command("a compact --width {width}").exit_code == 2
     }
 
-    expect files_in("a") == before
+    expect snapshot_of("a") == before
     expect ok("compact --width 7").lines() == [
       "compacted 4x3 to 7x3",
       "1 icon and 1 picture on a sheet of 7x3: 57.1% packed, 0.0% held, 42.8% vacant",
@@ -819,9 +695,9 @@ test "compact can keep the width, and carries shared and damaged pictures over" 
     expect ink_on("sheet-2.rgba").contains("XDDD")
     expect names_in_atlas() == ["index.json", "sheet-2.rgba"]
 
-    before = files_in("a")
+    before = snapshot_of("a")
     expect ok("compact --width 2").lines() == ["already compact", packed]
-    expect files_in("a") == before
+    expect snapshot_of("a") == before
   })
 }
 
@@ -996,16 +872,6 @@ test "wherever a reader pauses, compactions don't change what it gets" with scen
   })
 }
 
-// A gray PAM picture whose bytes are all this letter.
-fn gray(width: Int, height: Int, letter: Str) -> Text {
-  "P7\nWIDTH {width}\nHEIGHT {height}\nDEPTH 1\nMAXVAL 255\nENDHDR\n"
-    + letter.repeat(width * height)
-}
-
-fn full_at(limit: Int) -> CommandResult {
-  refusal("the sheet is full: no room was found within {limit}x{limit}")
-}
-
 test "a sheet grows as far as --max-side, which isn't remembered" with scenarios {
   with_tool(() => {
     _ = ok("init --width 8 --height 8 --padding 0")
@@ -1024,7 +890,7 @@ test "a sheet grows as far as --max-side, which isn't remembered" with scenarios
       "3 icons and 3 pictures on a sheet of 9x9: 90.1% packed, 0.0% held, 9.8% vacant",
     ]
 
-    before = files_in("a")
+    before = snapshot_of("a")
     expect run_command("a save --max-side 9 pole.pam") == full_at(9)
     expect run_command("a save --max-side 8 dot.pam")
       == refusal("the sheet is 9x9, already over 8; run `compact --width 8` first")
@@ -1032,7 +898,7 @@ test "a sheet grows as far as --max-side, which isn't remembered" with scenarios
       expect run_command("a save --max-side {limit} dot.pam").exit_code == 2
     }
 
-    expect files_in("a") == before
+    expect snapshot_of("a") == before
     expect ok("save pole.pam").lines() == [
       "changed 1 icon, drew 1 picture, moved 0",
       "reclaimed 0 areas of 0 pixels",
@@ -1058,12 +924,6 @@ test "either side may be the one that's over --max-side already" with scenarios 
     _ = ok("compact --width 8")
     expect ok("save --max-side 8 dot.pam").contains("on a sheet of 8x1")
   })
-}
-
-// Writes an icon's file, and saves it within a limit.
-fn put_within(limit: Int, name: Str, sizes: Str) -> Text {
-  write_file("{name}.pam", sizes)
-  ok("save --max-side {limit} {name}.pam")
 }
 
 test "at its limit, a save gives a new picture the room of the one that it replaces"
@@ -1143,10 +1003,6 @@ test "a save doesn't pass over a held width to one that's over its limit" with s
   })
 }
 
-fn full_while_held_at(limit: Int) -> Text {
-  "{full_at(limit).stderr.trim_end()}, but there may be some once every previewer has followed\n"
-}
-
 test "a save at its limit waits for a width or a gap that a previewer holds" with scenarios {
   with_tool(() => {
     _ = ok("init --width 4 --height 4 --padding 0")
@@ -1164,11 +1020,11 @@ test "a save at its limit waits for a width or a gap that a previewer holds" wit
     hopeless = start_command("a save --max-side 4 --wait 1m ink.pam")
     expect hopeless.wait_for_exit(1s) == 1 and hopeless.stderr() == full_at(4).stderr
 
-    before = files_in("a")
+    before = snapshot_of("a")
     write_file("ink.pam", gray(4, 2, "c"))
     expect run_command("a save --max-side 4 ink.pam")
       == CommandResult { exit_code: 1, stderr: full_while_held_at(4) }
-    expect files_in("a") == before
+    expect snapshot_of("a") == before
 
     saving = start_command("a save --max-side 4 --wait 1m ink.pam")
     expect saving.wait_for_exit(30s) is none
@@ -1247,9 +1103,9 @@ test "pictures that fill a sheet at its limit can't be redrawn without overwriti
   with_tool(() => {
     fill_small_sheet()
     write_file("pen.pam", square(2, "b"))
-    before = files_in("a")
+    before = snapshot_of("a")
     expect run_command("a save --max-side 2 pen.pam") == full_at(2)
-    expect files_in("a") == before
+    expect snapshot_of("a") == before
   })
 }
 
@@ -1388,23 +1244,6 @@ test "a save that clears a place and another command act as if one ran after the
     other = each("a remove strip", "a export strip")
     check_concurrent("a save --max-side 11 slab.pam", other, reads: ["a export slab", "a check"])
   })
-}
-
-// Leaves a block that needs every column of a sheet of 25 by 25, above two rows in which every
-// other pixel is in use. Writes two bars of this length, which each need a step of moves.
-fn need_two_steps(length: Int) {
-  block = ("block", "#".repeat(25 * 23 * 4), Rect { x: 0, y: 0, width: 25, height: 23 })
-  var icons: List<Placed> = [block]
-  for y in 23..25 {
-    for x in 1..25 by 2 {
-      name = "{y}{x.zero_pad(2)}"
-      icons.push((name, name, dot_at(x, y)))
-    }
-  }
-
-  write_atlas(Extent { width: 25, height: 25 }, 0, icons)
-  write_file("bar.pam", gray(length, 1, "B"))
-  write_file("rod.pam", gray(length, 1, "R"))
 }
 
 test "the steps of a save's usual moves share one wait" with scenarios {

@@ -90,7 +90,12 @@ pub fn expect_tidy(model: Looks, may_have_old_ink: Bool = false) {
   }
 }
 
+// What the files in a folder hold.
+pub fn files_in(folder: Path) -> List<(Text, List<u8>)> {
+  io.list_names(folder).map(name => (name, io.read("{folder}/{name}")))
+}
+
 // Runs a function on the disk of a scenario's machine.
 pub fn on_disk<R, E: Shown>(look: fn() -> R fails E) -> R {
-  main_host().run_function(() => look() catch e { panic("the atlas can't be read: {e}") })
+  main_host().run_function(() => look() catch e { panic("a file operation failed: {e}") })
 }

@@ -4,14 +4,16 @@ import file_details
 import io
 import sim
 import system { FakeDisk }
-import server/scenarios { HostProcess, becomes_true, run_command, start_command, write_file }
+import server/scenarios { HostProcess, run_command, write_file }
 import ./atlas
+import ./commands/tool { start_previewer }
 import ./compacting
 import ./icon { Icon }
 import ./index { Index }
-import ./main as tool
+import ./main
 import ./model {
-  Drawing, Looks, Name, current_looks, expect_tidy, icon_of, looks_of, on_disk, surplus_bytes,
+  Drawing, Looks, Name, current_looks, expect_tidy, files_in, icon_of, looks_of, on_disk,
+  surplus_bytes,
 }
 import ./previewer { Hold }
 import ./rect { Extent }
@@ -189,11 +191,6 @@ test "failures and power cuts leave the old icons or the new, and spare every ho
   expect_tidy(shown, may_have_old_ink)
 }
 
-// What the files in a folder hold.
-fn files_in(folder: Path) -> List<(Text, List<u8>)> {
-  io.list_names(folder).map(name => (name, io.read("{folder}/{name}")))
-}
-
 test "whichever files a copy shares with the atlas, no change to the atlas shows in the copy" (
   earlier: Session,
   last: Drawing,
@@ -226,12 +223,6 @@ data Previewer { process: HostProcess, seen: Index, looks: Looks }
 
 // Each step says whether its process is killed.
 type KillSession = List<(Step, Bool)> where it.size <= 16
-
-fn start_previewer(looks: Looks) -> Previewer {
-  process = start_command("a hold")
-  expect becomes_true(1s, () => process.stdout().ends_with("\n"))
-  Previewer { process, seen: index.decode(process.stdout()), looks }
-}
 
 type Ending = finished | refused | killed
 
@@ -270,13 +261,16 @@ test "killed savers leave the old icons or the new, and spare every previewer" (
   steps: KillSession,
   padding: Thin,
 ) with scenarios {
-  scenarios.run(tool.main, autostart: false, () => {
+  scenarios.run(main.main, autostart: false, () => {
     expect run_command("a init --width 6 --height 6 --padding {padding}").exit_code == 0
     var shown: Looks = Map(), previewers = List<Previewer>()
     for (step, is_killed) in steps {
       var ending = Ending.finished
       match step {
-        :hold => previewers.push(start_previewer(shown))
+        :hold => {
+          process = start_previewer()
+          previewers.push(Previewer { process, seen: index.decode(process.stdout()), looks: shown })
+        }
         :release_any => if not previewers.is_empty() {
           process = previewers.remove(Sim.below(previewers.size)).process
           if is_killed { process.signal(:kill) } else { process.close_input() }
