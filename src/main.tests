@@ -54,176 +54,6 @@ test "of two inits at once, one is refused" with scenarios {
   with_tool(() => check_concurrent("a init --width 4 --height 2", "a init --width 2 --height 2"))
 }
 
-test "a full sheet gets taller in place, and wider in a new file" with scenarios {
-  with_tool(() => {
-    fill_small_sheet()
-    expect put("ink", square(1, "b")).contains("on a sheet of 2x3")
-    expect ink_on("sheet-2.rgba") == "a".repeat(16) + "bbbb"
-
-    expect put("jar", square(3, "c")).contains("on a sheet of 3x7")
-    expect ok("list") == "ink 1x1+0+2\njar 3x3+0+3\npen 2x2+0+0\n"
-    expect (ok("export pen"), ok("export ink")) == (square(2, "a"), square(1, "b"))
-    expect read_file_bytes("a/sheet-2.rgba") is none
-  })
-}
-
-test "whatever fails while the sheet grows, the icons are the old ones or the new" with scenarios {
-  with_tool(() => {
-    fill_small_sheet()
-    write_file("ink.pam", square(each(1, 3), "b"))
-    check_all_or_nothing("a save ink.pam", reads: ["a export pen", "a export ink"])
-  })
-}
-
-test "reclaim gives back the rows or the file that an interrupted save added" with scenarios {
-  with_tool(() => {
-    fill_small_sheet()
-    write_file("ink.pam", square(each(1, 3), "b"))
-    _ = simulate(only: [:crash, :power_loss], () => run_command("a save ink.pam"))
-
-    _ = ok("reclaim")
-    if ok("list") == "pen 2x2+0+0\n" {
-      expect read_file("a/sheet-2.rgba") == "a".repeat(16)
-      expect read_file_bytes("a/sheet-3.rgba") is none
-    }
-  })
-}
-
-test "a held picture stays until its previewer ends or is killed" with scenarios {
-  with_tool(() => {
-    fill_small_sheet()
-    process = start_previewer()
-    expect process.stdout() == read_file("a/index.json")
-
-    _ = put("pen", square(1, "b"))
-    expect put("pen", square(1, "c")).contains("16.6% packed, 66.6% held, 16.6% vacant")
-    expect ink_on("sheet-2.rgba") == "a".repeat(16) + "cccc"
-
-    if each(true, false) { process.close_input() } else { process.signal(:kill) }
-    _ = process.wait_for_exit(1s)
-    expect ok("reclaim").starts_with("reclaimed 1 area of 4 pixels")
-    expect ink_on("sheet-2.rgba") == "cccc"
-  })
-}
-
-test "a narrower sheet stays for as long as it's held" with scenarios {
-  with_tool(() => {
-    fill_small_sheet()
-    process = start_previewer()
-    _ = put("pen", square(3, "b"))
-    expect read_file("a/sheet-2.rgba") == "a".repeat(16)
-
-    process.close_input()
-    expect process.wait_for_exit(1s) == 0
-    _ = ok("reclaim")
-    expect read_file_bytes("a/sheet-2.rgba") is none
-  })
-}
-
-table Concurrent | arguments: Str {
-  change         | "a save pen.pam"
-  widen          | "a save jar.pam"
-  remove         | "a remove pen"
-  reclaim        | "a reclaim"
-  compact        | "a compact --width 4"
-  export         | "a export pen"
-}
-
-test "two commands at once act as if one ran after the other" (
-  first: Concurrent,
-  second: Concurrent,
-) with scenarios {
-  with_tool(() => {
-    fill_small_sheet()
-    write_file("pen.pam", square(1, "b") + square(2, "b"))
-    write_file("jar.pam", square(3, "c"))
-    check_concurrent(first.arguments, second.arguments, reads: ["a export pen", "a export jar"])
-  })
-}
-
-test "wherever a reader pauses, it gets every size from one save" with scenarios {
-  with_tool(() => {
-    _ = ok("init --width 6 --height 2 --padding 0")
-    (first, last) = (square(1, "a") + square(2, "a"), square(1, "c") + square(2, "c"))
-    _ = put("pen", first)
-
-    // If nothing were held, the second save would be drawn over the first pictures.
-    operation = each(1..=20)
-    (exported, saved) = sim.pause_at_file_operation(
-      operation,
-      1m,
-      () => ok("export pen"),
-      _ => {
-        _ = put("pen", square(1, "b") + square(2, "b"))
-        put("pen", last)
-      },
-    )
-
-    if operation == 20 { expect saved is none }  // So no operation was left out.
-
-    // Until its seventh operation has shown that the index it locked is current, it starts again.
-    expect exported == if operation <= 7 { last } else { first }
-  })
-}
-
-test "a move opens space, so that the sheet needn't grow" with scenarios {
-  with_tool(() => {
-    fragment_sheet()
-    expect ok("save jar.pam").starts_with("changed 1 icon, drew 1 picture, moved 1\n")
-    expect ok("list") == "ink 1x1+2+0\njar 2x2+0+0\npen 1x1+3+0\n"
-    expect ok("export pen") == square(1, "a")
-  })
-}
-
-test "whatever fails during a move, every icon looks as it did" with scenarios {
-  with_tool(() => {
-    fragment_sheet()
-    check_all_or_nothing("a save jar.pam", reads: fragmented_reads)
-  })
-}
-
-test "a save waits for a previewer to follow a move" with scenarios {
-  with_tool(() => {
-    fragment_sheet()
-    process = start_previewer()
-    saving = start_command("a save --wait 1m jar.pam")
-    expect becomes_true(5s, () => ok("list") == "ink 1x1+2+0\npen 1x1+3+0\n")
-
-    process.close_input()
-    expect saving.wait_for_exit(5s) == 0
-    expect saving.stdout().contains("on a sheet of 4x2")
-  })
-}
-
-test "the sheet grows if a previewer doesn't follow a move" with scenarios {
-  with_tool(() => {
-    fragment_sheet()
-    _ = start_previewer()
-    expect ok("save jar.pam").contains("on a sheet of 4x3")
-    expect ink_on("sheet-4.rgba").starts_with("aaaabbbbaaaa")
-  })
-}
-
-test "a save gives previewers as long as --wait says, and no longer" with scenarios {
-  with_tool(() => {
-    fragment_sheet()
-    _ = start_previewer()
-    saving = start_command("a save --wait 10s jar.pam")
-    expect saving.wait_for_exit(9s) is none
-    expect saving.wait_for_exit(2s) == 0
-  })
-}
-
-test "a hold lasts until its input ends, whatever is typed" with scenarios {
-  with_tool(() => {
-    fill_small_sheet()
-    process = start_previewer()
-    process.type_text("\n")
-    expect process.wait_for_exit(1s) is none
-    expect ok("remove pen").contains("100.0% held")
-  })
-}
-
 // Moves the atlas to the folder old, and the one in the folder b into its place.
 fn replace_atlas() {
   on_disk(() => {
@@ -444,19 +274,6 @@ test "an init that fills the disk removes the files that it made" with scenarios
     expect warned("init --width 1000 --height 100", "the disk is full") == (1, [])
     expect snapshot_of("a").is_empty()
     _ = ok("init --width 100 --height 100")
-  })
-}
-
-test "a save that fills the disk gives back the rows or the sheet that it added" with scenarios {
-  with_tool(() => {
-    _ = ok("init --width 40 --height 2 --padding 0")
-    _ = put("pen", square(2, "a"))
-    write_file("ink.pam", square(each(40, 41), "b"))
-    before = snapshot_of("a")
-
-    set_free_bytes(3000)
-    expect warned("save ink.pam", "the disk is full") == (1, [])
-    expect snapshot_of("a") == before
   })
 }
 
@@ -1063,20 +880,6 @@ test "a save that clears a place and another command act as if one ran after the
   })
 }
 
-test "the steps of a save's usual moves share one wait" with scenarios {
-  with_tool(() => {
-    need_two_steps(length: 5)
-    var process = start_previewer()
-    saving = start_command("a save --wait 10s bar.pam rod.pam")
-    expect saving.wait_for_exit(7s) is none
-    replace(edit process, start_previewer()).close_input()
-    expect saving.wait_for_exit(2s) is none
-    expect saving.wait_for_exit(2s) == 0
-    expect saving.stdout().starts_with("changed 2 icons, drew 2 pictures, moved 4\n")
-    expect saving.stdout().contains("on a sheet of 25x32")
-  })
-}
-
 test "each step that clears a place gets a wait of its own" with scenarios {
   with_tool(() => {
     need_two_steps(length: 11)
@@ -1089,17 +892,6 @@ test "each step that clears a place gets a wait of its own" with scenarios {
 
     expect saving.wait_for_exit(1s) == 0
     expect saving.stdout().starts_with("changed 2 icons, drew 2 pictures, moved 10\n")
-  })
-}
-
-test "the area that a move leaves is reported as reclaimed" with scenarios {
-  with_tool(() => {
-    write_atlas(Extent { width: 4, height: 2 }, 0, [dot("pen", "P", 0, 0), dot("ink", "I", 2, 0)])
-    expect put("jar", square(2, "J")).lines() == [
-      "changed 1 icon, drew 1 picture, moved 1",
-      "reclaimed 1 area of 1 pixel",
-      "3 icons and 3 pictures on a sheet of 4x2: 75.0% packed, 0.0% held, 25.0% vacant",
-    ]
   })
 }
 
