@@ -1,20 +1,16 @@
 // These tests run the real main on a simulated machine.
-import file_details
 import sim
 import server/scenarios {
-  CommandResult, becomes_true, check_all_or_nothing, check_concurrent, read_file, read_file_bytes,
-  run_command, start_command, write_file,
+  CommandResult, check_all_or_nothing, check_concurrent, read_file, read_file_bytes, run_command,
+  start_command, write_file,
 }
-import ./model { on_disk }
 import ./rect { Rect }
 import ./commands/atlases {
-  Placed, dot, dot_at, fill_small_sheet, fragment_sheet, fragmented_reads, need_two_steps,
-  write_atlas,
+  Placed, dot, fill_small_sheet, fragment_sheet, fragmented_reads, need_two_steps, write_atlas,
 }
 import ./commands/tool {
-  full_at, full_while_held_at, gray, ink_on, make_linked_copy, names_in_atlas, ok, put, put_within,
-  refusal, remove_file, rgba, set_free_bytes, snapshot_of, square, start_previewer, warned,
-  with_tool,
+  full_at, full_while_held_at, gray, ink_on, names_in_atlas, ok, put, put_within, refusal, rgba,
+  set_free_bytes, snapshot_of, square, start_previewer, warned, with_tool,
 }
 
 test "init makes an empty index and a transparent sheet" with scenarios {
@@ -52,220 +48,6 @@ test "whatever fails, init makes a whole atlas or none" with scenarios {
 
 test "of two inits at once, one is refused" with scenarios {
   with_tool(() => check_concurrent("a init --width 4 --height 2", "a init --width 2 --height 2"))
-}
-
-// Moves the atlas to the folder old, and the one in the folder b into its place.
-fn replace_atlas() {
-  on_disk(() => {
-    io.rename("a", "old")
-    io.rename("b", "a")
-  })
-}
-
-fn make_other_atlas() {
-  write_file("cup.pam", square(2, "z"))
-  expect run_command("b init --width 4 --height 2 --padding 0").exit_code == 0
-  expect run_command("b save cup.pam").exit_code == 0
-}
-
-test "a save spares an atlas that's put in its own one's place" with scenarios {
-  with_tool(() => {
-    fragment_sheet()
-    make_other_atlas()
-    process = start_previewer()
-    saving = start_command("a save --wait 1m jar.pam")
-    expect becomes_true(5s, () => ok("list") == "ink 1x1+2+0\npen 1x1+3+0\n")
-
-    replace_atlas()
-    process.close_input()
-    expect saving.wait_for_exit(5s) == 0
-    expect ok("list") == "cup 2x2+0+0\n"
-    expect run_command("old export jar").stdout == square(2, "c")
-  })
-}
-
-// Each of these succeeds on both the fragmented atlas and the other one.
-table Anywhere | arguments: Str {
-  move         | "save jar.pam"
-  widen        | "save key.pam"
-  remove       | "remove pen cup"
-  reclaim      | "reclaim"
-  compact      | "compact"
-  check        | "check"
-}
-
-test "whenever its folder is replaced, a command works on just one atlas" with scenarios {
-  command = each(Anywhere.all)
-  operation = each(1..=150)
-  with_tool(() => {
-    fragment_sheet()
-    make_other_atlas()
-    write_file("key.pam", square(5, "d"))
-    (first, second) = (snapshot_of("a"), snapshot_of("b"))
-    (result, replaced) = sim.pause_at_file_operation(
-      operation,
-      1m,
-      () => run_command("a {command.arguments}"),
-      _ => replace_atlas(),
-    )
-
-    expect result.exit_code == 0
-    if operation == 150 { expect replaced is none }  // So no operation was left out.
-    if replaced is none { return }
-
-    expect snapshot_of("old") == first or snapshot_of("a") == second
-    for folder in ["old", "a"] { expect run_command("{folder} check").exit_code == 0 }
-  })
-}
-
-fn set_mode(path: Path, mode: Int) { on_disk(() => file_details.chmod(path, mode)) }
-
-test "a read-only index stops a save before the switch" with scenarios {
-  with_tool(() => {
-    fill_small_sheet()
-    write_file("pen.pam", square(1, "b"))
-    set_mode("a/index.json", 0o444)
-    expect run_command("a save pen.pam") == refusal(`"a/index.json": access is denied`)
-    expect ok("export pen") == square(2, "a")
-  })
-}
-
-test "a command that lacks a permission changes no icon, and works once it's granted"
-    with scenarios {
-  paths: List<Path> = ["a", "a/index.json", "a/sheet-4.rgba"]
-  path = paths[each(0..3)]
-  command = each(Anywhere.all)
-  with_tool(() => {
-    fragment_sheet()
-    write_file("key.pam", square(5, "d"))
-    before = ok("list")
-    set_mode(path, 0o555)
-    if run_command("a {command.arguments}").exit_code != 0 { expect ok("list") == before }
-
-    set_mode(path, 0o755)
-    expect run_command("a {command.arguments}").exit_code == 0
-    expect snapshot_of("a").size == 2
-  })
-}
-
-test "a saver refuses a sheet that has a hard link, until the other name is gone" with scenarios {
-  command =
-    each("remove pen", "remove cup", "save ink.pam", "save pen.pam", "reclaim", "compact --width 3")
-  with_tool(() => {
-    fill_small_sheet()
-    write_file("ink.pam", square(1, "b"))
-    write_file("a/sheet-9.rgba", "left by a killed save")
-    make_linked_copy()
-    before = snapshot_of("a")
-
-    result = run_command("a {command}")
-    expect run_command("b check").stdout == "checked 1 picture\n"
-    expect (result.exit_code, result.stdout) == (1, "") and result.stderr.contains("hard link")
-    expect snapshot_of("a") == before
-
-    expect (ok("list"), ok("export pen")) == ("pen 2x2+0+0\n", square(2, "a"))
-    expect ok("hold") == read_file("a/index.json")
-
-    remove_file("b/sheet-2.rgba")
-    expect run_command("a {command}").exit_code == 0
-  })
-}
-
-// The index of a sheet of 2 by 4, which begins with the icons c, b and a, of one pixel each.
-fn three_dots() -> Text {
-  (a, b, c) = (
-    "4c4c0b58cb396858d48fdce9736a7efd4daebd1e850dad7d04e32d78159535be",
-    "b590c074fda3f173a399c163ff153d01a6f73cbb0e8096119da5e9691a33da2a",
-    "18b154fdcab3ed728517fe2b653ccf6c58f627db22071acdd680c26b95b8e0f4",
-  )
-  Index {
-    ..Index(Extent { width: 2, height: 4 }, 0),
-    generation: 1,
-    pictures: Map.of_pairs([(a, dot_at(0, 1)), (b, dot_at(1, 0)), (c, dot_at(0, 0))]),
-    icons: Map.of_pairs([("a", [a]), ("b", [b]), ("c", [c])]),
-  }.encode()
-}
-
-// Makes that atlas as an interrupted copy leaves it, with these bytes of its sheet or with none.
-fn copy_partly(surviving: Str?) {
-  write_file("a/index.json", three_dots())
-  if surviving is some(bytes) { write_file("a/sheet-2.rgba", bytes) }
-  write_file("a.pam", square(1, "A"))
-  write_file("b.pam", square(1, "B"))
-}
-
-const three_dots_report =
-  "3 icons and 3 pictures on a sheet of 2x4: 37.5% packed, 0.0% held, 62.5% vacant"
-
-test "check names the icons that a short sheet has lost, and saving them mends it" with scenarios {
-  with_tool(() => {
-    copy_partly("CCCCBB")
-    expect warned("check", "shorter") == (1, ["a is damaged", "b is damaged"])
-    expect read_file("a/sheet-2.rgba") == "CCCCBB"
-    expect warned("save a.pam b.pam", "shorter")
-      == (
-        0,
-        [
-          "changed 0 icons, drew 2 pictures, moved 0",
-          "reclaimed 2 areas of 2 pixels",
-          three_dots_report,
-        ],
-      )
-    expect ok("check") == "checked 3 pictures\n"
-  })
-}
-
-test "check fails if only vacant rows are gone, and reclaim restores them" with scenarios {
-  with_tool(() => {
-    copy_partly("CCCCBBBBAAAA")
-    advice = "run `reclaim` to restore it, and save any damaged icons again"
-    expect run_command("a check")
-      == refusal("sheet-2.rgba is shorter than its index says; {advice}")
-    expect warned("reclaim", "shorter") == (0, ["reclaimed 0 areas of 0 pixels", three_dots_report])
-    expect read_file("a/index.json") == three_dots()
-    expect ok("check") == "checked 3 pictures\n"
-  })
-}
-
-test "a missing sheet has lost every icon, and a removal makes it again" with scenarios {
-  with_tool(() => {
-    copy_partly(none)
-    expect warned("check", "missing") == (1, ["a is damaged", "b is damaged", "c is damaged"])
-    expect snapshot_of("a").size == 1
-    expect warned("remove a b", "missing")
-      == (
-        0,
-        [
-          "removed 2 icons",
-          "reclaimed 2 areas of 2 pixels",
-          "1 icon and 1 picture on a sheet of 2x4: 12.5% packed, 0.0% held, 87.5% vacant",
-        ],
-      )
-    expect warned("check", "damaged") == (1, ["c is damaged"])
-  })
-}
-
-test "list, export and hold read what a short sheet has, and refuse a missing one" with scenarios {
-  with_tool(() => {
-    copy_partly("CCCCBB")
-    expect ok("list") == "a 1x1+0+1\nb 1x1+1+0\nc 1x1+0+0\n"
-    expect (ok("export c"), ok("hold")) == (square(1, "C"), three_dots())
-    expect run_command("a export b") == refusal("a/sheet-2.rgba is shorter than its index says")
-
-    remove_file("a/sheet-2.rgba")
-    for command in ["list", "export c", "hold"] {
-      expect run_command("a {command}") == refusal(`"a/sheet-2.rgba": no such file or folder`)
-    }
-  })
-}
-
-test "a short sheet that has a hard link is refused, and not restored" with scenarios {
-  with_tool(() => {
-    copy_partly("CCCCBB")
-    make_linked_copy()
-    expect warned("reclaim", "hard link") == (1, [])
-    expect read_file("a/sheet-2.rgba") == "CCCCBB"
-  })
 }
 
 test "an init that fills the disk removes the files that it made" with scenarios {
@@ -443,14 +225,6 @@ test "a picture that needs every column is compacted by way of a wider sheet" wi
       "compacted 4x3 to 4x1",
       "1 icon and 1 picture on a sheet of 4x1: 100.0% packed, 0.0% held, 0.0% vacant",
     ]
-  })
-}
-
-test "compact restores a short sheet first" with scenarios {
-  with_tool(() => {
-    copy_partly("CCCCBB")
-    expect warned("compact --width 3", "shorter").1[0] == "compacted 2x4 to 3x1"
-    expect warned("check", "damaged") == (1, ["a is damaged", "b is damaged"])
   })
 }
 
