@@ -60,17 +60,11 @@ fn in_rounds(
 // Packs `wanted` into the gaps, and those that are left out over ever larger areas of `movable`,
 // since small ones are the likeliest to fit elsewhere.
 fn packed_over(sheet: Extent, movable: [Rect], fixed: [Rect], wanted: [Extent]) -> List<Rect>? {
-  var areas = List<Rect?>.filled(wanted.size, none)
+  var places = List<Rect?>.filled(wanted.size, none)
   for covered in Set.of([0] + movable.map(area => size_class(area.extent()))).keys().sorted() {
-    taken = fixed
-      + areas.filter_map(area => area)
-      + movable.filter(area => size_class(area.extent()) > covered)
-    waiting = List.filled_by(wanted.size, i => i).filter(i => areas[i] is none)
-    for k, found in packing.pack(sheet, taken, waiting.map(i => wanted[i])) {
-      areas[waiting[k]] = found
-    }
-
-    if areas.all(area => area is not none) { return areas.filter_map(area => area) }
+    taken = fixed + movable.filter(area => size_class(area.extent()) > covered)
+    places = packing.pack_rest(sheet, taken, wanted, places)
+    if packing.if_complete(places) is some(areas) { return areas }
   }
 
   none

@@ -111,18 +111,14 @@ fn packed_in_any_order(bounds: Extent, sizes: [Extent]) -> List<Rect>? {
 fn packed_around(bounds: Extent, homes: [Rect?], sizes: [Extent]) -> List<Rect>? {
   claim if result is some(areas) { packing.end_by(areas, bounds.height) }
 
-  var areas = List<Rect?>(), homeless = List<Int>()
-  for i, home in homes {
-    fits = home is some(area) and area.right() <= bounds.width and area.bottom() <= bounds.height
-    areas.push(if fits { home } else { none })
-    if not fits { homeless.push(i) }
-  }
+  if not packing.has_enough_pixels(bounds, [], sizes) { return none }
 
-  taken = areas.filter_map(area => area)
-  wanted = homeless.map(i => sizes[i])
-  if not packing.has_enough_pixels(bounds, taken, wanted) { return none }
-  for k, area in try packing.pack_all(bounds, taken, wanted) { areas[homeless[k]] = area }
-  areas.filter_map(area => area)
+  places = homes.map(home => {
+    area = try home
+    if area.right() <= bounds.width and area.bottom() <= bounds.height { home } else { none }
+  })
+
+  packing.if_complete(packing.pack_rest(bounds, [], sizes, places))
 }
 
 fn Layout.beats(self, other: Layout) -> Bool {

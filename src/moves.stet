@@ -31,35 +31,31 @@ pub fn plan(
   wanted: [Extent],
   max_moves: Int = few_moves,
 ) -> Plan? {
-  var fixed = Set.of(held), movable = Set.of(in_use).difference(fixed)
-  if not packing.has_enough_pixels(sheet, fixed.keys() + movable.keys(), wanted) { return none }
+  pinned = Set.of(held)
+  var movable = Set.of(in_use).difference(pinned)
+  if not packing.has_enough_pixels(sheet, pinned.keys() + movable.keys(), wanted) { return none }
 
-  var steps = List<List<Move>>(), areas = Map<Int, Rect>()
+  var steps = List<List<Move>>(), places = List<Rect?>.filled(wanted.size, none)
   loop {
-    waiting = List.filled_by(wanted.size, i => i).filter(i => not areas.has(i))
-    found = packing.pack(sheet, fixed.keys() + movable.keys(), waiting.map(i => wanted[i]))
-    left_out =
-      List.filled_by(waiting.size, k => k).filter(k => found[k] is none).map(k => waiting[k])
+    found = packing.pack_rest(sheet, pinned.keys() + movable.keys(), wanted, places)
+    left_out = List.filled_by(wanted.size, i => i).filter(i => found[i] is none)
     tallest = left_out.max_by(i => wanted[i].height)
+      else return Plan { steps, areas: found.filter_map(area => area) }
 
     // Shorter ones choose again after the step, so that they don't stand in its way.
-    for k, i in waiting {
-      area = found[k] else continue
-      if tallest is some(stuck) and area.height < wanted[stuck].height { continue }
-      areas[i] = area
-      fixed.add(area)
+    for i, size in wanted {
+      if size.height >= wanted[tallest].height { places[i] = found[i] }
     }
 
-    stuck = tallest else return Plan { steps, areas: List.filled_by(wanted.size, i => areas[i]) }
+    fixed = pinned.keys() + places.filter_map(area => area)
     moves_left = max_moves - steps.sum(step => step.size)
-    (opened, step) = try open_space(sheet, movable, fixed, wanted[stuck], moves_left)
+    (opened, step) = try open_space(sheet, movable, fixed, wanted[tallest], moves_left)
     for move in step {
       _ = movable.swap_remove(move.from)
       movable.add(move.to)
     }
 
-    areas[stuck] = opened
-    fixed.add(opened)
+    places[tallest] = opened
     steps.push(step)
   }
 }
@@ -68,16 +64,16 @@ pub fn plan(
 fn open_space(
   sheet: Extent,
   movable: Set<Rect>,
-  fixed: Set<Rect>,
+  fixed: [Rect],
   wanted: Extent,
   moves_left: Int,
 ) -> (Rect, List<Move>)? {
-  taken = (fixed.keys() + movable.keys()).sorted_by(area => area.y)
+  taken = (fixed + movable.keys()).sorted_by(area => area.y)
   var fits_no_gap: List<Extent> = [wanted], tried = Set<Rect>(), attempts = 0
 
   // Each search leaves out the windows that earlier attempts have shown to be hopeless.
   loop {
-    stuck = fixed.keys() + movable.filter(area => is_too_large(area, fits_no_gap)).keys()
+    stuck = fixed + movable.filter(area => is_too_large(area, fits_no_gap)).keys()
     loose = movable.filter(area => not is_too_large(area, fits_no_gap)).keys()
     candidates = windows.cheapest(sheet, loose, stuck, wanted, moves_left, max_attempts)
     if candidates.all(window => tried.has(window)) { return none }

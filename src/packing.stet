@@ -70,12 +70,20 @@ fn Strip.gaps(self, sheet_width: Side) -> List<(Int, Int)> {
 // Returns a vacant area for each of `wanted`, or none for one that fits in no gap. The tallest
 // choose first, and each goes as high as it can.
 pub fn pack(sheet: Extent, taken: [Rect], wanted: [Extent]) -> List<Rect?> {
-  claim every spot in result {
-    if spot is some(area) { area.bottom() <= sheet.height }
-  }
+  claim places_end_by(result, sheet.height)
 
-  var found = List<Rect?>.filled(wanted.size, none), by_top = copy taken
-  order = List.filled_by(wanted.size, i => i).sorted_by(i => (-wanted[i].height, wanted[i].width))
+  pack_rest(sheet, taken, wanted, List.filled(wanted.size, none))
+}
+
+// Like `pack`, but each of `wanted` that has an area in `places` keeps it.
+pub fn pack_rest(sheet: Extent, taken: [Rect], wanted: [Extent], places: [Rect?]) -> List<Rect?> {
+  claim if places_end_by(places, sheet.height) { places_end_by(result, sheet.height) }
+
+  var found = copy places, by_top = taken + places.filter_map(area => area)
+  order = List
+    .filled_by(wanted.size, i => i)
+    .filter(i => places[i] is none)
+    .sorted_by(i => (-wanted[i].height, wanted[i].width))
   for same_height in order.chunks_by(i => wanted[i].height) {
     by_top.sort_by_int(area => area.y)
     for (i, area) in pack_one_height(sheet, by_top, wanted, copy same_height) {
@@ -91,12 +99,23 @@ pub spec fn end_by(areas: [Rect], height: Int) -> Bool {
   every area in areas { area.bottom() <= height }
 }
 
+spec fn places_end_by(places: [Rect?], height: Int) -> Bool {
+  every place in places {
+    if place is some(area) { area.bottom() <= height }
+  }
+}
+
 // Like `pack`, but returns none unless every one fits.
 pub fn pack_all(sheet: Extent, taken: [Rect], wanted: [Extent]) -> List<Rect>? {
   claim if result is some(areas) { end_by(areas, sheet.height) }
 
-  areas = pack(sheet, taken, wanted).filter_map(area => area)
-  if areas.size == wanted.size { areas } else { none }
+  if_complete(pack(sheet, taken, wanted))
+}
+
+// Returns the areas, or none if any was left out.
+pub fn if_complete(places: [Rect?]) -> List<Rect>? {
+  areas = places.filter_map(area => area)
+  if areas.size == places.size { areas } else { none }
 }
 
 // A quick test that any arrangement has to pass. No area may be in `taken` twice.

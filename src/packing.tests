@@ -51,6 +51,13 @@ test "areas are vacant, and one is left out only if it fits nowhere" (
   }
 }
 
+test "an area that has a place keeps it, and the others go around it" {
+  wanted = [Extent { width: 12, height: 1 }, Extent { width: 1, height: 1 }]
+  kept = Rect { x: 5, y: 0, width: 1, height: 1 }
+  expect pack_rest(sheet, [], wanted, [none, kept])
+    == [some(Rect { x: 0, y: 1, width: 12, height: 1 }), some(kept)]
+}
+
 test "equal areas fill the sheet exactly" {
   found = pack(sheet, [], List.filled(13, Extent { width: 3, height: 4 }))
   expect found.count(area => area is not none) == 12
