@@ -1,4 +1,5 @@
-// Plans a few moves that open space on a fragmented sheet.
+// Plans moves that open space on a fragmented sheet, for one wanted area at a time. A save first
+// asks for a plan of a few moves, and `clearing.plan` asks for one of any number.
 //
 // A picture is only ever copied to an area that's vacant, so that its old pixels are there until
 // the move has been committed. The area that it leaves can be used from the next step on.
@@ -7,11 +8,17 @@ import ./rect { Extent, Rect }
 import ./windows
 
 // A save that would need more moves than this enlarges the sheet, if it can.
-const few_moves = 8
+const usual_max_moves = 8
 
-// An attempt at emptying a window costs a pass over the sheet for each height in it. So one with
-// more heights than `few_moves` counts as several.
+// How many of the cheapest windows each search returns.
+const windows_per_search = 32
+
+// How many attempts at emptying a window may fail, before `open_space` gives up.
 const max_attempts = 32
+
+// An attempt costs a pass over the sheet for each height in its window. So one with more heights
+// than this counts as several.
+const heights_per_attempt = 8
 
 pub data Move { from: Rect, to: Rect }
 
@@ -29,7 +36,7 @@ pub fn plan(
   in_use: [Rect],
   held: [Rect],
   wanted: [Extent],
-  max_moves: Int = few_moves,
+  max_moves: Int = usual_max_moves,
 ) -> Plan? {
   pinned = Set.of(held)
   var movable = Set.of(in_use).difference(pinned)
@@ -73,9 +80,9 @@ fn open_space(
 
   // Each search leaves out the windows that earlier attempts have shown to be hopeless.
   loop {
-    stuck = fixed + movable.filter(area => is_too_large(area, fits_no_gap)).keys()
+    immovable = fixed + movable.filter(area => is_too_large(area, fits_no_gap)).keys()
     loose = movable.filter(area => not is_too_large(area, fits_no_gap)).keys()
-    candidates = windows.cheapest(sheet, loose, stuck, wanted, moves_left, max_attempts)
+    candidates = windows.cheapest(sheet, loose, immovable, wanted, moves_left, windows_per_search)
     if candidates.all(window => tried.has(window)) { return none }
 
     for window in candidates {
@@ -89,7 +96,7 @@ fn open_space(
         return (window, paired(occupants, targets))
       }
 
-      attempts += Set.of(sizes.map(size => size.height)).size.ceil_div(few_moves)
+      attempts += Set.of(sizes.map(size => size.height)).size.ceil_div(heights_per_attempt)
       if attempts >= max_attempts { return none }
       if sizes.max_by(size => size.pixel_count()) is some(largest)
           and packing.pack_all(sheet, taken, [largest]) is none {
