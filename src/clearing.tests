@@ -1,10 +1,8 @@
 import random
+import ./areas { expect_to_work, row, span, without_overlaps }
 
 type Percent = Int where 30 <= it <= 90
 type Count = Int where 1 <= it <= 24
-
-fn row(width: Int) -> Extent { Extent { width, height: 1 } }
-fn span(x: Int, width: Int) -> Rect { Rect { x, y: 0, width, height: 1 } }
 
 // Every other pixel of a row of 200.
 fn dots() -> List<Rect> { List.filled_by(100, i => span(2 * i + 1, 1)) }
@@ -35,12 +33,11 @@ test "a plan writes only to vacant areas, moves nothing that's held, and leaves 
   density: Percent,
   count: Count,
 ) {
-  var rng = random.new(seed), in_use = List<Rect>()
-  for _ in 0..4 * density {
+  var rng = random.new(seed)
+  var in_use = without_overlaps(List.filled_by(4 * density, _ => {
     (width, height) = (1 + rng.below(4), 1 + rng.below(4))
-    area = Rect { x: rng.below(25 - width), y: rng.below(25 - height), width, height }
-    if not in_use.any(other => other.overlaps(area)) { in_use.push(area) }
-  }
+    Rect { x: rng.below(25 - width), y: rng.below(25 - height), width, height }
+  }))
 
   // One of the held areas is no longer in use.
   held = copy in_use.first_items(1 + rng.below(4))
@@ -50,23 +47,7 @@ test "a plan writes only to vacant areas, moves nothing that's held, and leaves 
     Extent { width: 1 + rng.below(longest), height: 1 + rng.below(longest) }
   })
 
-  planned = plan(Extent { width: 24, height: 24 }, in_use, held, wanted) else return
-  for step in planned.steps {
-    for move in step {
-      expect in_use.has(move.from) and not held.has(move.from)
-      expect move.to.extent() == move.from.extent()
-      take_if_vacant(move.to, edit in_use, held)
-    }
-
-    in_use.retain(area => not step.any(move => move.from == area))
-  }
-
-  expect planned.areas.map(area => area.extent()) == wanted
-  for area in planned.areas { take_if_vacant(area, edit in_use, held) }
-}
-
-fn take_if_vacant(area: Rect, edit in_use: List<Rect>, held: [Rect]) {
-  expect area.right() <= 24 and area.bottom() <= 24
-  expect not (in_use + held).any(other => other.overlaps(area))
-  in_use.push(area)
+  sheet = Extent { width: 24, height: 24 }
+  planned = plan(sheet, in_use, held, wanted) else return
+  expect_to_work(planned, sheet, in_use, held, wanted)
 }

@@ -1,3 +1,4 @@
+import ./areas { expect_room }
 import ./rect { max_side }
 
 type Small = Int where 1 <= it <= 40
@@ -36,12 +37,7 @@ test "the largest sheet can't grow" { expect grown(square(max_side), square(1)) 
 
 test "there's always room in the end" (side: Small, sides: [(Small, Small)]) {
   wanted = sides.map(((width, height)) => Extent { width, height })
-  var taken: List<Rect> = [whole(square(side))]
+  taken = [whole(square(side))]
   room = enlarge_to_fit(square(side), taken, wanted, max_side) else panic("no room")
-  expect room.areas.map(area => area.extent()) == wanted
-  for area in room.areas {
-    expect area.right() <= room.sheet.width and area.bottom() <= room.sheet.height
-    expect not taken.any(other => other.overlaps(area))
-    taken.push(area)
-  }
+  expect_room(room.areas, room.sheet, taken, wanted)
 }

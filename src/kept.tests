@@ -1,10 +1,12 @@
+import ./areas { rect_of }
+
 type Spot = Int where 0 <= it <= 12
 type Small = Int where 1 <= it <= 4
 
 test "an area overlaps the kept ones just if it has a pixel of one" (
   drawn: [(Spot, Spot, Small, Small)],
 ) {
-  areas = drawn.map(((x, y, width, height)) => Rect { x, y, width, height })
+  areas = drawn.map(rect_of)
   var painted = Set<(Int, Int)>()
   for area in areas {
     for y in area.y..area.bottom() {

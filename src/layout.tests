@@ -1,19 +1,12 @@
+import ./areas { expect_room, rect_of, row, span, without_overlaps }
+
 type Spot = Int where 0 <= it <= 20
 type Small = Int where 1 <= it <= 6
 type Width = Int where 6 <= it <= 30
 type Count = Int where 1 <= it <= 60
 type Drawn = List<(Spot, Spot, Small, Small)>
 
-// Leaves out each area that would overlap an earlier one.
-fn areas_of(drawn: Drawn) -> List<Rect> {
-  var areas = List<Rect>()
-  for (x, y, width, height) in drawn {
-    area = Rect { x, y, width, height }
-    if not areas.any(other => other.overlaps(area)) { areas.push(area) }
-  }
-
-  areas
-}
+fn sizes_of(areas: [Rect]) -> List<Extent> { areas.map(area => area.extent()) }
 
 fn in_a_column(sizes: [Extent]) -> List<Rect> {
   var y = 0
@@ -23,13 +16,7 @@ fn in_a_column(sizes: [Extent]) -> List<Rect> {
   })
 }
 
-fn Layout.expect_to_hold(self, given: [Rect]) {
-  expect @areas.map(area => area.extent()) == given.map(area => area.extent())
-  for i, area in @areas {
-    expect area.right() <= @sheet.width and area.bottom() <= @sheet.height
-    expect not @areas[..i].any(other => other.overlaps(area))
-  }
-}
+fn Layout.expect_to_hold(self, given: [Rect]) { expect_room(@areas, @sheet, [], sizes_of(given)) }
 
 fn Layout.vacant_rows(self) -> Int {
   List
@@ -38,7 +25,7 @@ fn Layout.vacant_rows(self) -> Int {
 }
 
 test "a layout has the width that's asked for, and no vacant row" (drawn: Drawn, width: Width) {
-  areas = areas_of(drawn)
+  areas = without_overlaps(drawn.map(rect_of))
   found = at_width(areas, width) else panic("no layout")
   found.expect_to_hold(areas)
   expect found.sheet.width == width
@@ -53,7 +40,7 @@ test "areas of one size take the least height" (count: Count, a: Small, b: Small
 
 // These fill a square of 5 by 5 around its middle pixel, which repacking doesn't find.
 fn pinwheel(top: Int) -> List<Rect> {
-  areas_of([(0, top, 3, 2), (3, top, 2, 3), (2, top + 3, 3, 2), (0, top + 2, 2, 3)])
+  [(0, top, 3, 2), (3, top, 2, 3), (2, top + 3, 3, 2), (0, top + 2, 2, 3)].map(rect_of)
 }
 
 test "an arrangement that repacking can't match is kept, without its vacant rows" {
@@ -79,7 +66,7 @@ test "a smaller layout has no vacant row or column, and is never improved on" (
   drawn: Drawn,
   widths_in_use: List<Small>,
 ) {
-  areas = areas_of(drawn)
+  areas = without_overlaps(drawn.map(rect_of))
   found = smaller_than(vast, areas, widths_in_use.map(width => 2 * width)) else panic("no layout")
   found.expect_to_hold(areas)
   if areas.is_empty() {
@@ -133,8 +120,6 @@ test "one tall area doesn't leave the sheet mostly vacant" {
   expect finalists(in_a_column(sizes))[0].sheet == Extent { width: 20, height: 1000 }
 }
 
-fn sizes_of(areas: [Rect]) -> List<Extent> { areas.map(area => area.extent()) }
-
 test "refilling gives every area a place of its own within the bounds" (
   drawn: Drawn,
   cut: Spot,
@@ -142,7 +127,7 @@ test "refilling gives every area a place of its own within the bounds" (
   width: Width,
   height: Width,
 ) {
-  areas = areas_of(drawn)
+  areas = without_overlaps(drawn.map(rect_of))
   staying = areas.first_items(cut)
   wanted = added.map(size => Extent { width: size.0, height: size.1 })
   sheet = Extent { width, height }
@@ -157,7 +142,7 @@ test "areas of the sizes that were freed need no more room, and move nothing" (
   drawn: Drawn,
   cut: Spot,
 ) {
-  Layout { sheet, areas } = closed_up(areas_of(drawn))
+  Layout { sheet, areas } = closed_up(without_overlaps(drawn.map(rect_of)))
   staying = areas.first_items(cut)
   freed = areas[staying.size..]
   found = refilled(sheet, staying, freed, sizes_of(freed)) else panic("no layout")
@@ -165,9 +150,8 @@ test "areas of the sizes that were freed need no more room, and move nothing" (
 }
 
 test "narrower bounds move just the areas that are outside them" {
-  dots = areas_of([(1, 0, 1, 1), (2, 0, 1, 1)])
-  expect refilled(Extent { width: 2, height: 2 }, dots, [], [])
-    == areas_of([(1, 0, 1, 1), (0, 0, 1, 1)])
+  dots = [span(1, 1), span(2, 1)]
+  expect refilled(Extent { width: 2, height: 2 }, dots, [], []) == [span(1, 1), span(0, 1)]
 }
 
 test "an arrangement that repacking can't match fits narrower bounds without its vacant column" {
@@ -178,10 +162,8 @@ test "an arrangement that repacking can't match fits narrower bounds without its
 
 test "everything is repacked if the gaps are too small" {
   // .AA.
-  (row, staying) = (Extent { width: 4, height: 1 }, areas_of([(1, 0, 2, 1)]))
-  expect refilled(row, staying, [], [Extent { width: 2, height: 1 }])
-    == areas_of([(2, 0, 2, 1), (0, 0, 2, 1)])
-  expect refilled(row, staying, [], [Extent { width: 3, height: 1 }]) is none
+  expect refilled(row(4), [span(1, 2)], [], [row(2)]) == [span(2, 2), span(0, 2)]
+  expect refilled(row(4), [span(1, 2)], [], [row(3)]) is none
 }
 
 test "areas that don't fit with the tallest first are tried in other orders" {

@@ -1,13 +1,12 @@
 import random
+import ./areas { expect_to_work, rect_of, row, span, without_overlaps }
 import ./rect
 
 type Spot = Int where 0 <= it <= 7
 type Small = Int where 1 <= it <= 3
 type Large = Int where 2 <= it <= 5
 
-// Most of these tests use a sheet that's one row of pixels.
-fn row(width: Int) -> Extent { Extent { width, height: 1 } }
-fn span(x: Int, width: Int) -> Rect { Rect { x, y: 0, width, height: 1 } }
+const square = Extent { width: 10, height: 10 }
 
 test "nothing moves if a gap is large enough" {
   expect plan(row(4), [span(1, 1)], [], [row(2)]) == Plan { steps: [], areas: [span(2, 2)] }
@@ -40,44 +39,18 @@ test "a plan has at most eight moves" {
   expect plan(row(80), in_use, [], [row(9), row(9), row(3)]) is none
 }
 
-fn expect_vacant(area: Rect, taken: [Rect]) {
-  expect area.right() <= 10 and area.bottom() <= 10
-  expect not taken.any(other => other.overlaps(area))
-}
-
 test "every step of a plan writes only to vacant areas" (
   drawn: [(Spot, Spot, Small, Small); 16],
   held_count: Small,
   first: (Large, Large),
   more: [(Small, Small)],
 ) {
-  var in_use = List<Rect>()
-  for (x, y, width, height) in drawn {
-    area = Rect { x, y, width, height }
-    if not in_use.any(other => other.overlaps(area)) { in_use.push(area) }
-  }
-
-  held = copy in_use.first_items(held_count - 1)
+  in_use = without_overlaps(drawn.map(rect_of))
+  held = in_use.first_items(held_count - 1)
   var wanted: List<Extent> = [Extent { width: first.0, height: first.1 }]
   for (width, height) in more.first_items(3) { wanted.push(Extent { width, height }) }
-  planned = plan(Extent { width: 10, height: 10 }, in_use, held, wanted) else return
-
-  for step in planned.steps {
-    for move in step {
-      expect in_use.has(move.from) and not held.has(move.from)
-      expect move.to.extent() == move.from.extent()
-      expect_vacant(move.to, in_use)
-      in_use.push(move.to)
-    }
-
-    in_use.retain(area => not step.any(move => move.from == area))
-  }
-
-  expect planned.areas.map(area => area.extent()) == wanted
-  for area in planned.areas {
-    expect_vacant(area, in_use)
-    in_use.push(area)
-  }
+  planned = plan(square, in_use, held, wanted) else return
+  expect_to_work(planned, square, in_use, held, wanted)
 }
 
 // Tries every position, and returns the fewest dots under one that's clear of the held areas.
@@ -103,19 +76,15 @@ test "a plan is found wherever eight dots or fewer are in the way, and moves the
   width: Large,
   height: Large,
 ) {
-  var held = List<Rect>(), dots = List<Rect>(), rng = random.new(seed)
-  for (x, y, across, down) in drawn {
-    area = Rect { x, y, width: across, height: down }
-    if not held.any(other => other.overlaps(area)) { held.push(area) }
-  }
-
+  held = without_overlaps(drawn.map(rect_of))
+  var dots = List<Rect>(), rng = random.new(seed)
   for at in 0..100 {
     dot = Rect { x: at % 10, y: at / 10, width: 1, height: 1 }
     if rng.below(100) < density and not held.any(area => area.overlaps(dot)) { dots.push(dot) }
   }
 
   wanted = Extent { width, height }
-  planned = plan(Extent { width: 10, height: 10 }, dots, held, [wanted])
+  planned = plan(square, dots, held, [wanted])
   has_room = rect.pixels_in(held + dots) + width * height <= 100
   if has_room and fewest_in_the_way(dots, held, wanted) is some(fewest) and fewest <= 8 {
     expect planned?.steps.flatten().size == fewest

@@ -1,36 +1,30 @@
+import ./areas { is_vacant, rect_of }
+
 type Spot = Int where 0 <= it <= 8
 type Small = Int where 1 <= it <= 4
 
 const sheet = Extent { width: 12, height: 12 }
-
-fn is_vacant(area: Rect, taken: [Rect]) -> Bool {
-  area.right() <= 12 and area.bottom() <= 12 and not taken.any(other => other.overlaps(area))
-}
 
 // Tries every position, in reading order.
 fn first_vacancy(extent: Extent, taken: [Rect]) -> Rect? {
   for y in 0..12 {
     for x in 0..12 {
       area = Rect { x, y, width: extent.width, height: extent.height }
-      if is_vacant(area, taken) { return area }
+      if is_vacant(area, sheet, taken) { return area }
     }
   }
 
   none
 }
 
-// The areas may overlap or repeat, as those of several indexes do.
-fn areas_of(drawn: [(Spot, Spot, Small, Small)]) -> List<Rect> {
-  drawn.map(((x, y, width, height)) => Rect { x, y, width, height })
-}
-
+// The taken areas may overlap or repeat, as those of several indexes do.
 test "one area goes in the first vacancy" (
   drawn: [(Spot, Spot, Small, Small)],
   width: Small,
   height: Small,
 ) {
   extent = Extent { width, height }
-  expect pack(sheet, areas_of(drawn), [extent]) == [first_vacancy(extent, areas_of(drawn))]
+  expect pack(sheet, drawn.map(rect_of), [extent]) == [first_vacancy(extent, drawn.map(rect_of))]
 }
 
 test "areas are vacant, and one is left out only if it fits nowhere" (
@@ -38,11 +32,11 @@ test "areas are vacant, and one is left out only if it fits nowhere" (
   sides: [(Small, Small)],
 ) {
   wanted = sides.map(((width, height)) => Extent { width, height })
-  var taken = areas_of(drawn)
+  var taken = drawn.map(rect_of)
   found = pack(sheet, taken, wanted)
   for i, extent in wanted {
     area = found[i] else continue
-    expect area.extent() == extent and is_vacant(area, taken)
+    expect area.extent() == extent and is_vacant(area, sheet, taken)
     taken.push(area)
   }
 

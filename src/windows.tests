@@ -1,3 +1,4 @@
+import ./areas { rect_of, without_overlaps }
 import ./rect { pixels_in }
 
 type Spot = Int where 0 <= it <= 9
@@ -14,12 +15,7 @@ test "the first window has the least to move of any position, and none has too m
   width: Large,
   height: Large,
 ) {
-  var areas = List<Rect>()
-  for (x, y, across, down) in drawn {
-    area = Rect { x, y, width: across, height: down }
-    if not areas.any(other => other.overlaps(area)) { areas.push(area) }
-  }
-
+  areas = without_overlaps(drawn.map(rect_of))
   fixed = areas.first_items(fixed_count)
   movable = areas[fixed.size..]
   var costs = Map<Rect, Int>()
