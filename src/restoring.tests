@@ -7,6 +7,7 @@ import ./atlas
 import ./icon { Icon }
 import ./index { Index }
 import ./main as tool
+import ./mishaps { Mishap, mend_disk }
 import ./model { Drawing, Looks, current_looks, expect_tidy, icon_of, on_disk, picture_of }
 import ./rect { Extent }
 import ./saver { Saver }
@@ -118,20 +119,13 @@ test "the next saver finishes restoring a sheet, wherever the last was killed" w
   })
 }
 
-type Mishap = failed_call | failed_change | full_disk | power_cut
-
 test "whatever fails while a sheet is restored, no byte is lost, and the next saver finishes"
     with Fs, Disk, FileInfo, FileControl = FakeDisk.new() {
   surviving = cut_large_sheet()
   saved = io.read("a/index.json")
-  mishap = each(Mishap.all)
+  mishap = each(Mishap.failed_call, :failed_change, :full_disk, :power_cut)
   point = each(0..=60)
-  match mishap {
-    :failed_call => Fs.failing_calls = [point]
-    :failed_change => Fs.failing_changes = [point]
-    :full_disk => Fs.free_bytes = 3001 * point
-    :power_cut => Disk.power_loss_after = point
-  }
+  mishap.inject(if mishap is :full_disk { 3001 * point } else { point })
 
   {
     _ = Saver.open("a")
@@ -139,7 +133,7 @@ test "whatever fails while a sheet is restored, no byte is lost, and the next sa
     expect point < 60  // So no point was left out.
   }
 
-  (Fs.failing_calls, Fs.failing_changes, Fs.free_bytes) = ([], [], 1_000_000)
+  mend_disk()
   if mishap is :power_cut { Disk.restart(each(0..4)) }
   if not surviving.is_empty() { expect io.read(large_sheet).starts_with(surviving) }
 

@@ -2,6 +2,7 @@ import io
 import random
 import system { FakeDisk }
 import ./atlas
+import ./mishaps { Mishap, mend_disk }
 import ./model { Looks, current_looks, expect_tidy, icon_of, looks_of, picture_of, surplus_bytes }
 import ./previewer
 import ./rect { pixels_in }
@@ -287,18 +288,18 @@ test "however many pictures move, and however it ends, a save is whole or hasn't
   var after = copy before
   for icon in icons { after[icon.name] = icon.sizes }
 
+  // With no mishap, a previewer that never follows is what may stop the save.
   var holds = List<previewer.Hold>()
-  mishap = rng.below(4)
-  match mishap {
-    0 => holds.push(previewer.hold("a"))
-    1 => Fs.failing_calls = [rng.below(1200)]
-    2 => Fs.failing_changes = [rng.below(500)]
-    else => Disk.power_loss_after = rng.below(500)
+  mishap = [Mishap.nothing, :failed_call, :failed_change, :power_cut][rng.below(4)]
+  if mishap is :nothing {
+    holds.push(previewer.hold("a"))
+  } else {
+    mishap.inject(rng.below(if mishap is :failed_call { 1200 } else { 500 }))
   }
 
   var model = copy before
   save_in_both(edit model, icons, limit: 32) catch _ {}
-  (Fs.failing_calls, Fs.failing_changes) = ([], [])
+  mend_disk()
   for hold in holds { expect looks_of(hold.index) == before }
 
   holds.clear()
@@ -306,5 +307,5 @@ test "however many pictures move, and however it ends, a save is whole or hasn't
   expect current_looks() == model or current_looks() == after
 
   save_in_both(edit model, icons, limit: 32)
-  expect_tidy(after, may_have_old_ink: mishap == 2)
+  expect_tidy(after, may_have_old_ink: mishap is :failed_change)
 }

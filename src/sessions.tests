@@ -11,6 +11,7 @@ import ./compacting
 import ./icon { Icon }
 import ./index { Index }
 import ./main
+import ./mishaps { Mishap, mend_disk }
 import ./model {
   Drawing, Looks, Name, current_looks, expect_tidy, files_in, icon_of, looks_of, on_disk,
   surplus_bytes,
@@ -39,7 +40,6 @@ type Step =
 
 type Session = List<Step> where it.size <= 30
 
-type Mishap = nothing | failed_call | failed_change | full_disk | power_cut
 type RoughSession = List<(Step, Mishap)> where it.size <= 30
 
 // Each hold, and how the icons looked when it began.
@@ -139,6 +139,14 @@ test "every index, current or held, shows the icons as they were saved" (
   expect_tidy(expected)
 }
 
+// About how many calls, changes or bytes a step takes.
+table points_in_a_step(mishap: Mishap) -> Int {
+  :nothing                     => 1
+  :failed_call                 => 150
+  :failed_change or :power_cut => 40
+  :full_disk                   => 2000
+}
+
 test "failures and power cuts leave the old icons or the new, and spare every hold" (
   steps: RoughSession,
   padding: Thin,
@@ -154,13 +162,7 @@ test "failures and power cuts leave the old icons or the new, and spare every ho
   var may_have_old_ink = false
   for (step, mishap) in steps {
     surplus = surplus_bytes()
-    match mishap {
-      :nothing => {}
-      :failed_call => Fs.failing_calls = [Sim.below(150)]
-      :failed_change => Fs.failing_changes = [Sim.below(40)]
-      :full_disk => Fs.free_bytes = Sim.below(2000)
-      :power_cut => Disk.power_loss_after = Sim.below(40)
-    }
+    mishap.inject(Sim.below(points_in_a_step(mishap)))
 
     var wanted = step.applied_to(shown), has_failed = false
     { wanted = take_step(step, shown, edit holds) } catch _ { has_failed = true }
@@ -172,7 +174,7 @@ test "failures and power cuts leave the old icons or the new, and spare every ho
       allowed = [wanted]
     }
 
-    (Fs.failing_calls, Fs.failing_changes, Fs.free_bytes) = ([], [], 1_000_000)
+    mend_disk()
     if mishap is :power_cut {
       holds.clear()
       if Fs.has_lost_writes() { may_have_old_ink = true }
