@@ -1,37 +1,19 @@
 #!/usr/bin/env python3
 """Saves, retouches and restyles a theme of 2,000 icons, which fills 79% of a card's 8192x8192."""
 import fcntl
-import json
 import os
-import subprocess
 
-PROGRAM = os.environ["PROGRAM"]
+from helpers import CpuTime, draw, read_index, run, try_to_run
+
 ICONS = 2000
-SIDES = (16, 22, 24, 32, 48, 64, 128)
+SIZES = [(side, side) for side in (16, 22, 24, 32, 48, 64, 128)]
 LIMIT = 8192
 
 
-def run(*arguments):
-    return subprocess.run([PROGRAM, "atlas", *arguments], capture_output=True, text=True)
-
-
-def draw(name):
-    with open(f"{name}.pam", "wb") as file:
-        for side in SIDES:
-            file.write(b"P7\nWIDTH %d\nHEIGHT %d\nDEPTH 4\nMAXVAL 255\nENDHDR\n" % (side, side))
-            file.write(os.urandom(side * side * 4))
-    return f"{name}.pam"
-
-
-def read_index():
-    with open("atlas/index.json") as file:
-        return json.load(file)
-
-
 def try_to_save(names):
-    start = sum(os.times()[2:4])
-    result = run("save", "--max-side", str(LIMIT), *map(draw, names))
-    assert sum(os.times()[2:4]) - start < 30
+    with CpuTime() as spent:
+        result = try_to_run("save", "--max-side", str(LIMIT), *(draw(i, *SIZES) for i in names))
+    assert spent.total_seconds < 30
     return result
 
 
@@ -47,7 +29,7 @@ def save(names):
     return after["width"], after["height"]
 
 
-assert run("init").returncode == 0
+run("init")
 assert save(range(ICONS)) == (7632, LIMIT)
 assert save(range(0, ICONS, 5)) == (LIMIT, LIMIT)
 
@@ -62,5 +44,5 @@ assert save(range(ICONS)) == (LIMIT, LIMIT)
 before = read_index()
 result = try_to_save(range(ICONS, ICONS + 600))
 assert result.returncode == 1 and "full" in result.stderr and read_index() == before, result
-assert run("check").stdout == f"checked {ICONS * len(SIDES):,} pictures\n"
+assert run("check") == f"checked {ICONS * len(SIZES):,} pictures\n"
 assert sorted(os.listdir("atlas")) == ["index.json", f"sheet-{LIMIT}.rgba"]

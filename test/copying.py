@@ -11,7 +11,8 @@ import tempfile
 import time
 from pathlib import Path
 
-PROGRAM = os.environ["PROGRAM"]
+from helpers import draw, run
+
 README = (Path(__file__).resolve().parent.parent / "README.md").read_text()
 SECTION = README.split("\n## Copying and mending\n")[1].split("\n## ")[0]
 COPY, SEPARATE = re.findall(r"```sh\n(.*?)```", SECTION, re.DOTALL)
@@ -20,50 +21,40 @@ COPY, SEPARATE = re.findall(r"```sh\n(.*?)```", SECTION, re.DOTALL)
 LITTLE_ROOM = "trap '' XFSZ; ulimit -f 8\n"
 
 
-def run(*arguments):
-    return subprocess.run([PROGRAM, *arguments], check=True, stdout=subprocess.PIPE).stdout
-
-
 def shell(command):
     """Runs it in a session of its own, so that `kill 0` ends just that."""
     arguments = ["sh", "-c", command]
     return subprocess.run(arguments, capture_output=True, text=True, start_new_session=True)
 
 
-def draw(atlas, name):
-    header = b"P7\nWIDTH 8\nHEIGHT 8\nDEPTH 4\nMAXVAL 255\nENDHDR\n"
-    Path(f"{name}.pam").write_bytes(header + os.urandom(8 * 8 * 4))
-    run(atlas, "save", f"{name}.pam")
-
-
 @contextlib.contextmanager
 def beside_atlas(name):
     """Works in a new folder, which has an atlas with the icon pen."""
     with tempfile.TemporaryDirectory(dir=os.getcwd()) as folder, contextlib.chdir(folder):
-        run(name, "init", "--width", "64", "--height", "64")
-        draw(name, "pen")
+        run("init", "--width", "64", "--height", "64", atlas=name)
+        run("save", draw("pen", (8, 8)), atlas=name)
         yield
 
 
 with beside_atlas("real"):
     os.symlink("real", "atlas")
     assert shell(COPY).returncode == 0
-    run("atlas", "remove", "pen")
-    assert run("copy", "list").startswith(b"pen "), "the copy is only another link"
+    run("remove", "pen")
+    assert run("list", atlas="copy").startswith("pen "), "the copy is only another link"
 
 with beside_atlas("atlas"):
     assert shell(COPY).returncode == 0
-    earlier = run("copy", "list")
-    draw("atlas", "ink")
-    expected = run("atlas", "list") if shell(COPY).returncode == 0 else earlier
-    assert run("copy", "list") == expected, "the copy has the old icons"
+    earlier = run("list", atlas="copy")
+    run("save", draw("ink", (8, 8)))
+    expected = run("list") if shell(COPY).returncode == 0 else earlier
+    assert run("list", atlas="copy") == expected, "the copy has the old icons"
 
 with beside_atlas("one"):
     subprocess.run(["cp", "-al", "one", "two"], check=True)
     assert shell(LITTLE_ROOM + SEPARATE).returncode != 0
     assert shell(SEPARATE).returncode == 0
-    run("one", "remove", "pen")
-    assert run("two", "check") == b"checked 1 picture\n"
+    run("remove", "pen", atlas="one")
+    assert run("check", atlas="two") == "checked 1 picture\n"
 
 # Stand-ins for the usual tools. The call whose number is in $FAILING_CALL runs $FAULT instead.
 TOOLS = Path("tools").resolve()
@@ -102,8 +93,8 @@ def expect_separate_copy(copy, atlas):
     assert files_in(copy) == files_in(atlas)
     for file in Path(copy).iterdir():
         assert not file.is_symlink() and not file.samefile(Path(atlas, file.name)), file
-    run(copy, "reclaim")
-    run(copy, "check")
+    run("reclaim", atlas=copy)
+    run("check", atlas=copy)
 
 
 def try_copying(mishap):
@@ -123,7 +114,7 @@ def try_separating(mishap):
     assert files_in("one") == files_in("two") == before
     if result.returncode == 0:
         expect_separate_copy("two", "one")
-        run("one", "reclaim")
+        run("reclaim", atlas="one")
     else:
         assert result.stderr
     return result.returncode == 0
@@ -137,7 +128,7 @@ for source, target in itertools.product(
 ):
     for mishap in mishaps() if source == "ln -s real atlas" else [""]:
         with beside_atlas("real"):
-            run("other", "init", "--width", "4", "--height", "4")
+            run("init", "--width", "4", "--height", "4", atlas="other")
             assert shell(f"{source} && {target}").returncode == 0
             try_copying(mishap)
 

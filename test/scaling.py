@@ -1,47 +1,34 @@
 #!/usr/bin/env python3
 """Changing many of 100,000 pictures takes about as much work as saving them did at first."""
 import fcntl
-import os
-import subprocess
 
-PROGRAM = os.environ["PROGRAM"]
+from helpers import CpuTime, draw, run
+
 ICONS = 20_000
 
 # Comparing each changed picture with every other takes some 50 times as long as the first save.
 MAX_RATIO = 10
 
 
-def cpu_seconds(*arguments):
-    before = os.times()
-    subprocess.run([PROGRAM, "atlas", *arguments], check=True, stdout=subprocess.DEVNULL)
-    after = os.times()
-    return sum(after[2:4]) - sum(before[2:4])
-
-
-def draw(name, sizes):
-    with open(f"{name}.pam", "wb") as file:
-        for width, height in sizes:
-            file.write(b"P7\nWIDTH %d\nHEIGHT %d\nDEPTH 4\nMAXVAL 255\nENDHDR\n" % (width, height))
-            file.write(os.urandom(width * height * 4))
-    return f"{name}.pam"
-
-
 def draw_all():
-    return [draw(i, [(side, side) for side in range(2, 7)]) for i in range(ICONS)]
+    return [draw(i, *((side, side) for side in range(2, 7))) for i in range(ICONS)]
 
 
 def expect_quick(*arguments):
-    seconds = cpu_seconds(*arguments)
-    assert seconds < MAX_RATIO * first, f"{arguments[0]} took {seconds:.1f} s, against {first:.1f}"
+    with CpuTime() as spent:
+        run(*arguments)
+    seconds, usual = spent.total_seconds, first_save.total_seconds
+    assert seconds < MAX_RATIO * usual, f"{arguments[0]} took {seconds:.1f} s, against {usual:.1f}"
 
 
 # There's room for every picture twice, so all the drawing is among the pictures that are kept.
-cpu_seconds("init", "--width", "3000", "--height", "3000")
-first = cpu_seconds("save", *draw_all())
+run("init", "--width", "3000", "--height", "3000")
+with CpuTime() as first_save:
+    run("save", *draw_all())
 expect_quick("save", *draw_all())
 
 # A picture as tall as the sheet is beside all the others, and mustn't make them slower to find.
-expect_quick("save", draw("ruler", [(1, 2900)]))
+expect_quick("save", draw("ruler", (1, 2900)))
 
 # Drawing among held pictures, and wiping them later.
 with open("atlas/index.json") as held:
@@ -50,6 +37,6 @@ with open("atlas/index.json") as held:
 expect_quick("reclaim")
 
 expect_quick("remove", *(str(i) for i in range(0, ICONS, 2)))
-expect_quick("save", draw("banner", [(4000, 1)]))
+expect_quick("save", draw("banner", (4000, 1)))
 expect_quick("compact")
 expect_quick("check")

@@ -1,46 +1,27 @@
 #!/usr/bin/env python3
 """Compacts a theme of 2,000 icons after a restyle, and again once nine in ten are removed."""
-import json
 import os
 import re
-import subprocess
 
-PROGRAM = os.environ["PROGRAM"]
+from helpers import CpuTime, draw, read_index, run
+
 ICONS = 2000
-SIDES = (16, 22, 24, 32, 48, 64, 128)
-
-
-def run(*arguments):
-    command = [PROGRAM, "atlas", *arguments]
-    return subprocess.run(command, check=True, stdout=subprocess.PIPE, text=True).stdout
-
-
-def draw(name):
-    with open(f"{name}.pam", "wb") as file:
-        for side in SIDES:
-            file.write(b"P7\nWIDTH %d\nHEIGHT %d\nDEPTH 4\nMAXVAL 255\nENDHDR\n" % (side, side))
-            file.write(os.urandom(side * side * 4))
-    return f"{name}.pam"
-
-
-def read_index():
-    with open("atlas/index.json") as file:
-        return json.load(file)
+SIZES = [(side, side) for side in (16, 22, 24, 32, 48, 64, 128)]
 
 
 def compact(icons):
     before = read_index()
-    start = sum(os.times()[2:4])
-    first_line = run("compact").splitlines()[0]
-    assert sum(os.times()[2:4]) - start < 30
+    with CpuTime() as spent:
+        first_line = run("compact").splitlines()[0]
+    assert spent.total_seconds < 30
 
     after = read_index()
     width, height = after["width"], after["height"]
     assert first_line == f"compacted {before['width']}x{before['height']} to {width}x{height}"
-    assert icons * sum((side + 2) ** 2 for side in SIDES) >= 0.9 * width * height
+    assert icons * sum((side + 2) ** 2 for side, _ in SIZES) >= 0.9 * width * height
     assert max(width, height) <= 2 * min(width, height)
     assert after["icons"] == before["icons"]
-    assert run("check") == f"checked {icons * len(SIDES):,} pictures\n"
+    assert run("check") == f"checked {icons * len(SIZES):,} pictures\n"
 
     assert sorted(os.listdir("atlas")) == ["index.json", f"sheet-{width}.rgba"]
     sheet = os.stat(f"atlas/sheet-{width}.rgba")
@@ -51,7 +32,7 @@ def compact(icons):
 run("init")
 os.chmod("atlas/sheet-1024.rgba", 0o640)
 for _ in range(2):
-    run("save", *(draw(i) for i in range(ICONS)))
+    run("save", *(draw(i, *SIZES) for i in range(ICONS)))
 compact(ICONS)
 
 run("remove", *(str(i) for i in range(ICONS) if i % 10))
