@@ -11,7 +11,7 @@ import tempfile
 import time
 from pathlib import Path
 
-from helpers import draw, run
+from helpers import draw, run, try_to_run
 
 README = (Path(__file__).resolve().parent.parent / "README.md").read_text()
 SECTION = README.split("\n## Copying and mending\n")[1].split("\n## ")[0]
@@ -49,12 +49,18 @@ with beside_atlas("atlas"):
     expected = run("list") if shell(COPY).returncode == 0 else earlier
     assert run("list", atlas="copy") == expected, "the copy has the old icons"
 
+# A hard-linked copy stops savers, until the two are separated.
 with beside_atlas("one"):
     subprocess.run(["cp", "-al", "one", "two"], check=True)
+    for atlas in ("one", "two"):
+        assert "hard link" in try_to_run("remove", "pen", atlas=atlas).stderr
+
     assert shell(LITTLE_ROOM + SEPARATE).returncode != 0
     assert shell(SEPARATE).returncode == 0
-    run("remove", "pen", atlas="one")
+    assert "removed 1 icon" in run("remove", "pen", atlas="one")
     assert run("check", atlas="two") == "checked 1 picture\n"
+    assert run("export", "pen", atlas="two", text=False) == Path("pen.pam").read_bytes()
+    assert "removed 1 icon" in run("remove", "pen", atlas="two")
 
 # Stand-ins for the usual tools. The call whose number is in $FAILING_CALL runs $FAULT instead.
 TOOLS = Path("tools").resolve()

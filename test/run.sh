@@ -37,15 +37,6 @@ square 4 > "$latin1"
 "$PROGRAM" atlas reclaim | grep -q '1 icon and 2 pictures'
 test "$("$PROGRAM" atlas check)" = "checked 2 pictures"
 
-# A hard-linked copy stops savers, until the two are separated. copying.py tries README.md's way.
-cp -a atlas one
-cp -al one two
-for folder in one two; do "$PROGRAM" $folder remove pen 2>&1 | grep -q 'hard link'; done
-cp -a --sparse=never two two.new && rm -r two && mv two.new two
-"$PROGRAM" one remove pen | grep -q 'removed 1 icon'
-"$PROGRAM" two export pen | cmp - pen.pam
-"$PROGRAM" two remove pen | grep -q 'removed 1 icon'
-
 # A short sheet is restored in place, with no holes. A missing one gets the index's permissions.
 sheet=$(echo atlas/sheet-*.rgba)
 size=$(wc -c < "$sheet")
