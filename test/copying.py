@@ -4,18 +4,15 @@ import contextlib
 import fcntl
 import itertools
 import os
-import re
 import shutil
 import subprocess
 import tempfile
 import time
 from pathlib import Path
 
-from helpers import draw, run, try_to_run
+from helpers import commands_in_readme, draw, run, try_to_run
 
-README = (Path(__file__).resolve().parent.parent / "README.md").read_text()
-SECTION = README.split("\n## Copying and mending\n")[1].split("\n## ")[0]
-COPY, SEPARATE = re.findall(r"```sh\n(.*?)```", SECTION, re.DOTALL)
+COPY, SEPARATE = commands_in_readme("Copying and mending")
 
 # A limit on the size of a file stands in for a full disk. It has room for an index, but no sheet.
 LITTLE_ROOM = "trap '' XFSZ; ulimit -f 8\n"

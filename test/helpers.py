@@ -1,8 +1,10 @@
 """What the scripts share. This has no #! line, so it isn't run as a script itself."""
 import json
 import os
+import re
 import resource
 import subprocess
+from pathlib import Path
 
 PROGRAM = os.environ["PROGRAM"]
 
@@ -32,6 +34,13 @@ def draw(name, *sizes):
 def read_index():
     with open("atlas/index.json") as file:
         return json.load(file)
+
+
+def commands_in_readme(heading):
+    """Returns each block of shell commands in that section of README.md."""
+    readme = (Path(__file__).resolve().parent.parent / "README.md").read_text()
+    section = readme.split(f"\n## {heading}\n")[1].split("\n## ")[0]
+    return re.findall(r"```sh\n(.*?)```", section, re.DOTALL)
 
 
 class CpuTime:
