@@ -123,6 +123,7 @@ pub fn save(
     make_room(edit writer, changes, max_side, patience) else fail messages.too_large()
   }
 
+  prove is_ready(writer, changes, limit else max_side, next)
   writer.commit(next, changes.fresh)
   Summary { changed: changes.icons.size, drawn: changes.fresh.size, moved }
 }

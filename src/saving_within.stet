@@ -110,6 +110,9 @@ fn take_detour(edit writer: Saver, changes: Changes, limit: Side, patience: Dura
     fail messages.still_held(width, "save")
   }
 
+  prove changes.are_made(writer.current, next)
+  prove saver.can_switch_to(writer, next.extent())
+  prove is_ready(writer, changes, limit, next)
   next
 }
 
