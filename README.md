@@ -200,8 +200,8 @@ saver to take its turn, and two different pictures never to have one SHA-256.
 - A save with `--max-side N` never switches to a sheet that has a side over N. If it says "full" or
   "already", every icon has the same pictures, and the sheet has the same size.
 - `compact` never changes which pictures an icon has, or the padding. If it succeeds, the sheet is
-  as wide as `--width` says, or without that has no more area than before. It passes through a wider
-  sheet only to keep the width, and only if each narrower one was held or is too narrow.
+  as wide as `--width` says, or without that has no more area than before. It passes through a sheet
+  that's wider than its last only to keep the width, if each narrower one was held or is too narrow.
 - Before a switch, each new or moved picture has been drawn in its place, byte for byte and with
   transparent padding. Nothing else is drawn.
 
